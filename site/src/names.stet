@@ -1,0 +1,54 @@
+// What musicians call notes and intervals. A name depends only on a place, and not on the tuning.
+import ./interval { Interval }
+import ./tile { Tile }
+
+const letters: List<Text> = ["F", "C", "G", "D", "A", "E", "B"]
+const ordinals: List<Text> = ["unison", "second", "third", "fourth", "fifth", "sixth", "seventh"]
+
+// These three take a place in the chain of fifths, where C is 0.
+pub fn letter(fifths: Int) -> Text { letters[(fifths + 1).floor_mod(7)] }
+
+// Flats count as negative.
+pub fn sharps(fifths: Int) -> Int { (fifths + 1).floor_div(7) }
+
+pub fn of_fifths(fifths: Int) -> Text { letter(fifths) + accidentals(fifths) }
+
+pub fn accidentals(fifths: Int) -> Text {
+  count = sharps(fifths)
+  if count < 0 { "♭".repeat(-count) } else { "♯".repeat(count) }
+}
+
+// Such as "F♯".
+pub fn of_note(tile: Tile) -> Text { of_fifths(tile.place.fifths()) }
+
+// Middle C starts octave 4. The number goes by the letter, so C♭4 is just below C4.
+pub fn octave_number(tile: Tile) -> Int { 4 + tile.place.letters().floor_div(7) }
+
+// Such as "F♯4".
+pub fn of_tile(tile: Tile) -> Text { "{of_note(tile)}{octave_number(tile)}" }
+
+// Such as "minor third". A wider interval is named as if its octaves were left out.
+pub fn of_interval(span: Interval) -> Text {
+  // In some tunings C♯ is above D♭, so an interval that sounds upward can be written downward.
+  if span.letters() < 0 or (span.letters() == 0 and span.fifths() < 0) {
+    return "falling {of_interval(Interval { wholes: -span.wholes, halves: -span.halves })}"
+  }
+
+  degree = span.letters() % 7
+  if degree == 0 and span.letters() > 0 { return "{quality(span.fifths())} octave" }
+  "{quality(span.fifths())} {ordinals[degree]}"
+}
+
+fn quality(fifths: Int) -> Text {
+  if fifths.abs() <= 1 { return "perfect" }
+  if fifths.abs() <= 5 {
+    return if fifths > 0 { "major" } else { "minor" }
+  }
+
+  word = if fifths > 0 { "augmented" } else { "diminished" }
+  match (fifths.abs() + 1) / 7 {
+    1 => word
+    2 => "doubly {word}"
+    times => "{times}× {word}"
+  }
+}

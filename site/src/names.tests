@@ -1,0 +1,25 @@
+import ./helpers { named }
+
+fn name_at(wholes: Int, halves: Int) -> Text? { tile.at(wholes, halves).map(it => of_tile(it)) }
+
+fn between(low: Str, high: Str) -> Text { of_interval(named(low).interval_to(named(high))) }
+
+test "whole steps run one way, and half steps the other" {
+  expect [0, 1, 2, 3, 6].filter_map(n => name_at(n, 0)) == ["C4", "D4", "E4", "F♯4", "B♯4"]
+  expect [-1, 1, 2, 3].filter_map(n => name_at(0, n)) == ["B3", "D♭4", "E♭♭4", "F♭♭4"]
+  expect name_at(-1, 1) == "C♭4"
+}
+
+expect Set.of(tile.all.map(of_tile)).size == tile.all.size
+
+test "intervals have their usual names" {
+  expect between("C4", "E4") == "major third"
+  expect between("E4", "G4") == "minor third"
+  expect between("B3", "F4") == "diminished fifth"
+  expect between("C4", "A♯4") == "augmented sixth"
+  expect between("C♭4", "F♯4") == "doubly augmented fourth"
+  expect between("C3", "C5") == "perfect octave"
+  expect between("C3", "G4") == "perfect fifth"
+  expect between("C♯4", "D♭4") == "diminished second"
+  expect between("D♭4", "C♯4") == "falling diminished second"
+}
