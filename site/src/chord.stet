@@ -1,0 +1,57 @@
+// A chord is a set of tiles. It knows nothing of tunings, which is why retuning can't bend it.
+import ./interval { Interval }
+import ./tile { Tile }
+import ./tuning { Tuning }
+
+pub type Chord { pub readonly tiles: List<Tile> }
+  claim every later in 0..@tiles.size {
+    every earlier in 0..later { @tiles[earlier] != @tiles[later] }
+  }
+
+pub fn Chord.new() -> Chord { Chord { tiles: [] } }
+
+pub fn Chord.of(tiles: [Tile]) -> Chord {
+  var chord = Chord()
+  for tile in tiles { chord.add(tile) }
+  chord
+}
+
+pub fn Chord.add(edit self, tile: Tile) {
+  if not @tiles.has(tile) { @tiles.push(tile) }
+}
+
+pub fn Chord.remove(edit self, tile: Tile) {
+  if @tiles.find(tile) is some(index) { _ = @tiles.remove(index) }
+}
+
+// The whole chord moves or none of it does, so the keyboard's edge never squashes it.
+pub fn Chord.moved(self, by: Interval) -> Chord? {
+  claim (result is none) == any tile in @tiles { tile.moved(by) is none }
+  claim if result is some(after) {
+    after.tiles.size == @tiles.size
+      and every i in 0..@tiles.size { @tiles[i].interval_to(after.tiles[i]) == by }
+  }
+
+  claim if result is some(after) { has_same_intervals(self, after) }
+
+  var tiles = List<Tile>()
+  for tile in @tiles { tiles.push(try tile.moved(by)) }
+  Chord { tiles }
+}
+
+// In every tuning, each pair of notes is the same number of steps apart in one as in the other.
+pub spec fn has_same_intervals(a: Chord, b: Chord) -> Bool {
+  a.tiles.size == b.tiles.size and every tuning: Tuning {
+    every i in 0..a.tiles.size {
+      every j in 0..a.tiles.size {
+        a.tiles[j].steps(tuning) - a.tiles[i].steps(tuning)
+          == b.tiles[j].steps(tuning) - b.tiles[i].steps(tuning)
+      }
+    }
+  }
+}
+
+// Of two notes with one pitch, the one with the earlier letter comes first.
+pub fn Chord.lowest_first(self, tuning: Tuning) -> List<Tile> {
+  @tiles.sorted_by(tile => (tile.steps(tuning), tile.place.letters()))
+}
