@@ -1,0 +1,37 @@
+fn words(steps: Int, notes: tuning.Notes) -> Text { of_steps(steps, Tuning(notes)).in_words() }
+
+test "intervals miss pure by their published amounts" {
+  expect words(7, 12) == "2.0¢ narrow of 3:2"
+  expect words(4, 12) == "13.7¢ wide of 5:4"
+  expect words(5, 19) == "0.1¢ wide of 6:5"
+  expect words(10, 31) == "0.8¢ wide of 5:4"
+  expect words(25, 31) == "1.1¢ narrow of 7:4"
+  expect words(31, 53) == "0.1¢ narrow of 3:2"
+}
+
+test "octaves are left out, above and below" {
+  expect words(each(-12, 0, 24), 12) == "exactly 1:1"
+  expect words(each(-8, 16), 12) == "13.7¢ wide of 5:4"
+}
+
+// The piano's tritone is halfway between 7:5 and 10:7.
+expect words(6, 12) == "17.5¢ wide of 7:5"
+
+test "in every tuning, no listed ratio is nearer to a step than the one that's given" {
+  for it in tuning.playable {
+    for step in 0..Int(it.notes) {
+      played = 2.0.pow(F64(step) / F64(it.notes))
+      misses =
+        ratios.map(ratio => (1200.0 * (played * F64(ratio.low) / F64(ratio.high)).log2()).abs())
+      expect misses.all(other => of_steps(step, it).miss.abs() <= other + 0.001)
+    }
+  }
+}
+
+test "sweetness falls from pure to sour" {
+  expect of_steps(0, Tuning(12)).sweetness() == 1.0
+  expect of_steps(4, Tuning(12)).sweetness().is_near(0.43, 0.01)
+  expect of_steps(1, Tuning(19)).sweetness() == 0.0
+}
+
+expect [13.686, -5.18, -0.04, 0.0].map(cents => signed(cents, 1)) == ["+13.7", "−5.2", "0.0", "0.0"]
