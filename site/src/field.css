@@ -1,7 +1,10 @@
 .field svg {
   display: block;
   width: 100%;
+  overflow: visible;
   user-select: none;
+  -webkit-user-select: none;
+  touch-action: none;
 }
 
 .deep {
@@ -27,3 +30,13 @@ text {
 
 /* These are the piano's white keys, by which a player finds her way. */
 .natural .deep { stroke: var(--ivory); stroke-width: 3.5; }
+
+.tile { cursor: pointer; transition: opacity 0.35s; }
+.halo { fill: none; stroke: white; stroke-width: 7; stroke-linejoin: round; visibility: hidden; }
+
+/* While a chord sounds, the other tiles dim, apart from those that have one of its steps. */
+.playing .tile { opacity: 0.55; }
+.playing .tile:is(.kin, :hover) { opacity: 1; transition-duration: 0s; }
+.tile[aria-pressed="true"] .halo { visibility: visible; scale: 1.1; filter: drop-shadow(0 0 12px white); }
+
+.constellation { fill: none; stroke: white; stroke-width: 6; stroke-linejoin: round; }

@@ -1,10 +1,41 @@
-// The state of the instrument.
+// The state of the instrument, and the things that a player can do to it.
 import ./glazes { Glazing }
-import ./tile
+import ./hands { Finger, Hands }
+import ./speaker { Speaker }
+import ./tile { Tile }
 import ./tuning { twelve }
+import ./voices { Timbre }
 
 pub var tuning = twelve
+pub var hands = Hands()
+pub var timbre = Timbre.organ
+pub var volume_percent = 80
+
 pub live glazing = Glazing(@tuning)
+pub live sounding = @hands.sounding()
+pub live notes = @sounding.lowest_first(@tuning)
 
 // The note that intervals are measured from.
-pub live root = tile.middle_c
+pub live root = @notes.first() else tile.middle_c
+
+task sound {
+  restart on @sounding, @tuning, @timbre, @volume_percent
+
+  Speaker.play(voices.of_chord(@sounding, @tuning), @timbre, F64(@volume_percent) / 100.0)
+}
+
+// A key that's let go in another window is never reported.
+task lift_fingers_on_leaving {
+  loop {
+    await Window.wait_for(["blur"])
+    @hands.cancel_all()
+  }
+}
+
+pub fn press(finger: Finger, tile: Tile) { @hands.press(finger, tile) }
+
+pub fn slide(finger: Finger, to: Tile) { @hands.slide(finger, to) }
+
+pub fn release(finger: Finger) { @hands.release(finger) }
+
+pub fn cancel(finger: Finger) { @hands.cancel(finger) }

@@ -1,0 +1,46 @@
+import test_tabs { css, open_tab }
+import ./helpers { FakeSpeaker, heard, part, point_at_tile, touch_tile }
+import ./speaker { Speaker }
+
+with test_tabs, Speaker = FakeSpeaker {}
+
+test "the page opens on twelve notes, where C♯ and D♭ are one step" {
+  tab = open_tab("/")
+  expect tab.texts(part("C♯4", "detail")) == ["1"]
+  expect tab.texts(part("D♭3", "detail")) == ["1"]
+  expect tab.texts(part("B3", "detail")) == ["11"]
+  expect tab.attribute(part("C♯4", "deep"), "style") == tab.attribute(part("D♭3", "deep"), "style")
+  expect tab.attribute(part("C♯4", "deep"), "style") != tab.attribute(part("D4", "deep"), "style")
+}
+
+test "a tile sounds while it's pressed, and the note follows the pointer" {
+  tab = open_tab("/")
+  point_at_tile(tab, "A4")
+  expect heard() == ""
+  tab.pointer_down()
+  expect heard() == "440.0"
+  expect tab.attribute(css(".tile[aria-pressed=true]"), "aria-label") == "A4"
+  point_at_tile(tab, "A3")
+  expect heard() == "220.0"
+  tab.point_at(css("#field"), 700.0, -20.0)
+  tab.pointer_up()
+  expect heard() == ""
+}
+
+test "several fingers play a chord, and an interruption ends it" {
+  tab = open_tab("/")
+  touch_tile(tab, "C4", 1)
+  touch_tile(tab, "E4", 2)
+  touch_tile(tab, "G4", 3)
+  expect heard() == "261.6 329.6 392.0"
+  tab.finger_up(finger: 2)
+  expect heard() == "261.6 392.0"
+  tab.cancel_touch()
+  expect heard() == ""
+}
+
+test "the tiles that share a sounding note's step stay lit" {
+  tab = open_tab("/")
+  touch_tile(tab, "G♯4", 1)
+  expect tab.texts(css(".kin .name")) == ["A♭", "G♯", "A♭", "G♯"]
+}

@@ -1,0 +1,79 @@
+// The real speaker, which has a Web Audio oscillator for each voice.
+import browser
+import ./speaker { Speaker }
+import ./tile { Tile }
+import ./voices { Timbre, Voice }
+
+// These are in seconds, and each is the time to get about two thirds of the way.
+const attack = 0.012
+const glide = 0.06
+const release = 0.07
+
+// This leaves room for a chord's notes to add up.
+const headroom = 0.35
+
+data Output { context: AudioContext, master: GainNode }
+data Pipe { tile: Tile, tone: OscillatorNode, gain: GainNode }
+
+var opened: Output? = none
+var pipes: List<Pipe> = []
+
+pub data Synth {}
+
+pub Synth is Speaker {
+  fn play(self, voices: [Voice], timbre: Timbre, volume: F64) { sound(voices, timbre, volume) }
+  fn wake(self) { resume() }
+}
+
+fn sound(voices: [Voice], timbre: Timbre, volume: F64) {
+  if @opened is none and not voices.is_empty() { @opened = open_output() }
+  output = @opened else return
+  now = output.context.current_time
+  output.master.gain.set_target_at_time(headroom * volume * volume, now, attack)
+
+  for pipe in @pipes {
+    if not voices.any(voice => voice.tile == pipe.tile) { pipe.fade_out(now) }
+  }
+
+  wave = PeriodicWave(output.context, imag: [0.0] + timbre.harmonics())
+  @pipes = voices.map(voice => {
+    pipe = @pipes.first_where(it => it.tile == voice.tile) else start_pipe(output, voice)
+    pipe.tone.set_periodic_wave(wave)
+    pipe.tone.frequency.set_target_at_time(voice.hertz, now, glide)
+    pipe.gain.gain.set_target_at_time(voice.level, now, attack)
+    pipe
+  })
+}
+
+action resume() {
+  overlap if running
+
+  output = @opened else return
+
+  // If the browser refuses, the next click or key tries again.
+  await output.context.resume() catch _ {}
+}
+
+fn open_output() -> Output? {
+  if not window.supports("AudioContext") { return none }
+  context = AudioContext()
+  master = GainNode(context, gain: 0)
+  limiter = DynamicsCompressorNode(context, threshold: -6, knee: 6, ratio: 20, attack: 0.002)
+  master.connect(limiter)
+  limiter.connect(context.destination)
+  Output { context, master }
+}
+
+fn start_pipe(output: Output, voice: Voice) -> Pipe {
+  tone = OscillatorNode(output.context, frequency: voice.hertz)
+  gain = GainNode(output.context, gain: 0)
+  tone.connect(gain)
+  gain.connect(output.master)
+  tone.start()
+  Pipe { tile: voice.tile, tone, gain }
+}
+
+fn Pipe.fade_out(self, now: F64) {
+  @gain.gain.set_target_at_time(0, now, release)
+  @tone.stop(now + 10.0 * release)
+}
