@@ -11,6 +11,7 @@
   --gold: #f0c56a;
   --ivory: #f6f0e1;
   --dim: #a6adcf;
+  --alarm: #ff9d8f;
   --font-heading: "Iowan Old Style", "Palatino Linotype", Palatino, Georgia, serif;
 }
 

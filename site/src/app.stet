@@ -1,6 +1,7 @@
 import ./field { Field }
 import ./speaker { Speaker }
 import ./synth { Synth }
+import ./tuner { Tuner }
 
 with Speaker = Synth {}
 
@@ -9,6 +10,7 @@ view Page() {
     <header class="masthead">
       <h1>"Nineteen Notes " <em>"and More"</em></h1>
     </header>
+    <Tuner/>
     <Field/>
   </main>
 }

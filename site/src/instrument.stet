@@ -3,14 +3,18 @@ import ./glazes { Glazing }
 import ./hands { Finger, Hands }
 import ./speaker { Speaker }
 import ./tile { Tile }
-import ./tuning { twelve }
+import ./tuning { Notes, Tuning, flaw_of, twelve }
 import ./voices { Timbre }
 
 pub var tuning = twelve
+
+// This differs from the tuning's number of notes only if it was refused.
+pub var asked: Notes = twelve.notes
 pub var hands = Hands()
 pub var timbre = Timbre.organ
 pub var volume_percent = 80
 
+pub live refusal = flaw_of(@asked)
 pub live glazing = Glazing(@tuning)
 pub live sounding = @hands.sounding()
 pub live notes = @sounding.lowest_first(@tuning)
@@ -30,6 +34,19 @@ task lift_fingers_on_leaving {
     await Window.wait_for(["blur"])
     @hands.cancel_all()
   }
+}
+
+pub fn tune(count: Notes) {
+  @asked = count
+  @tuning = Tuning(count) catch _ { return }
+}
+
+pub fn tune_up() {
+  if @tuning.next() is some(finer) { tune(finer.notes) }
+}
+
+pub fn tune_down() {
+  if @tuning.previous() is some(coarser) { tune(coarser.notes) }
 }
 
 pub fn press(finger: Finger, tile: Tile) { @hands.press(finger, tile) }

@@ -54,6 +54,11 @@ pub fn Tuning.new(notes: Notes) -> Tuning {
   Tuning { notes, fifth: closest_fifth(notes), whole, half }
 }
 
+pub fn flaw_of(notes: Notes) -> Flaw? {
+  _ = Tuning(notes) catch flaw { return flaw }
+  none
+}
+
 // How many steps a sharp raises a note by.
 pub fn Tuning.sharp(self) -> Int { @whole - @half }
 

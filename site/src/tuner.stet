@@ -1,0 +1,105 @@
+// The controls that divide the octave.
+import icons { Icon }
+import ./instrument
+import ./lore
+import ./tuning { Notes, Tuning, fewest_notes, most_notes }
+
+// The chart of fifths runs between these sizes, in cents.
+const narrowest_shown = 678.0
+const widest_shown = 728.0
+
+pub view Tuner() {
+  <section class="tuner" aria-label="Tuning">
+    <div class="count">
+      <button
+        class="icon"
+        aria-label="Fewer notes"
+        disabled={instrument.tuning.previous() is none}
+        on.click={instrument.tune_down()}
+      >
+        <Icon name={icons.minus}/>
+      </button>
+      <p><strong>"{instrument.tuning.notes}"</strong> <span>"notes an octave"</span></p>
+      <button
+        class="icon"
+        aria-label="More notes"
+        disabled={instrument.tuning.next() is none}
+        on.click={instrument.tune_up()}
+      >
+        <Icon name={icons.plus}/>
+      </button>
+    </div>
+    <div class="segmented landmarks" role="group" aria-label="Well-known tunings">
+      for notes in lore.landmarks {
+        <button
+          aria-label="{notes} notes"
+          aria-pressed={instrument.tuning.notes == notes}
+          on.click={instrument.tune(notes)}
+        >
+          "{notes}"
+        </button>
+      }
+    </div>
+    <Slider/>
+    <Remark/>
+  </section>
+}
+
+view Remark() {
+  <p class="remark" class.refused={instrument.refusal is not none} role="status">
+    if instrument.refusal is some(flaw) {
+      "Refused. {flaw.reason(instrument.asked)} Staying with {instrument.tuning.notes}."
+    } else {
+      "{lore.describe(instrument.tuning)} "
+      {lore.reach(instrument.tuning, instrument.glazing.steps.size)}
+    }
+  </p>
+}
+
+// A slider whose track is a chart of each tuning's fifth. Those in the band keep the layout in
+// order.
+view Slider() {
+  <div class="slider">
+    <div class="chart" aria-hidden="true">
+      <div
+        class="band"
+        style.bottom="{height_of(tuning.cents(4, 7))}%"
+        style.top="{100.0 - height_of(tuning.cents(3, 5))}%"
+      ></div>
+      <div class="pure" style.bottom="{height_of(1200.0 * 1.5.log2())}%">
+        <span>"pure fifth"</span>
+      </div>
+      for notes in fewest_notes..=most_notes { <Column notes={notes}/> }
+    </div>
+    <input
+      type="range"
+      aria-label="Notes in the octave"
+      min={fewest_notes}
+      max={most_notes}
+      value={Int(instrument.asked)}
+      on.input={if Notes.of(value) is some(notes) { instrument.tune(notes) }}
+    />
+  </div>
+}
+
+view Column(notes: Notes) {
+  fifth = tuning.cents(tuning.closest_fifth(notes), notes)
+
+  <div
+    class="column"
+    class.flawed={tuning.flaw_of(notes) is not none}
+    class.asked={instrument.asked == notes}
+    class.current={instrument.tuning.notes == notes}
+  >
+    <i style.bottom="{height_of(fifth)}%"></i>
+    if notes == instrument.asked or (notes % 10 == 0 and (notes - instrument.asked).abs() > 3) {
+      <b>"{notes}"</b>
+    }
+  </div>
+}
+
+// As a percentage. A fifth that's off the chart is drawn at its edge.
+fn height_of(cents: F64) -> F64 {
+  (100.0 * (cents - narrowest_shown) / (widest_shown - narrowest_shown)).clamp(0.0, 100.0)
+    .round_to(1)
+}

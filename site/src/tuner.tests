@@ -1,0 +1,59 @@
+import test_tabs { BrowserTab, css, open_tab }
+import ./helpers { FakeSpeaker, heard, part, touch_tile }
+import ./speaker { Speaker }
+
+with test_tabs, Speaker = FakeSpeaker {}
+
+fn count(tab: BrowserTab) -> Text { tab.texts(css(".count strong")).join(" ") }
+
+fn remark(tab: BrowserTab) -> Text { tab.texts(css(".remark")).join(" ") }
+
+test "a sharp parts company with a flat while both are held" {
+  tab = open_tab("/")
+  touch_tile(tab, "C♯4", 1)
+  touch_tile(tab, "D♭4", 2)
+  expect heard() == "277.2"
+  expect remark(tab).ends_with("C♯ and D♭ are one pitch.")
+  tab.press_in("19 notes", "enter")
+  expect heard() == "271.3 281.4"
+  expect remark(tab).ends_with("C♯ is 1 step below D♭.")
+  tab.press_in("17 notes", "enter")
+  expect heard() == "272.5 283.9"
+  expect remark(tab).ends_with("C♯ is 1 step above D♭.")
+}
+
+test "a tuning that would scramble the layout is refused with its reason, and changes nothing" {
+  tab = open_tab("/")
+  tab.click("19 notes")
+  tab.type("Notes in the octave", "16")
+  expect remark(tab)
+    == "Refused. With 16 notes the closest fifth is 675 cents. That’s so narrow that sharps run backward, and C♯ would be lower than C. Staying with 19."
+  expect count(tab) == "19" and tab.texts(part("B4", "detail")) == ["17"]
+  tab.click("19 notes")
+  expect remark(tab).starts_with("Minor thirds") and tab.value("Notes in the octave") == "19"
+}
+
+test "the steppers skip refused tunings, and stop at the ends" {
+  tab = open_tab("/")
+  expect tab.is_disabled("Fewer notes")
+  tab.click("More notes")
+  expect count(tab) == "17"
+  tab.type("Notes in the octave", "72")
+  expect tab.is_disabled("More notes")
+  tab.click("Fewer notes")
+  expect count(tab) == "71"
+}
+
+test "the page owns up to steps that no tile reaches" {
+  tab = open_tab("/")
+  tab.type("Notes in the octave", "38")
+  expect remark(tab) == "C♯ is 2 steps below D♭. The tiles reach 19 of its 38 steps."
+}
+
+test "the chart draws a fifth at its size, and marks the refused tunings" {
+  tab = open_tab("/")
+  expect tab.count(css(".column.flawed")) == 19
+
+  // 700 cents is 22 of the 50 that the chart spans.
+  expect tab.attribute(css(".column.current i"), "style") == "bottom: 44%;"
+}
