@@ -27,3 +27,5 @@ html, body { background: var(--night); }
 
 .masthead h1 { font-size: 1.7rem; font-weight: 600; letter-spacing: 0; }
 .masthead h1 em { color: var(--gold); font-weight: 400; }
+
+.page button[aria-pressed="true"] { border-color: var(--gold); background: var(--gold); color: var(--ink); }

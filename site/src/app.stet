@@ -1,3 +1,6 @@
+import widgets/toasts
+import widgets/tooltips
+import ./chord_bar { ChordBar }
 import ./field { Field }
 import ./speaker { Speaker }
 import ./synth { Synth }
@@ -12,5 +15,8 @@ view Page() {
     </header>
     <Tuner/>
     <Field/>
+    <ChordBar/>
+    <toasts.ToastList/>
+    <tooltips.Tooltips/>
   </main>
 }

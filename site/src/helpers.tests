@@ -41,3 +41,8 @@ pub fn touch_tile(tab: BrowserTab, name: Str, finger: Int) {
   center = geometry.center(named(name))
   tab.finger_down(css("#field"), center.x, center.y, finger: finger)
 }
+
+pub fn click_tile(tab: BrowserTab, name: Str) { tab.click(css(".tile[aria-label='{name}']")) }
+
+// The names of the tiles that are drawn as pressed, from left to right.
+pub fn lit(tab: BrowserTab) -> Text { tab.texts(css(".tile[aria-pressed=true] .name")).join(" ") }

@@ -1,4 +1,7 @@
 // The state of the instrument, and the things that a player can do to it.
+import widgets/toasts
+import ./chord { Chord }
+import ./moves { Move }
 import ./glazes { Glazing }
 import ./hands { Finger, Hands }
 import ./speaker { Speaker }
@@ -56,3 +59,19 @@ pub fn slide(finger: Finger, to: Tile) { @hands.slide(finger, to) }
 pub fn release(finger: Finger) { @hands.release(finger) }
 
 pub fn cancel(finger: Finger) { @hands.cancel(finger) }
+
+pub fn toggle_hold() { @hands.set_holding(not @hands.is_holding) }
+
+pub fn hold(chord: Chord) { @hands.hold(chord) }
+
+pub fn silence() { @hands.silence() }
+
+pub fn can_move(move: Move) -> Bool {
+  not @hands.held.tiles.is_empty() and @hands.held.moved(move.by) is not none
+}
+
+pub fn nudge(move: Move) {
+  if not @hands.move(move.by) {
+    toasts.show("That would take the chord off the keyboard.", duration: 2s)
+  }
+}

@@ -1,0 +1,49 @@
+// The controls for holding, choosing and moving a chord.
+import icons { Icon }
+import ./instrument
+import ./moves { Move }
+import ./shapes { Shape }
+
+pub view ChordBar() {
+  <section class="chord-bar" aria-label="Chords">
+    <button
+      class="hold"
+      aria-pressed={instrument.hands.is_holding}
+      on.click={instrument.toggle_hold()}
+    >
+      "Hold"
+    </button>
+    <div class="segmented" role="group" aria-label="Ready-made chords">
+      for shape in Shape.all { <ShapeButton shape={shape}/> }
+    </div>
+    <div class="moves" role="group" aria-label="Move the held chord">
+      for move in Move.all {
+        <button
+          class="icon {move.name}"
+          aria-label={move.title}
+          data-tip={move.title}
+          disabled={not instrument.can_move(move)}
+          on.click={instrument.nudge(move)}
+        >
+          <Icon name={icons.arrow_right}/>
+        </button>
+      }
+    </div>
+    <button disabled={instrument.notes.is_empty()} on.click={instrument.silence()}>
+      "Silence"
+    </button>
+  </section>
+}
+
+view ShapeButton(shape: Shape) {
+  live chord = shape.on(instrument.root)
+  live is_sounding = @chord?.lowest_first(instrument.tuning) == some(instrument.notes)
+
+  <button
+    aria-pressed={@is_sounding}
+    disabled={@chord is none}
+    on.click={if @chord is some(chord) { instrument.hold(chord) }}
+  >
+    {shape.title}
+  </button>
+}

@@ -1,0 +1,54 @@
+import test_tabs { open_tab }
+import ./helpers { FakeSpeaker, click_tile, heard, lit, point_at_tile }
+import ./speaker { Speaker }
+
+with test_tabs, Speaker = FakeSpeaker {}
+
+test "with Hold on, clicks build a chord and take it apart" {
+  tab = open_tab("/")
+  tab.click("Hold")
+  for name in ["C4", "E♭4", "G4"] { click_tile(tab, name) }
+  expect heard() == "261.6 311.1 392.0"
+  expect tab.attribute("Minor", "aria-pressed") == "true"
+  click_tile(tab, "E♭4")
+  expect lit(tab) == "C G" and tab.attribute("Minor", "aria-pressed") == "false"
+  tab.click("Hold")
+  expect heard() == ""
+}
+
+test "a held chord keeps its tiles through a change of tuning" {
+  tab = open_tab("/")
+  tab.click("Major")
+  expect heard() == "261.6 329.6 392.0"
+  tab.click("31 notes")
+  expect lit(tab) == "C E G" and heard() == "261.6 327.2 391.3"
+  tab.click("Silence")
+  expect heard() == "" and tab.is_disabled("Silence")
+}
+
+test "the arrows move a chord as far as the edge, and a new shape keeps its root" {
+  tab = open_tab("/")
+  expect tab.is_disabled("Up a whole step")
+  tab.click("Major")
+  tab.click("Up a whole step")
+  expect lit(tab) == "D F♯ A"
+  tab.click("Down a half step")
+  expect lit(tab) == "C♯ E♯ G♯"
+  tab.click("Down a half step")
+  expect lit(tab) == "B♯ D♯♯ F♯♯"
+  expect tab.is_disabled("Down a half step") and tab.is_disabled("Barbershop")
+  tab.click("Up a half step")
+  tab.click("Down a whole step")
+  tab.click("Minor")
+  expect lit(tab) == "B D F♯"
+}
+
+test "dragging a held tile carries the whole chord" {
+  tab = open_tab("/")
+  tab.click("Major")
+  point_at_tile(tab, "E4")
+  tab.pointer_down()
+  point_at_tile(tab, "C♯4")
+  tab.pointer_up()
+  expect lit(tab) == "A C♯ E" and heard() == "220.0 277.2 329.6"
+}
