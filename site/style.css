@@ -1,6 +1,6 @@
 @import "stet/look";
 
-@palette { color: #e6b655; gray: cool }
+@palette { color: #4f5bd5 }
 
 :root {
   --night: #0c0f20;
@@ -28,4 +28,8 @@ html, body { background: var(--night); }
 .masthead h1 { font-size: 1.7rem; font-weight: 600; letter-spacing: 0; }
 .masthead h1 em { color: var(--gold); font-weight: 400; }
 
+.page { --ring: var(--gold); --muted: #222a55; --secondary: #222a55; --muted-foreground: var(--dim); }
+.page .segmented button { color: var(--ivory); }
+.page .segmented button:disabled { color: var(--dim); }
+.page .segmented button[aria-pressed="true"],
 .page button[aria-pressed="true"] { border-color: var(--gold); background: var(--gold); color: var(--ink); }

@@ -39,8 +39,37 @@ test "several fingers play a chord, and an interruption ends it" {
   expect heard() == ""
 }
 
-test "the tiles that share a sounding note's step stay lit" {
+test "the tiles that share a sounding note's step are outlined" {
   tab = open_tab("/")
   touch_tile(tab, "G♯4", 1)
-  expect tab.texts(css(".kin .name")) == ["A♭", "G♯", "A♭", "G♯"]
+  expect tab.texts(css(".tile.kin .name")) == ["A♭", "G♯", "A♭", "G♯"]
+}
+
+test "a star is as full as its interval from the lowest note is pure" {
+  tab = open_tab("/")
+
+  // The piano's major third is 13.7 cents wide, and 31's is 0.8.
+  expect tab.attribute(part("E4", "bright"), "style")?.contains("scale: 0.76;") == true
+  tab.click("31 notes")
+  expect tab.attribute(part("E4", "bright"), "style")?.contains("scale: 0.94;") == true
+
+  // From A, it's a fifth, which is 5.2 cents narrow.
+  touch_tile(tab, "A3", 1)
+  expect tab.attribute(part("E4", "bright"), "style")?.contains("scale: 0.88;") == true
+}
+
+test "the tiles are recolored to show which names now share a pitch" {
+  tab = open_tab("/")
+  tab.click("19 notes")
+  expect tab.attribute(part("C♯4", "deep"), "style") != tab.attribute(part("D♭4", "deep"), "style")
+  expect tab.attribute(part("C♯4", "deep"), "style") == tab.attribute(part("D♭♭4", "deep"), "style")
+}
+
+test "the line through a chord joins its tiles" {
+  tab = open_tab("/")
+  tab.click("Major")
+
+  // Each of the grid's twenty-ninths is 18.57 wide, and the margin is 56.
+  expect tab.attribute(css(".constellation polyline"), "points")
+    == "613.1,408.8 798.8,334.5 928.8,390.3"
 }

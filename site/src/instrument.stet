@@ -4,6 +4,7 @@ import ./chord { Chord }
 import ./moves { Move }
 import ./glazes { Glazing }
 import ./hands { Finger, Hands }
+import ./purity { Purity }
 import ./speaker { Speaker }
 import ./tile { Tile }
 import ./tuning { Notes, Tuning, flaw_of, twelve }
@@ -37,6 +38,11 @@ task lift_fingers_on_leaving {
     await Window.wait_for(["blur"])
     @hands.cancel_all()
   }
+}
+
+// How near the interval from the root to this tile comes to pure.
+pub fn purity_of(note: Tile) -> Purity {
+  purity.of_steps(@root.interval_to(note).steps(@tuning), @tuning)
 }
 
 pub fn tune(count: Notes) {

@@ -1,0 +1,44 @@
+// One tile's picture. Its color is its step, and the fuller its bright star, the purer its
+// interval.
+import ./geometry
+import ./instrument
+import ./names
+import ./tile { Tile }
+
+const corners = geometry.listed(geometry.star)
+
+// Even the sourest star leaves room for its name.
+const smallest = 0.62
+const largest = 0.95
+
+pub view Star(tile: Tile, ...g) {
+  live glaze = instrument.glazing.of_tile(tile)
+  live step = tile.step_in_octave(instrument.tuning)
+  live interval = instrument.purity_of(tile)
+  live is_kin = instrument.notes.any(note => note.step_in_octave(instrument.tuning) == @step)
+
+  center = geometry.center(tile)
+  fifths = tile.place.fifths()
+  size = smallest + (largest - smallest) * @interval.sweetness()
+  <g
+    class.natural={names.sharps(fifths) == 0}
+    class.kin={@is_kin}
+    transform="translate({center.x} {center.y})"
+    ...
+  >
+    <g class="face">
+      <polygon class="deep" points={corners} style.fill="{@glaze.deep}"/>
+      <polygon
+        class="bright"
+        points={corners}
+        style.fill="{@glaze.bright}"
+        style.scale="{size.round_to(2)}"
+      />
+      <text class="name" y="2">
+        {names.letter(fifths)}
+        <tspan class="accidentals">{names.accidentals(fifths)}</tspan>
+      </text>
+      <text class="detail" y="19">"{@step}"</text>
+    </g>
+  </g>
+}
