@@ -2,6 +2,7 @@ import widgets/toasts
 import widgets/tooltips
 import ./chord_bar { ChordBar }
 import ./field { Field }
+import ./keys
 import ./speaker { Speaker }
 import ./synth { Synth }
 import ./tuner { Tuner }
@@ -9,7 +10,16 @@ import ./tuner { Tuner }
 with Speaker = Synth {}
 
 view Page() {
-  <main class="dark page" on.pointerup={Speaker.wake()}>
+  <main
+    class="dark page"
+    on.pointerup={Speaker.wake()}
+    on.keydown={
+      keys.key_down(event)
+      Speaker.wake()
+    }
+    on.keyup={keys.key_up(event)}
+    on.click={keys.after_click(event)}
+  >
     <header class="masthead">
       <h1>"Nineteen Notes " <em>"and More"</em></h1>
     </header>

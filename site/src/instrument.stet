@@ -36,7 +36,7 @@ task sound {
 task lift_fingers_on_leaving {
   loop {
     await Window.wait_for(["blur"])
-    @hands.cancel_all()
+    lift_fingers()
   }
 }
 
@@ -65,6 +65,8 @@ pub fn slide(finger: Finger, to: Tile) { @hands.slide(finger, to) }
 pub fn release(finger: Finger) { @hands.release(finger) }
 
 pub fn cancel(finger: Finger) { @hands.cancel(finger) }
+
+pub fn lift_fingers() { @hands.cancel_all() }
 
 pub fn toggle_hold() { @hands.set_holding(not @hands.is_holding) }
 

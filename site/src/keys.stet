@@ -1,0 +1,67 @@
+// What the computer's keys do: most play notes, and a few are commands.
+import browser
+import widgets/shortcuts { Command }
+import ./instrument
+import ./moves { Move }
+import ./typing
+
+pub type Order = hold | silence | fewer | more | nudge(Move)
+
+const pedal = Command { id: Order.hold, label: "Turn Hold on or off", keys: "space" }
+
+const others: List<Command<Order>> = [
+  Command { id: :silence, label: "Silence", keys: "escape" },
+  Command { id: :fewer, label: "Fewer notes", keys: "[" },
+  Command { id: :more, label: "More notes", keys: "]" },
+]
+
+const arrows: List<Command<Order>> =
+  Move.all.map(move => Command { id: Order.nudge(move), label: move.title, keys: move.arrow_key })
+
+pub const commands: List<Command<Order>> = [pedal] + others + arrows
+
+var listener = shortcuts.Listener()
+
+pub fn key_down(event: KeyEvent) {
+  // A Mac doesn't report the keys that are let go while Command is down.
+  if event.meta { instrument.lift_fingers() }
+  if event.ctrl or event.meta or event.alt { return }
+
+  if typing.tile_for(event.code) is some(tile) {
+    event.prevent_default()
+    if not event.repeat { instrument.press(:key(event.code), tile) }
+  } else if @listener.press(event, commands_that_apply()) is some(order) {
+    if not (event.repeat and order == :hold) { carry_out(order) }
+  }
+}
+
+pub fn key_up(event: KeyEvent) { instrument.release(:key(event.code)) }
+
+// A button that's clicked would keep the focus, and take the space bar away from Hold. One that's
+// pressed by a key does keep it.
+pub fn after_click(event: PointerEvent) {
+  if event.click_count > 0 and has_focus("button") and document.active_element is some(button) {
+    button.blur()
+  }
+}
+
+// Space is left to a button that has the focus. The arrows are left to a slider, or to scrolling
+// when there's no chord to move.
+fn commands_that_apply() -> List<Command<Order>> {
+  var found = copy others
+  if not has_focus("button") { found.push(pedal) }
+  if not has_focus("input") and not instrument.hands.held.tiles.is_empty() { found.extend(arrows) }
+  found
+}
+
+fn has_focus(tag: Str) -> Bool { not Window.find("{tag}:focus", "id").is_empty() }
+
+fn carry_out(order: Order) {
+  match order {
+    :hold => instrument.toggle_hold()
+    :silence => instrument.silence()
+    :fewer => instrument.tune_down()
+    :more => instrument.tune_up()
+    :nudge(move) => instrument.nudge(move)
+  }
+}

@@ -1,0 +1,76 @@
+import test_tabs { css, open_tab }
+import ./helpers { FakeSpeaker, heard, lit }
+import ./speaker { Speaker }
+
+with test_tabs, Speaker = FakeSpeaker {}
+
+test "keys play a chord, which can be retuned while they're down" {
+  tab = open_tab("/")
+  for key in ["w", "r", "g"] { tab.key_down(key) }
+  expect heard() == "261.6 329.6 392.0"
+  tab.press("]")
+  tab.press("]")
+  expect heard() == "261.6 325.6 390.8"
+  tab.press("[")
+  expect tab.texts(css(".count strong")) == ["17"]
+  for key in ["w", "r", "g"] { tab.key_up(key) }
+  expect heard() == ""
+}
+
+test "space catches the keys that are down, and neither kind of key acts again as it repeats" {
+  tab = open_tab("/")
+  tab.key_down("w")
+  tab.key_down("space")
+  tab.key_repeat("space")
+  tab.key_up("space")
+  tab.key_repeat("w")
+  tab.key_up("w")
+  expect lit(tab) == "C"
+  tab.press("escape")
+  expect heard() == ""
+}
+
+test "space is still Hold after a click, but presses a button that was reached by keys" {
+  tab = open_tab("/")
+  tab.click("19 notes")
+  tab.press("space")
+  expect tab.attribute("Hold", "aria-pressed") == "true"
+  tab.press_in("31 notes", "space")
+  expect tab.attribute("Hold", "aria-pressed") == "true"
+  expect tab.texts(css(".count strong")) == ["31"]
+}
+
+test "the arrows move a held chord, and say when it has reached the edge" {
+  tab = open_tab("/")
+  tab.click("Major")
+  for key in ["right", "down", "down"] { tab.press(key) }
+  expect lit(tab) == "F♭ A♭ C♭"
+  tab.press("left")
+  tab.press("up")
+  expect lit(tab) == "D♭ F A♭"
+  for _ in 0..3 { tab.press("down") }
+  expect lit(tab) == "F♭♭ A♭♭ C♭♭"
+  expect tab.is_visible("That would take the chord off the keyboard.")
+}
+
+test "the arrows belong to the slider while it has the focus" {
+  tab = open_tab("/")
+  tab.click("Major")
+  tab.press_in("Notes in the octave", "right")
+  expect lit(tab) == "C E G" and tab.value("Notes in the octave") == "13"
+}
+
+test "the browser's own shortcuts play nothing" {
+  tab = open_tab("/")
+  tab.click("Hold")
+  tab.press("ctrl+c")
+  expect heard() == ""
+}
+
+test "a key that's down when the tab is left doesn't go on sounding" {
+  tab = open_tab("/")
+  tab.key_down("h")
+  expect heard() == "440.0"
+  tab.hide()
+  expect heard() == ""
+}
