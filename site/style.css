@@ -33,3 +33,11 @@ html, body { background: var(--night); }
 .page .segmented button:disabled { color: var(--dim); }
 .page .segmented button[aria-pressed="true"],
 .page button[aria-pressed="true"] { border-color: var(--gold); background: var(--gold); color: var(--ink); }
+
+.stage { display: grid; grid-template-columns: minmax(0, 1fr) clamp(18.5rem, 22vw, 23rem); gap: 1rem; margin-top: 0.75rem; }
+.console { display: grid; align-content: start; gap: 0.6rem; }
+.panel { padding: 0.4rem 0.9rem 0.8rem; border: 1px solid var(--line); border-radius: 14px; background: var(--panel); }
+
+@media (max-width: 64rem) {
+  .stage { grid-template-columns: minmax(0, 1fr); }
+}

@@ -1,5 +1,6 @@
 import widgets/toasts
 import widgets/tooltips
+import ./wheel { Wheel }
 import ./chord_bar { ChordBar }
 import ./field { Field }
 import ./keys
@@ -24,8 +25,15 @@ view Page() {
       <h1>"Nineteen Notes " <em>"and More"</em></h1>
     </header>
     <Tuner/>
-    <Field/>
-    <ChordBar/>
+    <div class="stage">
+      <div class="console">
+        <Field/>
+        <ChordBar/>
+      </div>
+      <aside class="panel" aria-label="What's sounding">
+        <Wheel/>
+      </aside>
+    </div>
     <toasts.ToastList/>
     <tooltips.Tooltips/>
   </main>
