@@ -4,6 +4,7 @@ import ./wheel { Wheel }
 import ./chord_bar { ChordBar }
 import ./field { Field }
 import ./keys
+import ./readout { Readout }
 import ./speaker { Speaker }
 import ./synth { Synth }
 import ./tuner { Tuner }
@@ -13,13 +14,15 @@ with Speaker = Synth {}
 view Page() {
   <main
     class="dark page"
-    on.pointerup={Speaker.wake()}
+    on.pointerup={
+      keys.reclaim_space_bar()
+      Speaker.wake()
+    }
     on.keydown={
       keys.key_down(event)
       Speaker.wake()
     }
     on.keyup={keys.key_up(event)}
-    on.click={keys.after_click(event)}
   >
     <header class="masthead">
       <h1>"Nineteen Notes " <em>"and More"</em></h1>
@@ -32,6 +35,7 @@ view Page() {
       </div>
       <aside class="panel" aria-label="What's sounding">
         <Wheel/>
+        <Readout/>
       </aside>
     </div>
     <toasts.ToastList/>

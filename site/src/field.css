@@ -11,5 +11,9 @@
 .crosses { fill: #1a2352; }
 .studs { fill: var(--grout); opacity: 0.6; }
 
-.constellation { pointer-events: none; }
-.constellation polyline { fill: none; stroke: white; stroke-width: 4; filter: drop-shadow(0 0 2px var(--night)); }
+.constellation {
+  filter: drop-shadow(0 0 5px var(--night)) drop-shadow(0 0 14px var(--night));
+  pointer-events: none;
+}
+
+.constellation polyline { fill: none; stroke: white; stroke-width: 5; }

@@ -31,7 +31,7 @@ pub fn of_tile(tile: Tile) -> Text { "{of_note(tile)}{octave_number(tile)}" }
 pub fn of_interval(span: Interval) -> Text {
   // In some tunings C♯ is above D♭, so an interval that sounds upward can be written downward.
   if span.letters() < 0 or (span.letters() == 0 and span.fifths() < 0) {
-    return "falling {of_interval(Interval { wholes: -span.wholes, halves: -span.halves })}"
+    return "reversed {of_interval(Interval { wholes: -span.wholes, halves: -span.halves })}"
   }
 
   degree = span.letters() % 7

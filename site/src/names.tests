@@ -21,5 +21,5 @@ test "intervals have their usual names" {
   expect between("C3", "C5") == "perfect octave"
   expect between("C3", "G4") == "perfect fifth"
   expect between("C♯4", "D♭4") == "diminished second"
-  expect between("D♭4", "C♯4") == "falling diminished second"
+  expect between("D♭4", "C♯4") == "reversed diminished second"
 }

@@ -16,7 +16,7 @@ text { fill: var(--ink); text-anchor: middle; }
 .tile[aria-pressed="true"] { cursor: grab; }
 @media (hover: hover) { .tile:hover .deep { stroke: white; } }
 
-.raised .face { scale: 1.24; filter: drop-shadow(0 0 5px var(--night)) drop-shadow(0 0 12px var(--night)) drop-shadow(0 0 20px var(--night)); }
+.raised .face { scale: 1.24; }
 .raised .deep { stroke-width: 9; }
 
 @media (prefers-reduced-motion: no-preference) {
