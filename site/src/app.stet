@@ -5,6 +5,7 @@ import ./chord_bar { ChordBar }
 import ./field { Field }
 import ./keys
 import ./readout { Readout }
+import ./settings { Settings }
 import ./speaker { Speaker }
 import ./synth { Synth }
 import ./tuner { Tuner }
@@ -32,6 +33,7 @@ view Page() {
       <div class="console">
         <Field/>
         <ChordBar/>
+        <Settings/>
       </div>
       <aside class="panel" aria-label="What's sounding">
         <Wheel/>

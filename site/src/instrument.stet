@@ -83,3 +83,7 @@ pub fn nudge(move: Move) {
     toasts.show("That would take the chord off the keyboard.", duration: 2s)
   }
 }
+
+pub fn set_timbre(chosen: Timbre) { @timbre = chosen }
+
+pub fn set_volume(percent: Int) { @volume_percent = percent }

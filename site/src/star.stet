@@ -3,7 +3,10 @@
 import ./geometry
 import ./instrument
 import ./names
+import ./purity
+import ./settings
 import ./tile { Tile }
+import ./typing
 
 const corners = geometry.listed(geometry.star)
 
@@ -16,6 +19,11 @@ pub view Star(tile: Tile, ...g) {
   live step = tile.step_in_octave(instrument.tuning)
   live interval = instrument.purity_of(tile)
   live is_kin = instrument.notes.any(note => note.step_in_octave(instrument.tuning) == @step)
+  live detail = match settings.label {
+    :step => "{@step}"
+    :miss => purity.signed(@interval.miss, 0)
+    :key => typing.label_for(tile) else ""
+  }
 
   center = geometry.center(tile)
   fifths = tile.place.fifths()
@@ -38,7 +46,7 @@ pub view Star(tile: Tile, ...g) {
         {names.letter(fifths)}
         <tspan class="accidentals">{names.accidentals(fifths)}</tspan>
       </text>
-      <text class="detail" y="19">"{@step}"</text>
+      <text class="detail" y="19">{@detail}</text>
     </g>
   </g>
 }

@@ -1,0 +1,51 @@
+// The choices of label, sound and volume.
+import ./instrument
+import ./voices { Timbre }
+
+// What's written under each tile's name.
+pub table Label | title: Str {
+  step          | "Step"
+  miss          | "Cents off pure"
+  key           | "Computer key"
+}
+
+pub var label = Label.step
+
+pub view Settings() {
+  <section class="settings" aria-label="Settings">
+    <div class="setting" role="group" aria-label="Label">
+      "Label"
+      <div class="segmented">
+        for choice in Label.all {
+          <button class="small" aria-pressed={@label == choice} on.click={@label = choice}>
+            {choice.title}
+          </button>
+        }
+      </div>
+    </div>
+    <div class="setting" role="group" aria-label="Sound">
+      "Sound"
+      <div class="segmented">
+        for choice in Timbre.all {
+          <button
+            class="small"
+            aria-pressed={instrument.timbre == choice}
+            on.click={instrument.set_timbre(choice)}
+          >
+            {choice.title}
+          </button>
+        }
+      </div>
+    </div>
+    <label class="setting">
+      "Volume"
+      <input
+        type="range"
+        min="0"
+        max="100"
+        value={instrument.volume_percent}
+        on.input={instrument.set_volume(value)}
+      />
+    </label>
+  </section>
+}

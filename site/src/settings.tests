@@ -1,0 +1,33 @@
+import test_tabs { open_tab }
+import ./helpers { FakeSpeaker, heard, part }
+import ./speaker { Speaker }
+
+with test_tabs, Speaker = FakeSpeaker {}
+
+test "the tiles can be labeled with how far they are from pure" {
+  tab = open_tab("/")
+  tab.click("Cents off pure")
+  expect ["C4", "E4", "E♭4", "G3"].flat_map(name => tab.texts(part(name, "detail")))
+    == ["0", "+14", "−16", "−2"]
+  tab.click("19 notes")
+  expect ["C4", "E4", "E♭4", "G3"].flat_map(name => tab.texts(part(name, "detail")))
+    == ["0", "−7", "0", "−7"]
+}
+
+test "the key that a tile is labeled with plays it" {
+  tab = open_tab("/")
+  tab.click("Computer key")
+  expect tab.texts(part("A4", "detail")) == ["H"]
+  tab.key_down("h")
+  expect heard() == "440.0"
+}
+
+test "the sound and the volume change under a held chord" {
+  tab = open_tab("/")
+  tab.click("Major")
+  tab.click("Reed")
+  expect Speaker.play.calls.last()?.args.timbre == :reed
+  tab.type("Volume", "25")
+  expect Speaker.play.calls.last()?.args.volume == 0.25
+  expect heard() == "261.6 329.6 392.0"
+}
