@@ -25,6 +25,8 @@ html, body { background: var(--night); }
   color: var(--ivory);
 }
 
+.masthead { display: flex; flex-wrap: wrap; align-items: center; justify-content: space-between; gap: 0.6rem 1.5rem; margin-bottom: 0.75rem; }
+.masthead p { margin: 0; color: var(--dim); }
 .masthead h1 { font-size: 1.7rem; font-weight: 600; letter-spacing: 0; }
 .masthead h1 em { color: var(--gold); font-weight: 400; }
 

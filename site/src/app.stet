@@ -2,6 +2,7 @@ import widgets/toasts
 import widgets/tooltips
 import ./wheel { Wheel }
 import ./chord_bar { ChordBar }
+import ./demos { Demos }
 import ./field { Field }
 import ./keys
 import ./readout { Readout }
@@ -26,7 +27,11 @@ view Page() {
     on.keyup={keys.key_up(event)}
   >
     <header class="masthead">
-      <h1>"Nineteen Notes " <em>"and More"</em></h1>
+      <hgroup>
+        <h1>"Nineteen Notes " <em>"and More"</em></h1>
+        <p>"Divide the octave anew, and every chord keeps its shape."</p>
+      </hgroup>
+      <Demos/>
     </header>
     <Tuner/>
     <div class="stage">

@@ -74,6 +74,9 @@ pub fn hold(chord: Chord) { @hands.hold(chord) }
 
 pub fn silence() { @hands.silence() }
 
+// Silences the keyboard, and turns Hold off too.
+pub fn let_go() { @hands = Hands() }
+
 pub fn can_move(move: Move) -> Bool {
   not @hands.held.tiles.is_empty() and @hands.held.moved(move.by) is not none
 }

@@ -27,6 +27,11 @@ pub fn octave_number(tile: Tile) -> Int { 4 + tile.place.letters().floor_div(7) 
 // Such as "F♯4".
 pub fn of_tile(tile: Tile) -> Text { "{of_note(tile)}{octave_number(tile)}" }
 
+// This is for names that are written in the source, so a wrong one is a bug.
+pub fn tile_called(name: Str) -> Tile {
+  tile.all.first_where(it => of_tile(it) == name) else panic("no tile is called {name}")
+}
+
 // Such as "minor third". A wider interval is named as if its octaves were left out.
 pub fn of_interval(span: Interval) -> Text {
   // In some tunings C♯ is above D♭, so an interval that sounds upward can be written downward.

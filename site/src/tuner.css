@@ -19,6 +19,7 @@
 
 .remark { grid-column: 1 / -1; min-height: 1.5em; }
 .refused { color: var(--alarm); }
+.remark em { color: var(--gold); font-style: normal; font-weight: 600; }
 
 .slider { position: relative; padding: 0.2rem 0 1.15rem; border-radius: 6px; }
 .slider:has(:focus-visible) { outline: 2px solid var(--gold); outline-offset: 3px; }

@@ -1,5 +1,6 @@
 // The controls that divide the octave.
 import icons { Icon }
+import ./demos
 import ./instrument
 import ./lore
 import ./tuning { Notes, Tuning, fewest_notes, most_notes }
@@ -49,6 +50,8 @@ view Remark() {
   <p class="remark" class.refused={instrument.refusal is not none} role="status">
     if instrument.refusal is some(flaw) {
       "Refused. {flaw.reason(instrument.asked)} Staying with {instrument.tuning.notes}."
+    } else if demos.scene is some(scene) {
+      <em>{scene.caption}</em>
     } else {
       "{lore.describe(instrument.tuning)} "
       {lore.reach(instrument.tuning, instrument.glazing.steps.size)}
