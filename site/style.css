@@ -30,7 +30,7 @@ html, body { background: var(--night); }
 .masthead h1 { font-size: 1.7rem; font-weight: 600; letter-spacing: 0; }
 .masthead h1 em { color: var(--gold); font-weight: 400; }
 
-.page { --ring: var(--gold); --muted: #222a55; --secondary: #222a55; --muted-foreground: var(--dim); }
+.page { --ring: var(--gold); --muted: #222a55; --secondary: #222a55; --muted-foreground: var(--dim); --background: var(--panel); --card: var(--panel); --border: var(--line); }
 .page .segmented button { color: var(--ivory); }
 .page .segmented button:disabled { color: var(--dim); }
 .page .segmented button[aria-pressed="true"],
@@ -40,6 +40,9 @@ html, body { background: var(--night); }
 .console { display: grid; align-content: start; gap: 0.6rem; }
 .panel { padding: 0.4rem 0.9rem 0.8rem; border: 1px solid var(--line); border-radius: 14px; background: var(--panel); }
 
+.notes { display: grid; grid-template-columns: minmax(0, 2fr) minmax(0, 3fr); gap: 2rem 3rem; margin-top: 2rem; }
+.page h2 { font-family: var(--font-heading); font-size: 1.35rem; letter-spacing: 0; }
+
 @media (max-width: 64rem) {
-  .stage { grid-template-columns: minmax(0, 1fr); }
+  .stage, .notes { grid-template-columns: minmax(0, 1fr); }
 }

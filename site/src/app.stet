@@ -2,8 +2,10 @@ import widgets/toasts
 import widgets/tooltips
 import ./wheel { Wheel }
 import ./chord_bar { ChordBar }
+import ./comparison { Comparison }
 import ./demos { Demos }
 import ./field { Field }
+import ./guide { Guide }
 import ./keys
 import ./readout { Readout }
 import ./settings { Settings }
@@ -44,6 +46,10 @@ view Page() {
         <Wheel/>
         <Readout/>
       </aside>
+    </div>
+    <div class="notes">
+      <Guide/>
+      <Comparison/>
     </div>
     <toasts.ToastList/>
     <tooltips.Tooltips/>

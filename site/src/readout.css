@@ -1,5 +1,5 @@
 .readout { font-size: 0.85rem; }
-h2 { color: var(--gold); font-size: 1.25rem; }
+h2 { margin-top: 0.5rem; color: var(--gold); }
 p { margin-top: 0.45rem; color: var(--dim); line-height: 1.4; }
 b { color: var(--ivory); font-weight: 600; }
 

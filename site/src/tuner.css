@@ -32,7 +32,8 @@
 .chart { position: relative; display: flex; height: 2.7rem; }
 .band { position: absolute; inset-inline: 0; border-radius: 3px; background: #222a55; }
 .pure { position: absolute; inset-inline: 0; border-top: 1px solid #6e6550; }
-.pure span { position: absolute; right: 0.2rem; bottom: 0.55rem; color: var(--dim); font-size: 0.68rem; }
+.pure span { position: absolute; right: 0.2rem; bottom: 0.75rem; color: var(--dim); font-size: 0.68rem; }
+.pure span::before { content: "— "; color: var(--gold); }
 
 .column { position: relative; flex: 1; }
 .column i { position: absolute; left: 50%; width: 5px; height: 5px; translate: -50% 50%; border-radius: 50%; background: var(--ivory); }

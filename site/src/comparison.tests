@@ -1,0 +1,27 @@
+import test_tabs { css, in_row, open_tab }
+import ./helpers { FakeSpeaker, heard, lit }
+import ./speaker { Speaker }
+
+with test_tabs, Speaker = FakeSpeaker {}
+
+test "the table starts with the piano, and sorts by the size of a miss" {
+  tab = open_tab("/")
+  expect tab.texts(css("tbody tr:has(.entry)"))[0] == "12 G −2.0 E +13.7 E♭ −15.6 B♭ +31.2"
+  tab.click("Fifth 3:2")
+  expect tab.texts(css("tbody strong"))[..3] == ["53", "65", "41"]
+}
+
+test "an entry plays its interval in its tuning, until it's pressed again" {
+  tab = open_tab("/")
+  tab.click(in_row("22", "D♯ −4.5"))
+  expect lit(tab) == "C D♯" and heard() == "261.6 326.2"
+  tab.click(in_row("22", "D♯ −4.5"))
+  expect heard() == ""
+}
+
+test "the keys that the guide names make a major chord" {
+  tab = open_tab("/")
+  expect tab.has_text(css(".guide"), "W, R and G make a major chord")
+  for key in ["w", "r", "g"] { tab.key_down(key) }
+  expect tab.attribute("Major", "aria-pressed") == "true"
+}
