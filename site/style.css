@@ -46,3 +46,9 @@ html, body { background: var(--night); }
 @media (max-width: 64rem) {
   .stage, .notes { grid-template-columns: minmax(0, 1fr); }
 }
+
+@media (max-width: 40rem) {
+  .page { padding-inline: 0.75rem; }
+  .masthead h1 { font-size: 1.45rem; }
+  .masthead p { font-size: 0.85rem; }
+}

@@ -1,5 +1,6 @@
 .comparison { min-width: 0; }
-.comparison :global(table) { min-width: 36rem; }
+.comparison :global(tr) { --row-background: var(--panel); }
+.comparison :global(thead th) { background: var(--panel); }
 p { margin: 0.4rem 0 0.8rem; color: var(--dim); }
 
 .entry { justify-content: space-between; width: 6.2rem; color: var(--dim); font-variant-numeric: tabular-nums; }

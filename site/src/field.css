@@ -17,3 +17,15 @@
 }
 
 .constellation polyline { fill: none; stroke: white; stroke-width: 5; }
+
+.pan { display: none; }
+
+@media (max-width: 40rem) {
+  .window { margin-inline: -0.75rem; overflow-x: clip; }
+
+  /* Half of the keyboard is out of sight, so it can slide by half of its own width. */
+  .field svg { width: 200%; max-width: none; translate: calc(var(--pan) * -0.5%); }
+
+  .pan { display: flex; align-items: center; gap: 0.6rem; color: var(--dim); font-size: 0.8rem; }
+  .pan input { flex: 1; accent-color: var(--gold); }
+}

@@ -20,8 +20,22 @@ fn press(event: PointerEvent) {
   if tile_under(event) is some(pressed) { instrument.press(:pointer(event.id), pressed) }
 }
 
+// A phone shows part of the keyboard, and has a slider to choose which.
 pub view Field() {
-  <div class="field">
+  var pan_percent = 62
+
+  <div class="field" style.--pan="{@pan_percent}">
+    <Tiles/>
+    <label class="pan">
+      "Low"
+      <input type="range" aria-label="Slide along the keyboard" min="0" max="100" value={edit @pan_percent}/>
+      "High"
+    </label>
+  </div>
+}
+
+view Tiles() {
+  <div class="window">
     <svg
       id="field"
       viewBox="0 0 {geometry.width} {geometry.height}"

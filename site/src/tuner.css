@@ -45,11 +45,25 @@
 .asked.flawed { --mark: var(--alarm); }
 .asked b { padding: 0 0.45rem; border-radius: 1rem; background: var(--mark); color: var(--ink); font-weight: 700; }
 
-@media (max-width: 56rem) {
-  .tuner { grid-template-columns: 1fr; justify-items: stretch; gap: 0.5rem; }
-  .count { justify-content: center; }
+@media (max-width: 60rem) {
+  .tuner { grid-template-columns: auto minmax(0, 1fr); gap: 0.4rem 0.75rem; }
+  .slider { grid-column: 1 / -1; }
   .landmarks { display: flex; width: 100%; }
   .landmarks button { flex: 1; min-width: 0; }
+
+  /* There's room for the longest remark, so that retuning never shifts the tiles under a finger. */
+  .remark { min-height: 3em; }
+}
+
+@media (max-width: 40rem) {
+  .tuner { padding: 0.5rem 0.7rem; }
+  .landmarks { grid-area: 2 / 1 / 3 / -1; }
+  .slider { grid-area: 1 / 2; }
+  .count { gap: 0; }
+  .count strong { font-size: 2.1rem; }
+  .count span { width: 3.4rem; font-size: 0.65rem; line-height: 1.1; text-align: center; }
   .column i { width: 3px; height: 3px; }
   .current i { width: 8px; height: 8px; }
+  .column:not(.asked) b, .pure span { display: none; }
+  .remark { min-height: 4.05em; font-size: 0.8rem; line-height: 1.35; }
 }
