@@ -1,18 +1,19 @@
 // The controls for holding, choosing and moving a chord.
 import icons { Icon }
+import ./stop { Stop }
 import ./instrument
 import ./moves { Move }
 import ./shapes { Shape }
 
 pub view ChordBar() {
   <section class="chord-bar" aria-label="Chords">
-    <button
+    <Stop
       class="hold"
       aria-pressed={instrument.hands.is_holding}
-      on.click={instrument.toggle_hold()}
+      on.press={instrument.toggle_hold()}
     >
       "Hold"
-    </button>
+    </Stop>
     <div class="segmented" role="group" aria-label="Ready-made chords">
       for shape in Shape.all { <ShapeButton shape={shape}/> }
     </div>

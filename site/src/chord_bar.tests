@@ -1,5 +1,5 @@
 import test_tabs { open_tab }
-import ./helpers { FakeSpeaker, click_tile, heard, lit, point_at_tile }
+import ./helpers { FakeSpeaker, click_tile, heard, lit, point_at_tile, touch_tile }
 import ./speaker { Speaker }
 
 with test_tabs, Speaker = FakeSpeaker {}
@@ -51,4 +51,23 @@ test "dragging a held tile carries the whole chord" {
   point_at_tile(tab, "C♯4")
   tab.pointer_up()
   expect lit(tab) == "A C♯ E" and heard() == "220.0 277.2 329.6"
+}
+
+test "a spare finger on Hold catches the chord under the others" {
+  tab = open_tab("/")
+  touch_tile(tab, "C4", 1)
+  tab.finger_down("Hold", 10.0, 10.0, finger: 2)
+  tab.finger_up(finger: 2)
+  tab.finger_up(finger: 1)
+  expect lit(tab) == "C"
+}
+
+test "a tap that does bring a click counts once" {
+  tab = open_tab("/")
+  tab.key_down("w")
+  tab.tap("Hold")
+  tab.key_up("w")
+  expect lit(tab) == "C"
+  tab.tap("Hold")
+  expect lit(tab) == ""
 }

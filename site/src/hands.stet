@@ -24,6 +24,8 @@ pub fn Hands.sounding(self) -> Chord {
   if @is_holding { @held } else { Chord.of(@touches.map(touch => touch.tile)) }
 }
 
+pub fn Hands.is_touching(self) -> Bool { not @touches.is_empty() }
+
 pub fn Hands.press(edit self, finger: Finger, tile: Tile) {
   gesture: Gesture = if @held.tiles.has(tile) { :grip } else { :press }
   @cancel(finger)

@@ -13,9 +13,9 @@
 .count p { display: grid; justify-items: center; }
 .count strong { color: var(--gold); font: 600 2.6rem/0.95 var(--font-heading); font-variant-numeric: lining-nums tabular-nums; }
 .count span { color: var(--dim); font-size: 0.75rem; }
-.count button { border-radius: 50%; }
+.count :global(button) { border-radius: 50%; }
 
-.landmarks button { min-width: 2.6rem; min-height: 2.4rem; padding: 0; font-size: 1.05rem; }
+.landmarks :global(button) { min-width: 2.6rem; min-height: 2.4rem; padding: 0; font-size: 1.05rem; }
 
 .remark { grid-column: 1 / -1; min-height: 1.5em; }
 .refused { color: var(--alarm); }
@@ -49,7 +49,7 @@
   .tuner { grid-template-columns: auto minmax(0, 1fr); gap: 0.4rem 0.75rem; }
   .slider { grid-column: 1 / -1; }
   .landmarks { display: flex; width: 100%; }
-  .landmarks button { flex: 1; min-width: 0; }
+  .landmarks :global(button) { flex: 1; min-width: 0; }
 
   /* There's room for the longest remark, so that retuning never shifts the tiles under a finger. */
   .remark { min-height: 3em; }

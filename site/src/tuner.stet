@@ -3,6 +3,7 @@ import icons { Icon }
 import ./demos
 import ./instrument
 import ./lore
+import ./stop { Stop }
 import ./tuning { Notes, Tuning, fewest_notes, most_notes }
 
 // The chart of fifths runs between these sizes, in cents.
@@ -12,33 +13,33 @@ const widest_shown = 728.0
 pub view Tuner() {
   <section class="tuner" aria-label="Tuning">
     <div class="count">
-      <button
+      <Stop
         class="icon"
         aria-label="Fewer notes"
         disabled={instrument.tuning.previous() is none}
-        on.click={instrument.tune_down()}
+        on.press={instrument.tune_down()}
       >
         <Icon name={icons.minus}/>
-      </button>
+      </Stop>
       <p><strong>"{instrument.tuning.notes}"</strong> <span>"notes an octave"</span></p>
-      <button
+      <Stop
         class="icon"
         aria-label="More notes"
         disabled={instrument.tuning.next() is none}
-        on.click={instrument.tune_up()}
+        on.press={instrument.tune_up()}
       >
         <Icon name={icons.plus}/>
-      </button>
+      </Stop>
     </div>
     <div class="segmented landmarks" role="group" aria-label="Well-known tunings">
       for notes in lore.landmarks {
-        <button
+        <Stop
           aria-label="{notes} notes"
           aria-pressed={instrument.tuning.notes == notes}
-          on.click={instrument.tune(notes)}
+          on.press={instrument.tune(notes)}
         >
           "{notes}"
-        </button>
+        </Stop>
       }
     </div>
     <Slider/>

@@ -57,3 +57,12 @@ test "the chart draws a fifth at its size, and marks the refused tunings" {
   // 700 cents is 22 of the 50 that the chart spans.
   expect tab.attribute(css(".column.current i"), "style") == "bottom: 44%;"
 }
+
+test "a spare finger can retune while others hold a chord" {
+  tab = open_tab("/")
+  touch_tile(tab, "C4", 1)
+  touch_tile(tab, "E4", 2)
+  tab.finger_down("31 notes", 10.0, 10.0, finger: 3)
+  tab.finger_up(finger: 3)
+  expect heard() == "261.6 327.2"
+}
