@@ -26,7 +26,8 @@ test "no remark is so long that it shifts the tiles" with test_tabs {
   }
 }
 
-test "with the real synthesizer, neither a short piece nor random use makes the page panic" with test_tabs {
+test "with the real synthesizer, neither a short piece nor random use makes the page panic"
+    with test_tabs {
   set_time_limit(180s)
   tab = open_tab("/")
   for button in ["Barbershop", "31 notes", "Flute", "Up a whole step", "Silence"] {

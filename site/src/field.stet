@@ -28,7 +28,13 @@ pub view Field() {
     <Tiles/>
     <label class="pan">
       "Low"
-      <input type="range" aria-label="Slide along the keyboard" min="0" max="100" value={edit @pan_percent}/>
+      <input
+        type="range"
+        aria-label="Slide along the keyboard"
+        min="0"
+        max="100"
+        value={edit @pan_percent}
+      />
       "High"
     </label>
   </div>

@@ -22,8 +22,10 @@ fn mix(index: Int) -> Glaze {
   }
 }
 
-// The step within the octave of the name that's so many fifths from C.
-pub fn step_of_name(fifths: Int, tuning: Tuning) -> Int {
+// A name, by its place in the chain of fifths.
+type Fifths = Int where flattest <= it <= sharpest
+
+fn step_of_name(fifths: Fifths, tuning: Tuning) -> Int {
   (fifths * tuning.fifth).floor_mod(tuning.notes)
 }
 
@@ -66,16 +68,11 @@ fn Glazing.index_of(self, step: Int) -> Int {
   position * glaze_count / @steps.size
 }
 
-pub fn Glazing.of_name(self, fifths: Int) -> Glaze {
-  require flattest <= fifths <= sharpest
-
-  glazes[@index_of(step_of_name(fifths, @tuning))]
-}
-
 pub fn Glazing.of_tile(self, tile: Tile) -> Glaze {
   claim never panics
 
-  @of_name(tile.place.fifths())
+  proof lists_every_name(self, tile.place.fifths())
+  glazes[@index_of(step_of_name(tile.place.fifths(), @tuning))]
 }
 
 spec fn share_a_color(a: Glaze, b: Glaze) -> Bool {
@@ -90,6 +87,11 @@ pub proof fn color_means_step(glazing: Glazing, a: Tile, b: Tile) {
   name_gives_step(a, glazing.tuning)
   name_gives_step(b, glazing.tuning)
   glazes_differ()
+}
+
+proof fn lists_every_name(glazing: Glazing, fifths: Int) {
+  require flattest <= fifths <= sharpest
+  claim glazing.steps.has(step_of_name(fifths, glazing.tuning))
 }
 
 proof fn name_gives_step(tile: Tile, tuning: Tuning) {

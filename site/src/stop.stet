@@ -19,5 +19,7 @@ pub view Stop(on.press, children: view(), disabled: Bool = false, ...button) {
     on.press()
   }
 
-  <button disabled={disabled} on.pointerup={lift(event)} on.click={click(event)} ...>children()</button>
+  <button disabled={disabled} on.pointerup={lift(event)} on.click={click(event)} ...>
+    children()
+  </button>
 }

@@ -41,6 +41,10 @@ fn all_tiles() -> List<Tile> {
 
 // The tile that's so many whole steps and half steps from middle C, if the keyboard reaches it.
 pub fn at(wholes: Int, halves: Int) -> Tile? {
+  claim (result is not none)
+    == (flattest <= 2 * wholes - 5 * halves <= sharpest
+      and leftmost <= 5 * wholes + 2 * halves <= rightmost)
+
   place = Interval { wholes: try interval.Span.of(wholes), halves: try interval.Span.of(halves) }
   if is_on_keyboard(place) { Tile { place } } else { none }
 }
@@ -60,7 +64,11 @@ pub fn Tile.interval_to(self, other: Tile) -> Interval {
 pub fn Tile.steps(self, tuning: Tuning) -> Int { @place.steps(tuning) }
 
 // Its step within the octave, where every C is 0.
-pub fn Tile.step_in_octave(self, tuning: Tuning) -> Int { @steps(tuning).floor_mod(tuning.notes) }
+pub fn Tile.step_in_octave(self, tuning: Tuning) -> Int {
+  claim 0 <= result < tuning.notes and (@steps(tuning) - result) % tuning.notes == 0
+
+  @steps(tuning).floor_mod(tuning.notes)
+}
 
 // Middle C has the same pitch in every tuning.
 pub fn Tile.hertz(self, tuning: Tuning) -> F64 {
