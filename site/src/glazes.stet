@@ -47,7 +47,6 @@ pub fn Glazing.new(tuning: Tuning) -> Glazing {
   }
 
   for fifths in flattest..0 {
-    invariant steps.size <= sharpest + 1 + fifths - flattest
     invariant every done in flattest..=sharpest {
       fifths <= done < 0 or steps.has(step_of_name(done, tuning))
     }
@@ -79,11 +78,13 @@ spec fn share_a_color(a: Glaze, b: Glaze) -> Bool {
   a.bright == b.bright or a.deep == b.deep or a.bright == b.deep or a.deep == b.bright
 }
 
+// Two tiles have the same colors if they're the same step of the octave, and otherwise share none.
 pub proof fn color_means_step(glazing: Glazing, a: Tile, b: Tile) {
   spec is_same_step = a.step_in_octave(glazing.tuning) == b.step_in_octave(glazing.tuning)
   claim if is_same_step { glazing.of_tile(a) == glazing.of_tile(b) }
   claim if not is_same_step { not share_a_color(glazing.of_tile(a), glazing.of_tile(b)) }
 
+  // A glaze is looked up by the tile's name, which comes to the same as by its step.
   name_gives_step(a, glazing.tuning)
   name_gives_step(b, glazing.tuning)
   glazes_differ()
