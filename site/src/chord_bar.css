@@ -1,4 +1,10 @@
-.chord-bar { display: flex; flex-wrap: wrap; align-items: center; justify-content: center; gap: 0.5rem 1rem; }
+.chord-bar {
+  display: flex;
+  flex-wrap: wrap;
+  align-items: center;
+  justify-content: center;
+  gap: 0.5rem 1rem;
+}
 
 .hold::before { content: ""; width: 0.6rem; height: 0.6rem; border: 1px solid; border-radius: 50%; }
 .hold[aria-pressed="true"]::before { background: currentColor; }

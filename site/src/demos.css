@@ -1,5 +1,14 @@
 .demos { display: flex; flex-wrap: wrap; gap: 0.4rem; }
-button { min-height: 2.1rem; padding-inline: 0.8rem; border: 1px solid #7c6a45; border-radius: 2rem; background: none; color: var(--gold); }
+
+button {
+  min-height: 2.1rem;
+  padding-inline: 0.8rem;
+  border: 1px solid #7c6a45;
+  border-radius: 2rem;
+  background: none;
+  color: var(--gold);
+}
+
 button:hover { background: var(--panel); }
 button :global(svg) { width: 0.75rem; height: 0.75rem; fill: currentColor; }
 

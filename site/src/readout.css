@@ -17,7 +17,15 @@ li {
   line-height: 1.35;
 }
 
-.swatch { grid-row: span 2; padding: 0.35rem 0; border-radius: 7px; color: var(--ink); font-weight: 700; text-align: center; }
+.swatch {
+  grid-row: span 2;
+  padding: 0.35rem 0;
+  border-radius: 7px;
+  color: var(--ink);
+  font-weight: 700;
+  text-align: center;
+}
+
 li:first-child > * { grid-row: 1; }
 .steps { text-align: right; white-space: nowrap; font-variant-numeric: tabular-nums; }
 .miss { color: var(--dim); font-size: 0.8rem; }
@@ -31,4 +39,13 @@ li:first-child > * { grid-row: 1; }
     linear-gradient(#4a5388 0 0) center / 100% 2px no-repeat;
 }
 
-.meter i { position: absolute; top: 50%; width: 8px; height: 8px; translate: -50% -50%; border-radius: 50%; background: white; transition: left 0.4s; }
+.meter i {
+  position: absolute;
+  top: 50%;
+  width: 8px;
+  height: 8px;
+  translate: -50% -50%;
+  border-radius: 50%;
+  background: white;
+  transition: left 0.4s;
+}

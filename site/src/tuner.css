@@ -11,11 +11,22 @@
 
 .count { display: flex; align-items: center; gap: 0.5rem; }
 .count p { display: grid; justify-items: center; }
-.count strong { color: var(--gold); font: 600 2.6rem/0.95 var(--font-heading); font-variant-numeric: lining-nums tabular-nums; }
+
+.count strong {
+  color: var(--gold);
+  font: 600 2.6rem/0.95 var(--font-heading);
+  font-variant-numeric: lining-nums tabular-nums;
+}
+
 .count span { color: var(--dim); font-size: 0.75rem; }
 .count :global(button) { border-radius: 50%; }
 
-.landmarks :global(button) { min-width: 2.6rem; min-height: 2.4rem; padding: 0; font-size: 1.05rem; }
+.landmarks :global(button) {
+  min-width: 2.6rem;
+  min-height: 2.4rem;
+  padding: 0;
+  font-size: 1.05rem;
+}
 
 .remark { grid-column: 1 / -1; min-height: 1.5em; }
 .refused { color: var(--alarm); }
@@ -25,25 +36,73 @@
 .slider:has(:focus-visible) { outline: 2px solid var(--gold); outline-offset: 3px; }
 
 /* The real slider lies unseen over the chart. Its thumb is one of the 68 columns wide. */
-.slider input { position: absolute; inset: 0; width: 100%; height: 100%; margin: 0; opacity: 0; cursor: ew-resize; appearance: none; }
+.slider input {
+  position: absolute;
+  inset: 0;
+  width: 100%;
+  height: 100%;
+  margin: 0;
+  opacity: 0;
+  cursor: ew-resize;
+  appearance: none;
+}
+
 .slider input::-webkit-slider-thumb { width: 10px; height: 4rem; appearance: none; }
 .slider input::-moz-range-thumb { width: 10px; height: 4rem; }
 
 .chart { position: relative; display: flex; height: 2.7rem; }
 .band { position: absolute; inset-inline: 0; border-radius: 3px; background: #222a55; }
 .pure { position: absolute; inset-inline: 0; border-top: 1px solid #6e6550; }
-.pure span { position: absolute; right: 0.2rem; bottom: 0.75rem; color: var(--dim); font-size: 0.68rem; }
+
+.pure span {
+  position: absolute;
+  right: 0.2rem;
+  bottom: 0.75rem;
+  color: var(--dim);
+  font-size: 0.68rem;
+}
+
 .pure span::before { content: "— "; color: var(--gold); }
 
 .column { position: relative; flex: 1; }
-.column i { position: absolute; left: 50%; width: 5px; height: 5px; translate: -50% 50%; border-radius: 50%; background: var(--ivory); }
-.column b { position: absolute; top: calc(100% + 3px); left: 50%; translate: -50%; color: var(--dim); font-size: 0.7rem; font-weight: 400; }
+
+.column i {
+  position: absolute;
+  left: 50%;
+  width: 5px;
+  height: 5px;
+  translate: -50% 50%;
+  border-radius: 50%;
+  background: var(--ivory);
+}
+
+.column b {
+  position: absolute;
+  top: calc(100% + 3px);
+  left: 50%;
+  translate: -50%;
+  color: var(--dim);
+  font-size: 0.7rem;
+  font-weight: 400;
+}
+
 .flawed i { border: 1px solid var(--alarm); background: none; }
 .current i { width: 10px; height: 10px; background: var(--gold); }
 
-.asked { --mark: var(--gold); background: linear-gradient(var(--mark) 0 0) center / 2px 110% no-repeat; }
+.asked {
+  --mark: var(--gold);
+  background: linear-gradient(var(--mark) 0 0) center / 2px 110% no-repeat;
+}
+
 .asked.flawed { --mark: var(--alarm); }
-.asked b { padding: 0 0.45rem; border-radius: 1rem; background: var(--mark); color: var(--ink); font-weight: 700; }
+
+.asked b {
+  padding: 0 0.45rem;
+  border-radius: 1rem;
+  background: var(--mark);
+  color: var(--ink);
+  font-weight: 700;
+}
 
 @media (max-width: 60rem) {
   .tuner { grid-template-columns: auto minmax(0, 1fr); gap: 0.4rem 0.75rem; }

@@ -2,7 +2,7 @@
 text { text-anchor: middle; }
 
 @media (prefers-reduced-motion: no-preference) {
-  g, line { transition: rotate 0.6s; }
+  .bead, .bead g, .needle { transition: rotate 0.6s; }
 }
 
 .lane { fill: none; stroke: var(--line); }
