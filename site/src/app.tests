@@ -1,5 +1,7 @@
-import test_tabs { css, open_tab }
-import ./helpers { FakeSpeaker, heard }
+import test_tabs { BrowserTab, css, open_tab }
+import ./glazes { Glazing }
+import ./tuning { Tuning }
+import ./helpers { FakeSpeaker, heard, named, part }
 import ./speaker { Speaker }
 
 test "the page fits a phone, where a slider reaches the rest of the keyboard"
@@ -35,4 +37,20 @@ test "with the real synthesizer, neither a short piece nor random use makes the 
   }
 
   tab.run_random_steps(60)
+}
+
+// Whether an element is painted in the bright glaze that the proved rule gives this tile in 19.
+fn has_glaze(tab: BrowserTab, target: Str, name: Str) -> Bool {
+  color = Glazing(Tuning(19)).of_tile(named(name)).bright
+  style = tab.attribute(target, "style") else return false
+  style.contains("rgb({color.red()}, {color.green()}, {color.blue()})")
+}
+
+test "a note has one color on its tile, on the wheel and in the list" with test_tabs {
+  tab = open_tab("/")
+  tab.click("19 notes")
+  tab.click("Minor")
+  expect has_glaze(tab, part("E♭4", "bright"), "E♭4")
+  expect has_glaze(tab, css("[data-name='E♭'] circle"), "E♭4")
+  expect has_glaze(tab, css(".swatch", text: "E♭4"), "E♭4")
 }

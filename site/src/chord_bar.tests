@@ -1,4 +1,4 @@
-import test_tabs { open_tab }
+import test_tabs { css, open_tab }
 import ./helpers { FakeSpeaker, click_tile, heard, lit, point_at_tile, touch_tile }
 import ./speaker { Speaker }
 
@@ -70,4 +70,13 @@ test "a tap that does bring a click counts once" {
   expect lit(tab) == "C"
   tab.tap("Hold")
   expect lit(tab) == ""
+}
+
+test "neither an interrupted touch nor a right click drops a held note" {
+  tab = open_tab("/")
+  tab.click("Major")
+  touch_tile(tab, "E4", 1)
+  tab.cancel_touch()
+  tab.right_click(css(".tile[aria-label='G4']"))
+  expect lit(tab) == "C E G"
 }

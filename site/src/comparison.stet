@@ -22,9 +22,8 @@ const rows: List<Row> = tuning.playable.map(it => Row {
 })
 
 pub view Comparison() {
-  live columns = [data_table.column("notes", "Notes", width: 88)] + Goal.all.map(
-    goal => data_table.column(goal.name, "{goal.title} {goal.ratio.label()}")
-  )
+  live columns = [data_table.column("notes", "Notes", width: 88)]
+    + Goal.all.map(goal => data_table.column(goal.name, "{goal.title} {goal.ratio.label()}"))
   live table =
     data_table.table(rows, row => "{row.notes}", @columns, default_sort: "notes", is_paged: false)
 

@@ -25,3 +25,15 @@ test "the keys that the guide names make a major chord" {
   for key in ["w", "r", "g"] { tab.key_down(key) }
   expect tab.attribute("Major", "aria-pressed") == "true"
 }
+
+test "each column sorts by its own interval" {
+  tab = open_tab("/")
+
+  // 38 and 57 have the same tiles as 19, and 52 the same as 26.
+  tab.click("Minor third 6:5")
+  expect tab.texts(css("tbody strong"))[..3].sorted() == ["19", "38", "57"]
+  tab.click("Seventh 7:4")
+  expect tab.texts(css("tbody strong"))[..2].sorted() == ["26", "52"]
+  tab.click("Major third 5:4")
+  expect tab.texts(css("tbody strong"))[..2].sorted() == ["31", "62"]
+}

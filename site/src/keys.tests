@@ -74,3 +74,10 @@ test "a key that's down when the tab is left doesn't go on sounding" {
   tab.hide()
   expect heard() == ""
 }
+
+test "Command lifts the keys that are down, since a Mac wouldn't report them" {
+  tab = open_tab("/")
+  tab.key_down("h")
+  tab.press("meta+c")
+  expect heard() == ""
+}
