@@ -24,7 +24,7 @@ These are proved, for every number of notes from 5 to 72 and every tile:
 
 | Rule | Where, in site/src |
 |-|-|
-| Moving a held chord, by arrow or by drag, keeps every pair of its notes the same number of steps apart, in every tuning. A move is refused whole, and only if a note would leave the keyboard. | chord.stet, hands.stet |
+| Moving a held chord, by arrow or by drag, keeps every pair of its notes the same number of steps apart, in every tuning. An arrow moves every note by the same interval, unless one would leave the keyboard, and then none moves. | chord.stet, hands.stet |
 | Two tiles are given the same colors if they're the same step within the octave, and otherwise have no color in common. | glazes.stet |
 | Each tuning's fifth is the nearest that it has to 3:2. This is proved in whole numbers, with no rounding. | tuning.stet |
 | A tuning is refused exactly when that fifth isn't strictly between 4/7 and 3/5 of the octave. In the others, whole steps, half steps and sharps all raise the pitch, and an octave is an octave. | tuning.stet, tile.stet |
@@ -32,6 +32,7 @@ These are proved, for every number of notes from 5 to 72 and every tile:
 These are only tested:
 
 - That the page draws those colors and steps, and that clicks, fingers and keys reach the right tile.
+- That a dragged chord follows the pointer, and stays put while two fingers are down.
 - Which reason a refusal gives, and that the tuning then stays as it was.
 - Names, frequencies, distances from pure, the wheel, the table and the captions' figures.
 - That the colors differ enough to notice. With 31 or more on show, some are still close, so each
