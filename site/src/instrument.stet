@@ -1,24 +1,24 @@
 // The state of the instrument, and the things that a player can do to it.
 import widgets/toasts
 import ./chord { Chord }
+import ./dial { Dial }
 import ./moves { Move }
 import ./glazes { Glazing }
 import ./hands { Finger, Hands }
 import ./purity { Purity }
 import ./speaker { Speaker }
 import ./tile { Tile }
-import ./tuning { Notes, Tuning, flaw_of, twelve }
+import ./tuning { Notes }
 import ./voices { Timbre }
 
-pub var tuning = twelve
-
-// This differs from the tuning's number of notes only if it was refused.
-pub var asked: Notes = twelve.notes
+var dial = Dial()
 pub var hands = Hands()
 pub var timbre = Timbre.organ
 pub var volume_percent = 80
 
-pub live refusal = flaw_of(@asked)
+pub live tuning = @dial.tuning
+pub live asked = @dial.asked
+pub live refusal = @dial.refusal()
 pub live glazing = Glazing(@tuning)
 pub live sounding = @hands.sounding()
 pub live notes = @sounding.lowest_first(@tuning)
@@ -45,10 +45,7 @@ pub fn purity_of(note: Tile) -> Purity {
   purity.of_steps(@root.interval_to(note).steps(@tuning), @tuning)
 }
 
-pub fn tune(count: Notes) {
-  @asked = count
-  @tuning = Tuning(count) catch _ { return }
-}
+pub fn tune(count: Notes) { @dial.turn_to(count) }
 
 pub fn tune_up() {
   if @tuning.next() is some(finer) { tune(finer.notes) }

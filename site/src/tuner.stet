@@ -49,8 +49,8 @@ pub view Tuner() {
 
 view Remark() {
   <p class="remark" class.refused={instrument.refusal is not none} role="status">
-    if instrument.refusal is some(flaw) {
-      "Refused. {flaw.reason(instrument.asked)} Staying with {instrument.tuning.notes}."
+    if instrument.refusal is some(reason) {
+      "Refused. {reason} Staying with {instrument.tuning.notes}."
     } else if demos.scene is some(scene) {
       <em>{scene.caption}</em>
     } else {

@@ -66,3 +66,37 @@ test "a spare finger can retune while others hold a chord" {
   tab.finger_up(finger: 3)
   expect heard() == "261.6 327.2"
 }
+
+// These are worked out by hand, with each tuning's fifth in cents.
+const refused: List<(Text, List<(Int, Int)>)> = [
+  (
+    "wide that half steps run backward, and F would be lower than E",
+    [(6, 800), (8, 750), (13, 738), (18, 733)],
+  ),
+  (
+    "wide that half steps vanish, and E and F would be one note",
+    [(5, 720), (10, 720), (15, 720), (20, 720), (25, 720), (30, 720)],
+  ),
+  (
+    "narrow that sharps run backward, and C♯ would be lower than C",
+    [(9, 667), (11, 655), (16, 675), (23, 678)],
+  ),
+  (
+    "narrow that sharps vanish, and C and C♯ would be one note",
+    [(7, 686), (14, 686), (21, 686), (28, 686), (35, 686)],
+  ),
+]
+
+test "every refusal gives its own reason, and a held chord sounds on as it was" {
+  tab = open_tab("/")
+  tab.click("Major")
+  tab.click("31 notes")
+  for (harm, tunings) in refused {
+    for (notes, fifth) in tunings {
+      tab.type("Notes in the octave", "{notes}")
+      expect remark(tab)
+        == "Refused. With {notes} notes the closest fifth is {fifth} cents. That’s so {harm}. Staying with 31."
+      expect count(tab) == "31" and heard() == "261.6 327.2 391.3"
+    }
+  }
+}

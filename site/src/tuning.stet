@@ -54,7 +54,24 @@ pub fn Tuning.new(notes: Notes) -> Tuning {
   Tuning { notes, fifth: closest_fifth(notes), whole, half }
 }
 
+// The steps from middle C to the note that's so many closest fifths up and octaves down. Unlike a
+// tile's steps, this has a meaning in a tuning that's refused.
+spec fn pitch(notes: Notes, fifths: Int, octaves: Int) -> Int {
+  fifths * closest_fifth(notes) - octaves * notes
+}
+
+pub spec fn pitch_of_e(notes: Notes) -> Int { pitch(notes, 4, 2) }
+
+pub spec fn pitch_of_f(notes: Notes) -> Int { pitch(notes, -1, -1) }
+
+pub spec fn pitch_of_c_sharp(notes: Notes) -> Int { pitch(notes, 7, 4) }
+
 pub fn flaw_of(notes: Notes) -> Flaw? {
+  claim (result == :half_step_falls) == (pitch_of_f(notes) < pitch_of_e(notes))
+  claim (result == :half_step_vanishes) == (pitch_of_f(notes) == pitch_of_e(notes))
+  claim (result == :sharp_falls) == (pitch_of_c_sharp(notes) < 0)
+  claim (result == :sharp_vanishes) == (pitch_of_c_sharp(notes) == 0)
+
   _ = Tuning(notes) catch flaw { return flaw }
   none
 }
