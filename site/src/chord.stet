@@ -11,16 +11,26 @@ pub type Chord { pub readonly tiles: List<Tile> }
 pub fn Chord.new() -> Chord { Chord { tiles: [] } }
 
 pub fn Chord.of(tiles: [Tile]) -> Chord {
+  claim every tile: Tile { result.tiles.has(tile) == tiles.has(tile) }
+
   var chord = Chord()
   for tile in tiles { chord.add(tile) }
   chord
 }
 
 pub fn Chord.add(edit self, tile: Tile) {
+  claim every other: Tile {
+    @tiles.has(other) == (other == tile or (old @tiles).has(other))
+  }
+
   if not @tiles.has(tile) { @tiles.push(tile) }
 }
 
 pub fn Chord.remove(edit self, tile: Tile) {
+  claim every other: Tile {
+    @tiles.has(other) == (other != tile and (old @tiles).has(other))
+  }
+
   if @tiles.find(tile) is some(index) { _ = @tiles.remove(index) }
 }
 
@@ -53,5 +63,8 @@ pub spec fn has_same_intervals(a: Chord, b: Chord) -> Bool {
 
 // Of two notes with one pitch, the one with the earlier letter comes first.
 pub fn Chord.lowest_first(self, tuning: Tuning) -> List<Tile> {
+  claim is_permutation(result, @tiles)
+  claim every i in 1..result.size { result[i - 1].steps(tuning) <= result[i].steps(tuning) }
+
   @tiles.sorted_by(tile => (tile.steps(tuning), tile.place.letters()))
 }

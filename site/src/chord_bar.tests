@@ -80,3 +80,20 @@ test "neither an interrupted touch nor a right click drops a held note" {
   tab.right_click(css(".tile[aria-label='G4']"))
   expect lit(tab) == "C E G"
 }
+
+test "each ready-made chord is laid on the lowest note" {
+  tab = open_tab("/")
+  tab.click("Hold")
+  click_tile(tab, "E♭4")
+  for (shape, names) in [
+    ("Barbershop", "E♭ G B♭ C♯"),
+    ("Subminor", "E♭ F♯ B♭"),
+    ("Seventh", "E♭ G B♭ D♭"),
+    ("Minor", "E♭ G♭ B♭"),
+    ("Major", "E♭ G B♭"),
+  ] {
+    tab.click(shape)
+    expect lit(tab) == names
+      and tab.texts(css(".chord-bar .segmented [aria-pressed=true]")) == [shape]
+  }
+}

@@ -1,7 +1,8 @@
 // Ready-made chords, which can be laid down on any tile that has room for them.
-import ./chord { Chord }
+import ./chord { Chord, has_same_intervals }
 import ./interval { Interval, fifth, unison }
 import ./tile { Tile }
+import ./tuning { Tuning }
 
 const augmented_second = Interval { wholes: 2, halves: -1 }
 const minor_third = Interval { wholes: 1, halves: 1 }
@@ -29,7 +30,27 @@ fn Shape.intervals(self) -> List<Interval> {
 
 // It's none if part of the chord would be off the keyboard.
 pub fn Shape.on(self, root: Tile) -> Chord? {
+  claim (result is none) == any span in @intervals() { root.moved(span) is none }
+  claim if result is some(chord) {
+    chord.tiles.map(note => root.interval_to(note)) == @intervals()
+  }
+
   var chord = Chord()
   for span in @intervals() { chord.add(try root.moved(span)) }
   chord
+}
+
+pub proof fn is_the_same_on_every_root(shape: Shape, here: Tile, there: Tile) {
+  claim if shape.on(here) is some(a) and shape.on(there) is some(b) {
+    has_same_intervals(a, b) and a.moved(here.interval_to(there)) == b
+  }
+}
+
+// The page lays a new shape on the lowest note that's sounding. If any other note were as low as
+// the root, going from shape to shape would make the chord wander.
+pub proof fn root_is_lowest(shape: Shape, root: Tile, tuning: Tuning) {
+  claim if shape.on(root) is some(chord) {
+    chord.tiles.has(root)
+      and every note in chord.tiles { note == root or note.steps(tuning) > root.steps(tuning) }
+  }
 }

@@ -44,6 +44,7 @@ pub fn at(wholes: Int, halves: Int) -> Tile? {
   claim (result is not none)
     == (flattest <= 2 * wholes - 5 * halves <= sharpest
       and leftmost <= 5 * wholes + 2 * halves <= rightmost)
+  claim if result is some(tile) { tile.place.wholes == wholes and tile.place.halves == halves }
 
   place = Interval { wholes: try interval.Span.of(wholes), halves: try interval.Span.of(halves) }
   if is_on_keyboard(place) { Tile { place } } else { none }
@@ -54,6 +55,8 @@ pub fn Tile.moved(self, by: Interval) -> Tile? {
 }
 
 pub fn Tile.interval_to(self, other: Tile) -> Interval {
+  claim @moved(result) == other
+
   Interval {
     wholes: other.place.wholes - @place.wholes,
     halves: other.place.halves - @place.halves,
@@ -61,7 +64,14 @@ pub fn Tile.interval_to(self, other: Tile) -> Interval {
 }
 
 // How many of the tuning's steps it is above middle C.
-pub fn Tile.steps(self, tuning: Tuning) -> Int { @place.steps(tuning) }
+pub fn Tile.steps(self, tuning: Tuning) -> Int {
+  // A whole step is two fifths less an octave, and a half step is three octaves less five fifths.
+  claim result
+    == @place.wholes * (2 * tuning.fifth - tuning.notes)
+      + @place.halves * (3 * tuning.notes - 5 * tuning.fifth)
+
+  @place.steps(tuning)
+}
 
 // Its step within the octave, where every C is 0.
 pub fn Tile.step_in_octave(self, tuning: Tuning) -> Int {
