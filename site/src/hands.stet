@@ -17,16 +17,81 @@ pub type Hands {
   touches: List<Touch> = [],
 }
   claim @is_holding or @held.tiles.is_empty()
+  // A finger is on one tile at a time.
+  claim every later in 0..@touches.size {
+    every earlier in 0..later { @touches[earlier].finger != @touches[later].finger }
+  }
+  // Only a held chord can be gripped or dragged.
+  claim @is_holding or every touch in @touches { touch.gesture == :press }
 
-pub fn Hands.new() -> Hands { Hands {} }
+// The claims below say what can be heard in terms of these.
+spec fn Hands.sounds(self, tile: Tile) -> Bool { @sounding().tiles.has(tile) }
+
+spec fn Hands.is_down(self, finger: Finger) -> Bool {
+  any touch in @touches { touch.finger == finger }
+}
+
+spec fn Hands.is_touched(self, tile: Tile) -> Bool {
+  any touch in @touches { touch.tile == tile }
+}
+
+spec fn Hands.grips(self, finger: Finger, tile: Tile) -> Bool {
+  @touches.has(Touch { finger, tile, gesture: :grip })
+}
+
+// Whether a tile would sound without this finger.
+spec fn Hands.sounds_without(self, finger: Finger, tile: Tile) -> Bool {
+  @held.tiles.has(tile)
+    or (not @is_holding and any touch in @touches { touch.finger != finger and touch.tile == tile })
+}
+
+// Hold and the other fingers are as they were.
+spec fn Hands.leaves_the_rest(self, before: Hands, finger: Finger) -> Bool {
+  @is_holding == before.is_holding and every touch: Touch {
+    touch.finger == finger or @touches.has(touch) == before.touches.has(touch)
+  }
+}
+
+// The same fingers are down, on the same tiles.
+spec fn Hands.has_fingers_of(self, before: Hands) -> Bool {
+  @touches.size == before.touches.size and every i in 0..@touches.size {
+    @touches[i].finger == before.touches[i].finger and @touches[i].tile == before.touches[i].tile
+  }
+}
+
+pub fn Hands.new() -> Hands {
+  claim not result.is_holding and not result.is_touching()
+
+  Hands {}
+}
 
 pub fn Hands.sounding(self) -> Chord {
+  claim if @is_holding { result == @held }
+  claim if not @is_holding {
+    every tile: Tile { result.tiles.has(tile) == @is_touched(tile) }
+  }
+
+  // No note is ever stuck. With Hold off and every finger lifted, there's silence.
+  claim if not @is_holding and not @is_touching() { result.tiles.is_empty() }
+
   if @is_holding { @held } else { Chord.of(@touches.map(touch => touch.tile)) }
 }
 
 pub fn Hands.is_touching(self) -> Bool { not @touches.is_empty() }
 
 pub fn Hands.press(edit self, finger: Finger, tile: Tile) {
+  claim every note: Tile {
+    @sounds(note) == (note == tile or (old self).sounds_without(finger, note))
+  }
+
+  claim @touches.has(Touch {
+    finger,
+    tile,
+    gesture: if (old @held).tiles.has(tile) { :grip } else { :press },
+  })
+
+  claim @leaves_the_rest(old self, finger)
+
   gesture: Gesture = if @held.tiles.has(tile) { :grip } else { :press }
   @cancel(finger)
   @touches.push(Touch { finger, tile, gesture })
@@ -35,6 +100,30 @@ pub fn Hands.press(edit self, finger: Finger, tile: Tile) {
 
 pub fn Hands.slide(edit self, finger: Finger, to: Tile) {
   claim has_same_intervals(old @held, @held)
+  claim @leaves_the_rest(old self, finger)
+  claim if (old self).is_down(finger) { @is_down(finger) } else { identical(self, old self) }
+
+  // With Hold off, the finger's note follows it.
+  claim if not @is_holding and @is_down(finger) {
+    @touches.has(Touch { finger, tile: to, gesture: :press }) and every note: Tile {
+      @sounds(note) == (note == to or (old self).sounds_without(finger, note))
+    }
+  }
+
+  // With Hold on, a lone finger that took hold of the chord carries it as far as the finger goes,
+  // if there's room. Otherwise the chord waits, and the next slide is measured from the same tile.
+  claim every touch in old @touches {
+    if @is_holding and touch.finger == finger {
+      carried = (old @held).moved(touch.tile.interval_to(to))
+      if touch.gesture == :press or touch.tile == to {
+        identical(self, old self)
+      } else if (old @touches).size == 1 and carried is some(chord) {
+        @held == chord and @touches.has(Touch { finger, tile: to, gesture: :drag })
+      } else {
+        @held == old @held and @touches.has(Touch { ..touch, gesture: :drag })
+      }
+    }
+  }
 
   index = @touches.find_where(touch => touch.finger == finger) else return
   from = @touches[index].tile
@@ -50,21 +139,43 @@ pub fn Hands.slide(edit self, finger: Finger, to: Tile) {
 }
 
 pub fn Hands.release(edit self, finger: Finger) {
+  claim every note: Tile {
+    @sounds(note)
+      == ((old self).sounds_without(finger, note) and not (old self).grips(finger, note))
+  }
+
+  claim not @is_down(finger) and @leaves_the_rest(old self, finger)
+
   touch = @touches.first_where(it => it.finger == finger) else return
   if touch.gesture == :grip { @held.remove(touch.tile) }
   @cancel(finger)
 }
 
 // Ends a touch that was interrupted, which leaves the held chord as it is.
-pub fn Hands.cancel(edit self, finger: Finger) { @touches.retain(touch => touch.finger != finger) }
+pub fn Hands.cancel(edit self, finger: Finger) {
+  claim every note: Tile { @sounds(note) == (old self).sounds_without(finger, note) }
+  claim not @is_down(finger) and @leaves_the_rest(old self, finger)
 
-pub fn Hands.cancel_all(edit self) { @touches.clear() }
+  @touches.retain(touch => touch.finger != finger)
+}
+
+pub fn Hands.cancel_all(edit self) {
+  claim @sounding() == old @held and not @is_touching() and @is_holding == old @is_holding
+
+  @touches.clear()
+}
 
 // Returns false, and changes nothing, if part of the chord would leave the keyboard.
 pub fn Hands.move(edit self, by: Interval) -> Bool {
   claim has_same_intervals(old @held, @held)
   claim if result { (old @held).moved(by) == some(@held) } else { identical(self, old self) }
   claim result == ((old @held).moved(by) is not none)
+  claim @is_holding == old @is_holding and @has_fingers_of(old self)
+
+  // A finger that lifts after the chord has moved under it takes no note away.
+  claim if result {
+    every touch in @touches { touch.gesture != :grip }
+  }
 
   @held = @held.moved(by) else return false
   for edit touch in @touches {
@@ -76,11 +187,28 @@ pub fn Hands.move(edit self, by: Interval) -> Bool {
 
 // Like a pedal, this catches the notes that are down, and drops only those that aren't.
 pub fn Hands.set_holding(edit self, is_holding: Bool) {
+  claim @is_holding == is_holding and @has_fingers_of(old self)
+  claim if is_holding { @sounding() == old @sounding() }
+  claim if not is_holding {
+    every note: Tile { @sounds(note) == (old self).is_touched(note) }
+  }
+
+  // So the fingers that are down can lift without losing a note that was caught.
+  claim every touch in @touches { touch.gesture == :press }
+
   @held = if is_holding { @sounding() } else { Chord() }
   @is_holding = is_holding
   for edit touch in @touches { touch.gesture = :press }
 }
 
-pub fn Hands.hold(edit self, chord: Chord) { self = Hands { is_holding: true, held: chord } }
+pub fn Hands.hold(edit self, chord: Chord) {
+  claim @sounding() == chord and @is_holding and not @is_touching()
 
-pub fn Hands.silence(edit self) { self = Hands { is_holding: @is_holding } }
+  self = Hands { is_holding: true, held: chord }
+}
+
+pub fn Hands.silence(edit self) {
+  claim @sounding().tiles.is_empty() and @is_holding == old @is_holding and not @is_touching()
+
+  self = Hands { is_holding: @is_holding }
+}
