@@ -9,6 +9,16 @@ pub data Voice { tile: Tile, hertz: F64, level: F64 }
 // Two voices at one pitch could be out of phase and cancel each other. So the second is silent, and
 // fades in when a new tuning parts them.
 pub fn of_chord(chord: Chord, tuning: Tuning) -> List<Voice> {
+  claim result.map(voice => voice.tile) == chord.tiles
+  claim every voice in result { identical(voice.hertz, voice.tile.hertz(tuning)) }
+
+  // Each pitch in the chord is heard, and from only one voice.
+  claim every i in 0..result.size {
+    (result[i].level > 0.0) == every earlier in 0..i {
+      chord.tiles[earlier].steps(tuning) != chord.tiles[i].steps(tuning)
+    }
+  }
+
   steps = chord.tiles.map(tile => tile.steps(tuning))
   level = 1.0 / F64(max(2, Set.of(steps).size)).sqrt()
   var voices = List<Voice>()
