@@ -44,3 +44,22 @@ pub fn click_tile(tab: BrowserTab, name: Str) { tab.click(css(".tile[aria-label=
 
 // The names of the tiles that are drawn as pressed, from left to right.
 pub fn lit(tab: BrowserTab) -> Text { tab.texts(css(".tile[aria-pressed=true] .name")).join(" ") }
+
+// How many steps above middle C a note such as "F♯4" is. This goes by the name alone, as a textbook
+// would, and uses none of the page's code.
+pub fn steps_by_name(name: Str, notes: Int) -> Int {
+  fifth = (F64(notes) * 1.5.log2()).round().to_int_clamped()
+  (whole, half) = (2 * fifth - notes, 3 * notes - 5 * fifth)
+  major_scale = [whole, whole, half, whole, whole, whole]
+  letter = "CDEFGAB".find(name[0]) else panic("{name} starts with a letter")
+  sharps = name.chars.list().count(it => it == '♯') - name.chars.list().count(it => it == '♭')
+  octave = Int(name[name.size - 1] - '0')
+  major_scale[..letter].sum() + sharps * (whole - half) + (octave - 4) * notes
+}
+
+// What `heard` should give while these notes sound.
+pub fn pitches_by_name(sounding: [Text], notes: Int) -> Text {
+  var steps = List<Int>()
+  for step in Set.of(sounding.map(name => steps_by_name(name, notes))) { steps.push(step) }
+  steps.sorted().map(step => (261.6256 * 2.0.pow(F64(step) / F64(notes))).to_fixed(1)).join(" ")
+}
