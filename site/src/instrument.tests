@@ -1,0 +1,99 @@
+// The rules are proved of Hands and Dial. This checks that the page's controls reach them, by
+// playing at random with keys and fingers at once, beside a plain model of what should be heard.
+import random
+import test_tabs { BrowserTab, open_tab }
+import ./helpers { FakeSpeaker, heard, pitches_by_name, touch_tile }
+
+// With so few notes, two fingers often meet on one tile, or on two names for one pitch. A digit
+// goes down if it's up, and otherwise lifts.
+table Digit | note: Text | key: Text? {
+  w         | "C4"       | "w"
+  three     | "C♯4"      | "3"
+  s         | "D♭4"      | "s"
+  thumb     | "C4"       | none
+  pinky     | "D♭4"      | none
+}
+
+table Count  | notes: Int | is_refused: Bool {
+  twelve     | 12         | false
+  thirteen   | 13         | true
+  seventeen  | 17         | false
+  nineteen   | 19         | false
+  twenty_one | 21         | true
+}
+
+type Act = digit(Digit) | pedal | silence | tune(Count)
+
+data Model {
+  notes: Int = 12,
+  is_holding: Bool = false,
+  held: List<Text> = [],
+  // These are on the keyboard, though Silence may have made the page forget them.
+  down: List<Digit> = [],
+  playing: List<Digit> = [],
+  // These came down on a held note, and will drop it as they lift.
+  dropping: List<Digit> = [],
+}
+
+fn Model.sounding(self) -> List<Text> {
+  if @is_holding { @held } else { @playing.map(digit => digit.note) }
+}
+
+fn Model.press(edit self, tab: BrowserTab, digit: Digit) {
+  if digit.key is some(key) { tab.key_down(key) } else { touch_tile(tab, digit.note, Int(digit)) }
+  @down.push(digit)
+  @playing.push(digit)
+  if @held.has(digit.note) { @dropping.push(digit) }
+  if @is_holding { @held.push(digit.note) }
+}
+
+fn Model.lift(edit self, tab: BrowserTab, digit: Digit) {
+  if digit.key is some(key) { tab.key_up(key) } else { tab.finger_up(finger: Int(digit)) }
+  if @dropping.has(digit) { @held.retain(note => note != digit.note) }
+  @down.retain(it => it != digit)
+  @playing.retain(it => it != digit)
+  @dropping.retain(it => it != digit)
+}
+
+fn Model.perform(edit self, tab: BrowserTab, act: Act) {
+  match act {
+    :digit(digit) => if @down.has(digit) { @lift(tab, digit) } else { @press(tab, digit) }
+    :pedal => {
+      tab.press("space")
+      @held = if @is_holding { [] } else { @sounding() }
+      @is_holding = not @is_holding
+      @dropping = []
+    }
+    :silence => {
+      tab.press("escape")
+      self = Model { notes: @notes, is_holding: @is_holding, down: @down }
+    }
+    :tune(count) => {
+      tab.type("Notes in the octave", "{count.notes}")
+      if not count.is_refused { @notes = count.notes }
+    }
+  }
+}
+
+// Opening a tab is slow, so this plays a few long pieces and not many short ones.
+test "whatever keys, fingers, Hold and the slider do together, the right pitches sound"
+    with test_tabs, Speaker = FakeSpeaker {} {
+  set_time_limit(180s)
+  tab = open_tab("/")
+  var model = Model {}, dice = random.new(each(1, 2))
+  for _ in 0..200 {
+    act: Act = match dice.below(20) {
+      0 => :silence
+      1..=3 => :pedal
+      4..=6 => :tune(Count.all[dice.below(Count.all.size)])
+      else => :digit(Digit.all[dice.below(Digit.all.size)])
+    }
+
+    model.perform(tab, act)
+    expect heard() == pitches_by_name(model.sounding(), model.notes)
+  }
+
+  for digit in copy model.down { model.lift(tab, digit) }
+  if model.is_holding { model.perform(tab, :pedal) }
+  expect heard() == ""
+}
