@@ -1,0 +1,155 @@
+#!/usr/bin/env python3
+"""Plays the built page in Chromium, and measures what its real synthesizer puts out.
+
+A page test can only see what the Speaker port is given, and this goes on from there.
+"""
+import os
+import pathlib
+import sys
+import unittest
+
+sys.dont_write_bytecode = True
+from support.chromium import Chromium, Tab
+
+EAR = (pathlib.Path(__file__).parent / "support/ear.js").read_text()
+
+
+def setUpModule():
+    global browser
+    browser = Chromium(os.environ["SITE"])
+    unittest.addModuleCleanup(browser.close)
+
+
+class Sound(unittest.TestCase):
+    def setUp(self):
+        self.tab = Tab(browser, EAR)
+        self.addCleanup(self.tab.close)
+
+    def peak(self, seconds):
+        return self.tab.run(f"ear.peak({seconds})")
+
+    def partials(self):
+        return self.tab.run("ear.partials()")
+
+    def assert_near(self, found, expected, within):
+        is_near = len(found) == len(expected) and all(
+            abs(a - b) <= within for a, b in zip(found, expected)
+        )
+        self.assertTrue(is_near, f"found {found}, and expected {expected}")
+
+    def assert_pitches(self, *expected):
+        """For a chord that's within an octave, so that all its harmonics are above it."""
+        heard = [hertz for hertz, _ in self.partials()]
+        self.assert_near([hertz for hertz in heard if hertz < 1.95 * heard[0]], expected, 0.03)
+
+    def assert_falls_silent(self):
+        self.peak(1)
+        self.assertEqual(self.peak(0.5), 0)
+        self.assertEqual(self.tab.run("ear.running()"), 0)
+
+    def test_a_tile_sounds_its_own_pitch_until_it_is_let_go(self):
+        for name, hertz in [("C3", 130.81), ("A4", 440.0), ("G5", 783.99), ("A4", 440.0)]:
+            self.tab.press(name)
+            self.assert_pitches(hertz)
+            self.tab.let_go()
+            self.assert_falls_silent()
+
+    def test_a_note_starts_in_tune_and_neither_starts_nor_ends_with_a_click(self):
+        self.tab.press("C3")
+        start, soon = self.peak(0.01), self.peak(0.05)
+        self.assert_near(self.tab.run("ear.started()"), [130.81], 0.01)
+        self.peak(1)
+        full = self.peak(0.1)
+        self.assertTrue(0.1 < full < 0.5, full)
+        self.assertLess(start, 0.2 * full)
+        self.assertGreater(soon, 0.5 * full)
+
+        self.tab.let_go()
+        self.peak(0.05)
+        self.assertTrue(0.2 * full < self.peak(0.05) < 0.8 * full)
+        self.peak(0.3)
+        self.assertTrue(0 < self.peak(0.05) < 0.01 * full)
+
+    def test_a_held_chord_bends_to_each_tuning_and_is_not_struck_again(self):
+        self.tab.click("Major")
+        self.assert_pitches(261.63, 329.63, 392.00)
+        self.tab.click("31 notes")
+        self.assert_pitches(261.63, 327.18, 391.27)
+        self.tab.click("19 notes")
+        self.assert_pitches(261.63, 325.64, 390.80)
+        self.tab.slide("Notes in the octave", 16)  # This is refused.
+        self.assert_pitches(261.63, 325.64, 390.80)
+        self.assertEqual(len(self.tab.run("ear.started()")), 3)
+
+    def test_a_chord_leaves_nothing_behind_as_it_moves_shrinks_and_stops(self):
+        self.tab.click("Major")
+        self.peak(0.5)
+        self.tab.click("Up a whole step")
+        self.assert_pitches(293.66, 369.99, 440.00)
+        self.tab.click("F♯4")
+        self.assert_pitches(293.66, 440.00)
+        self.assertEqual(self.tab.run("ear.running()"), 2)
+        self.tab.click("Silence")
+        self.assert_falls_silent()
+
+    def test_a_sharp_and_a_flat_part_and_then_join_as_one_voice(self):
+        self.tab.click("Hold", "C♯4")
+        alone = self.partials()[0]
+        self.tab.click("D♭4", "19 notes")
+        self.assert_pitches(271.35, 281.43)
+
+        # They're now out of phase, so two voices would be louder or softer than one.
+        self.tab.click("12 notes")
+        self.assert_near(self.partials()[0], alone, 0.05)
+        self.tab.click("C♯4")
+        self.assert_near(self.partials()[0], alone, 0.05)
+
+    def test_each_sound_has_its_own_harmonics_even_on_a_held_note(self):
+        self.tab.click("Hold", "A4")
+
+        # These are the second and third harmonics, in decibels below the first.
+        for name, drops in [("Organ", [8.1, 12.9]), ("Reed", [10.9, 9.1]), ("Flute", [16.4, 22.9])]:
+            self.tab.click(name)
+            pitches, levels = zip(*self.partials()[:3])
+            self.assert_near(pitches, [440, 880, 1320], 0.03)
+            self.assert_near([levels[0] - level for level in levels[1:]], drops, 0.2)
+
+    def test_half_the_volume_is_12_decibels_softer_and_none_is_silent(self):
+        self.tab.click("Hold", "A4")
+        loud = self.partials()[0][1]
+        self.tab.slide("Volume", 40)
+        self.assert_near([loud - self.partials()[0][1]], [12.0], 0.2)
+        self.tab.slide("Volume", 0)
+        self.peak(1)
+        self.assertLess(self.peak(0.5), 2**-16)
+
+    def test_every_tile_at_once_at_full_volume_does_not_clip(self):
+        names = self.tab.run("[...document.querySelectorAll('.tile')].map(it => it.ariaLabel)")
+        self.tab.slide("Volume", 100)
+        self.tab.click("Hold", *names)
+        self.assertEqual(self.tab.run("ear.running()"), 95)
+        for tuning in ["53 notes", "12 notes"]:
+            for sound in ["Organ", "Reed", "Flute"]:
+                self.tab.click(tuning, sound)
+                peak = self.peak(2)
+                self.assertTrue(0.5 < peak < 1, f"{sound} in {tuning} peaks at {peak}")
+        self.tab.click("Silence")
+        self.assert_falls_silent()
+
+
+class Waking(unittest.TestCase):
+    """This has the browser's own AudioContext, which is silent until the browser allows it."""
+
+    def test_the_sound_comes_on_when_the_first_finger_lifts(self):
+        tab = Tab(browser, """window.AudioContext = class extends AudioContext {
+          constructor() { super(); window.opened = this }
+        }""")
+        self.addCleanup(tab.close)
+        tab.touch("touchStart", "C4")
+        tab.touch("touchStart", "C4", "E4")
+        self.assertEqual(tab.run("opened.state"), "suspended")
+        tab.touch("touchEnd")
+        tab.wait_for("opened.state == 'running'")
+
+
+unittest.main()
