@@ -1,5 +1,6 @@
 import palette
-import ./helpers { named }
+import ./helpers { named, steps_by_name }
+import ./names
 
 fn match_in(notes: tuning.Notes, a: Str, b: Str) -> Bool {
   glazing = Glazing(Tuning(notes))
@@ -15,6 +16,14 @@ test "the names that share a color change with the tuning" {
 test "the keyboard doesn't reach every step of every tuning" {
   expect [12, 19, 31, 24, 53].map(notes => Glazing(Tuning(notes)).steps.size)
     == [12, 19, 31, 12, 35]
+}
+
+test "in every tuning, the steps that are said to be reached are those that have a tile" {
+  for it in tuning.playable {
+    steps = tile.all.map(note => steps_by_name(names.of_tile(note), it.notes).floor_mod(it.notes))
+    expect Glazing(it).steps.size == Set.of(steps).size
+    expect steps.all(step => Glazing(it).steps.has(step))
+  }
 }
 
 test "no two glazes are so alike that they'd pass for one" {

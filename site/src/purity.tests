@@ -28,6 +28,16 @@ test "in every tuning, no listed ratio is nearer to a step than the one that's g
   }
 }
 
+test "in every tuning, a step's miss is its true distance from the ratio that's given" {
+  for it in tuning.playable {
+    for step in 0..Int(it.notes) {
+      found = of_steps(step, it)
+      pure = 1200.0 * (F64(found.ratio.high) / F64(found.ratio.low)).log2()
+      expect found.miss.is_near(1200.0 * F64(step) / F64(it.notes) - pure, 0.001)
+    }
+  }
+}
+
 test "sweetness falls from pure to sour" {
   expect of_steps(0, Tuning(12)).sweetness() == 1.0
   expect of_steps(4, Tuning(12)).sweetness().is_near(0.43, 0.01)

@@ -1,11 +1,12 @@
-// The color rule is proved of Glazing. These tests carry it to the page, for every tile in every
-// tuning.
+// The color rule is proved of Glazing, and purity has tests of its own. These tests carry both to
+// every tile on the page.
 import colors { Color }
 import test_tabs { BrowserTab, css, open_tab }
 import ./glazes { Glaze, Glazing }
 import ./helpers { FakeSpeaker, click_tile, heard, pitches_by_name, steps_by_name }
 import ./speaker { Speaker }
 import ./tuning { Tuning }
+import ./lore
 
 with test_tabs, Speaker = FakeSpeaker {}
 
@@ -87,5 +88,29 @@ test "in every tuning, every tile keeps its colors while it sounds, and has its 
     })
 
     expect written_on(tab, swatches) == all_names.sorted()
+  }
+}
+
+test "every star's fullness and figure show its own interval from the lowest note" {
+  set_time_limit(120s)
+  tab = open_tab("/")
+  tab.click("Cents off pure")
+  tab.click("Hold")
+  for name in ["E4", "A3"] { click_tile(tab, name) }
+  for notes in lore.landmarks {
+    tab.click("{notes} notes")
+    var stars = List<Text>(), figures = List<Text>()
+    for it in tile.all {
+      name = names.of_tile(it)
+      miss =
+        purity.of_steps(steps_by_name(name, notes) - steps_by_name("A3", notes), Tuning(notes)).miss
+
+      // A star shrinks from 0.95 when it's pure to 0.62 when it's 24 cents out.
+      scale = (0.95 - 0.33 * min(miss.abs(), 24.0) / 24.0).round_to(2)
+      stars.push(".tile[aria-label='{name}']:has(.bright[style*='scale: {scale};'])")
+      figures.push("{names.of_note(it)}{purity.signed(miss, 0)}")
+    }
+
+    expect written_on(tab, stars) == figures.sorted()
   }
 }
