@@ -25,22 +25,35 @@ These are proved, for every number of notes from 5 to 72 and every tile:
 | Rule | Where, in site/src |
 |-|-|
 | Moving a held chord, by arrow or by drag, keeps every pair of its notes the same number of steps apart, in every tuning. An arrow moves every note by the same interval, unless one would leave the keyboard, and then none moves. | chord.stet, hands.stet |
+| A lone finger that takes hold of a held chord carries it as far as the finger goes. The chord waits if there's no room, or if another finger is down. | hands.stet |
+| A ready-made chord has the same shape on every root, and that root is its lowest note in every tuning. It's refused only if part of it would be off the keyboard. | shapes.stet |
+| With Hold off, just the tiles under a finger or a key sound, so lifting them all leaves silence. A finger's note follows it, and no finger's press, slide or release changes another's note. | hands.stet |
+| Turning Hold on keeps just what's sounding, and turning it off keeps just the tiles that are down. While it's on, a press adds its tile. A release drops a tile only if the finger came down on it when it was already held, and neither the finger nor the chord has moved since. An interrupted touch drops no held note. Silence leaves nothing sounding. | hands.stet |
+| Each pitch in a chord gets exactly one audible voice, however many names it has. The sounding notes are sorted from the lowest. | voices.stet, chord.stet |
 | Two tiles are given the same colors if they're the same step within the octave, and otherwise have no color in common. | glazes.stet |
-| Each tuning's fifth is the nearest that it has to 3:2. This is proved in whole numbers, with no rounding. | tuning.stet |
+| Each tuning's fifth is the nearest that it has to 3:2, and every tile's step follows from that fifth and the octave. This is proved in whole numbers, with no rounding. | tuning.stet, tile.stet |
 | A tuning is refused exactly when that fifth isn't strictly between 4/7 and 3/5 of the octave. In the others, whole steps, half steps and sharps all raise the pitch, and an octave is an octave. | tuning.stet, tile.stet |
+| A refused tuning leaves the tuning as it was, and any other is taken up. There's a reason just when one is refused, and what it ends by saying of E and F, or of C and C♯, is true. | dial.stet, tuning.stet |
 
-These are only tested:
+The proofs stop at those files. They don't cover what the views draw, how a click or a key becomes a
+call, or what the synthesizer does with its voices. So these are only tested:
 
-- That the page draws those colors and steps, and that clicks, fingers and keys reach the right tile.
-- That a dragged chord follows the pointer, and stays put while two fingers are down.
-- Which reason a refusal gives, and that the tuning then stays as it was.
-- Names, frequencies, distances from pure, the wheel, the table and the captions' figures.
+- That the page draws those colors and steps on the tiles, the wheel and the list, and asks for the
+  right frequencies. That's tried for every tile in every tuning. It reads each element's style, and
+  not the screen's pixels.
+- That clicks, fingers, keys and buttons reach the right tile and the right rule, and that an
+  interrupted gesture or leaving the tab lifts the fingers. One test plays at random beside a plain
+  model of what should be heard.
+- The rest of a refusal's words, and that the page shows them. All 19 refusals are read back.
+- Which notes each ready-made chord has, and which way each arrow goes.
+- Names, the tiles' positions, distances from pure, the stars' fullness, the wheel, the table and
+  the captions' figures.
 - That the colors differ enough to notice. With 31 or more on show, some are still close, so each
   tile has its step written on it too.
-- That no note is left sounding after an interrupted gesture.
-
-The tests check the frequencies that a fake speaker is given, and only that the real one doesn't
-panic. Its output was measured once by hand, with Chromium's analyser. Nobody has listened to it.
+- What the real synthesizer puts out. test/sound.py plays the built page in Chromium and measures a
+  few notes and chords: their pitches, retuning while they sound, the fade to silence, the three
+  sounds and the volume. It also checks that all 95 tiles at once don't clip, and that a first touch
+  turns the sound on. Nobody has listened to it.
 
 ## Choices that the brief left open
 
@@ -57,9 +70,10 @@ panic. Its output was measured once by hand, with Chromium's analyser. Nobody ha
 
 ## The code
 
-In site/src, the rules are in files with no state: tuning, interval, tile, chord, hands, glazes,
+In site/src, the rules are in files with no state: tuning, dial, interval, tile, chord, hands, glazes,
 purity and their like. instrument.stet has the state, synth.stet has the sound, and each view has a
-style sheet beside it. `.ci/run` proves the claims and runs the tests.
+style sheet beside it. `.ci/run` proves the claims and runs the tests, which need Chromium, and
+Python 3 for test/sound.py.
 
 It uses Stet's look, icons, data table, shortcuts, toasts and tooltips. The keys that play notes don't
 go through widgets/shortcuts, which knows nothing of a key being let go. On a phone the keyboard pans

@@ -1,4 +1,5 @@
-// The way out to the ear. Tests put a fake in its place, and check the pitches that it's given.
+// The way out to the ear. Page tests put a fake in its place, and check the pitches that it's
+// given. test/sound.py measures the real one.
 import ./voices { Timbre, Voice }
 
 pub port Speaker {
