@@ -172,9 +172,11 @@ pub fn Hands.move(edit self, by: Interval) -> Bool {
   claim result == ((old @held).moved(by) is not none)
   claim @is_holding == old @is_holding and @has_fingers_of(old self)
 
-  // A finger that lifts after the chord has moved under it takes no note away.
+  // A finger that had hold of the chord can go on dragging it, but takes no note away as it lifts.
   claim if result {
-    every touch in @touches { touch.gesture != :grip }
+    every i, touch in old @touches {
+      @touches[i].gesture == if touch.gesture == :press { :press } else { :drag }
+    }
   }
 
   @held = @held.moved(by) else return false
