@@ -53,6 +53,28 @@ test "dragging a held tile carries the whole chord" {
   expect lit(tab) == "A C♯ E" and heard() == "220.0 277.2 329.6"
 }
 
+test "a chord that's dragged off the keyboard by its outermost note keeps that note" {
+  tab = open_tab("/")
+  tab.click("Hold")
+  click_tile(tab, "C3")
+  tab.click("Major")
+  point_at_tile(tab, "C3")
+  tab.pointer_down()
+  tab.point_at(css("#field"), 2.0, 430.0)
+  tab.pointer_up()
+  expect lit(tab) == "C E G"
+}
+
+test "turning Hold off leaves the tile that a finger is on, and not the one that it came down on" {
+  tab = open_tab("/")
+  tab.click("Hold")
+  point_at_tile(tab, "C4")
+  tab.pointer_down()
+  point_at_tile(tab, "A4")
+  tab.press("space")
+  expect heard() == "440.0"
+}
+
 test "a spare finger on Hold catches the chord under the others" {
   tab = open_tab("/")
   touch_tile(tab, "C4", 1)
