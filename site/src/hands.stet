@@ -31,6 +31,10 @@ spec fn Hands.is_down(self, finger: Finger) -> Bool {
   any touch in @touches { touch.finger == finger }
 }
 
+spec fn Hands.is_on(self, finger: Finger, tile: Tile) -> Bool {
+  any touch in @touches { touch.finger == finger and touch.tile == tile }
+}
+
 spec fn Hands.is_touched(self, tile: Tile) -> Bool {
   any touch in @touches { touch.tile == tile }
 }
@@ -101,7 +105,9 @@ pub fn Hands.press(edit self, finger: Finger, tile: Tile) {
 pub fn Hands.slide(edit self, finger: Finger, to: Tile) {
   claim has_same_intervals(old @held, @held)
   claim @leaves_the_rest(old self, finger)
-  claim if (old self).is_down(finger) { @is_down(finger) } else { identical(self, old self) }
+
+  // The other claims go by where a finger is recorded, so that has to be where it really is.
+  claim if (old self).is_down(finger) { @is_on(finger, to) } else { identical(self, old self) }
 
   // With Hold off, the finger's note follows it.
   claim if not @is_holding and @is_down(finger) {

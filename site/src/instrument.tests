@@ -1,8 +1,8 @@
 // The rules are proved of Hands and Dial. This checks that the page's controls reach them, by
 // playing at random with keys and fingers at once, beside a plain model of what should be heard.
 import random
-import test_tabs { BrowserTab, open_tab }
-import ./helpers { FakeSpeaker, heard, pitches_by_name, touch_tile }
+import test_tabs { BrowserTab, css, open_tab }
+import ./helpers { FakeSpeaker, heard, pitches_by_name, point_at_tile, touch_tile }
 
 // With so few notes, two fingers often meet on one tile, or on two names for one pitch. A digit
 // goes down if it's up, and otherwise lifts.
@@ -96,4 +96,51 @@ test "whatever keys, fingers, Hold and the slider do together, the right pitches
   for digit in copy model.down { model.lift(tab, digit) }
   if model.is_holding { model.perform(tab, :pedal) }
   expect heard() == ""
+}
+
+// These are the keyboard's left edge, where a chord soon runs out of room. None is off the
+// keyboard.
+const spots: List<Text?> = ["C3", "D3", "D♭3", "B♯2", none, none]
+
+fn go_to(tab: BrowserTab, spot: Text?) {
+  if spot is some(name) {
+    point_at_tile(tab, name)
+  } else {
+    tab.point_at(css("#field"), 2.0, 430.0)
+  }
+}
+
+// The sounding notes in steps from the lowest, as the list shows them.
+fn shape(tab: BrowserTab) -> List<Text> { tab.texts(css(".readout li:not(:first-child) .steps")) }
+
+test "wherever a drag wanders the chord keeps its shape, and without Hold the tile under it sounds"
+    with test_tabs, Speaker = FakeSpeaker {} {
+  set_time_limit(180s)
+  tab = open_tab("/")
+  tab.click("19 notes")
+  var dice = random.new(1)
+  for _ in 0..24 {
+    tab.press("escape")
+    go_to(tab, "C3")
+    tab.pointer_down()
+    tab.press_in("Major", "enter")
+    tab.pointer_up()
+
+    tab.pointer_down()
+    var spot: Text? = "C3"
+    for _ in 0..=dice.below(3) {
+      others = spots.filter(it => it != spot)
+      spot = others[dice.below(others.size)]
+      go_to(tab, spot)
+    }
+
+    if dice.below(2) == 0 {
+      tab.pointer_up()
+      expect shape(tab) == ["6 steps", "11 steps"]
+    } else {
+      tab.press("space")
+      expect heard() == (spot.map(name => pitches_by_name([name], 19)) else "")
+      tab.pointer_up()
+    }
+  }
 }
