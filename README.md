@@ -27,7 +27,7 @@ These are proved, for every number of notes from 5 to 72 and every tile:
 | Moving a held chord, by arrow or by drag, keeps every pair of its notes the same number of steps apart, in every tuning. An arrow moves every note by the same interval, unless one would leave the keyboard, and then none moves. | chord.stet, hands.stet |
 | A lone finger that takes hold of a held chord carries it as far as the finger goes. The chord waits if there's no room, or if another finger is down. | hands.stet |
 | A ready-made chord has the same shape on every root, and that root is its lowest note in every tuning. It's refused only if part of it would be off the keyboard. | shapes.stet |
-| With Hold off, just the tiles under a finger or a key sound, so lifting them all leaves silence. A finger's note follows it, and no finger's press, slide or release changes another's note. | hands.stet |
+| With Hold off, just the tiles under a finger or a key sound, so lifting them all leaves silence. A finger's note follows it, stopping while it's off the keyboard, and no finger's press, slide or release changes another's note. | hands.stet |
 | Turning Hold on keeps just what's sounding, and turning it off keeps just the tiles that are down. While it's on, a press adds its tile. A release drops a tile only if the finger came down on it when it was already held, and neither the finger nor the chord has moved since. An interrupted touch drops no held note. Silence leaves nothing sounding. | hands.stet |
 | Each pitch in a chord gets exactly one audible voice, however many names it has. The sounding notes are sorted from the lowest. | voices.stet, chord.stet |
 | Two tiles are given the same colors if they're the same step within the octave, and otherwise have no color in common. | glazes.stet |
@@ -43,7 +43,7 @@ call, or what the synthesizer does with its voices. So these are only tested:
   not the screen's pixels.
 - That clicks, fingers, keys and buttons reach the right tile and the right rule, and that an
   interrupted gesture or leaving the tab lifts the fingers. One test plays at random beside a plain
-  model of what should be heard.
+  model of what should be heard, and another drags a chord on and off the keyboard's edge.
 - The rest of a refusal's words, and that the page shows them. All 19 refusals are read back.
 - Which notes each ready-made chord has, and which way each arrow goes.
 - Names, the tiles' positions, distances from pure, the stars' fullness, the wheel, the table and

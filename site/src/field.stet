@@ -48,7 +48,7 @@ view Tiles() {
       role="group"
       aria-label="Keyboard"
       on.pointerdown={press(event)}
-      on.pointermove={if tile_under(event) is some(to) { instrument.slide(:pointer(event.id), to) }}
+      on.pointermove={instrument.slide(:pointer(event.id), tile_under(event))}
       on.pointerup={instrument.release(:pointer(event.id))}
       on.pointercancel={instrument.cancel(:pointer(event.id))}
       on.contextmenu.prevent={}

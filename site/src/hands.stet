@@ -6,10 +6,19 @@ import ./tile { Tile }
 pub type Finger = key(code: Text) | pointer(id: Int)
 
 // A press on a tile that's already held is a grip. It lets go of that tile if it ends there, and
-// otherwise it drags the whole chord.
-type Gesture = press | grip | drag
+// otherwise it drags the whole chord. A drag is measured from the tile that it names, which falls
+// behind the finger while the chord waits.
+type Gesture = press | grip(Tile) | drag(Tile)
 
-data Touch { finger: Finger, tile: Tile, gesture: Gesture }
+fn Gesture.anchor(self) -> Tile? {
+  match self {
+    :press => none
+    :grip(tile) | :drag(tile) => tile
+  }
+}
+
+// `tile` is where the finger is now, and is none if it has slid off the keyboard.
+data Touch { finger: Finger, tile: Tile?, gesture: Gesture }
 
 pub type Hands {
   pub readonly is_holding: Bool = false,
@@ -17,6 +26,10 @@ pub type Hands {
   touches: List<Touch> = [],
 }
   claim @is_holding or @held.tiles.is_empty()
+  // A grip ends as soon as its finger leaves the tile.
+  claim every touch in @touches {
+    if touch.gesture is :grip(tile) { touch.tile == tile }
+  }
   // A finger is on one tile at a time.
   claim every later in 0..@touches.size {
     every earlier in 0..later { @touches[earlier].finger != @touches[later].finger }
@@ -31,7 +44,7 @@ spec fn Hands.is_down(self, finger: Finger) -> Bool {
   any touch in @touches { touch.finger == finger }
 }
 
-spec fn Hands.is_on(self, finger: Finger, tile: Tile) -> Bool {
+spec fn Hands.is_on(self, finger: Finger, tile: Tile?) -> Bool {
   any touch in @touches { touch.finger == finger and touch.tile == tile }
 }
 
@@ -40,7 +53,7 @@ spec fn Hands.is_touched(self, tile: Tile) -> Bool {
 }
 
 spec fn Hands.grips(self, finger: Finger, tile: Tile) -> Bool {
-  @touches.has(Touch { finger, tile, gesture: :grip })
+  any touch in @touches { touch.finger == finger and touch.gesture == :grip(tile) }
 }
 
 // Whether a tile would sound without this finger.
@@ -78,7 +91,7 @@ pub fn Hands.sounding(self) -> Chord {
   // No note is ever stuck. With Hold off and every finger lifted, there's silence.
   claim if not @is_holding and not @is_touching() { result.tiles.is_empty() }
 
-  if @is_holding { @held } else { Chord.of(@touches.map(touch => touch.tile)) }
+  if @is_holding { @held } else { Chord.of(@touches.filter_map(touch => touch.tile)) }
 }
 
 pub fn Hands.is_touching(self) -> Bool { not @touches.is_empty() }
@@ -91,18 +104,19 @@ pub fn Hands.press(edit self, finger: Finger, tile: Tile) {
   claim @touches.has(Touch {
     finger,
     tile,
-    gesture: if (old @held).tiles.has(tile) { :grip } else { :press },
+    gesture: if (old @held).tiles.has(tile) { :grip(tile) } else { :press },
   })
 
   claim @leaves_the_rest(old self, finger)
 
-  gesture: Gesture = if @held.tiles.has(tile) { :grip } else { :press }
+  gesture: Gesture = if @held.tiles.has(tile) { :grip(tile) } else { :press }
   @cancel(finger)
   @touches.push(Touch { finger, tile, gesture })
   if @is_holding { @held.add(tile) }
 }
 
-pub fn Hands.slide(edit self, finger: Finger, to: Tile) {
+// `to` is none for a slide off the keyboard.
+pub fn Hands.slide(edit self, finger: Finger, to: Tile?) {
   claim has_same_intervals(old @held, @held)
   claim @leaves_the_rest(old self, finger)
 
@@ -120,27 +134,29 @@ pub fn Hands.slide(edit self, finger: Finger, to: Tile) {
   // if there's room. Otherwise the chord waits, and the next slide is measured from the same tile.
   claim every touch in old @touches {
     if @is_holding and touch.finger == finger {
-      carried = (old @held).moved(touch.tile.interval_to(to))
-      if touch.gesture == :press or touch.tile == to {
-        identical(self, old self)
-      } else if (old @touches).size == 1 and carried is some(chord) {
-        @held == chord and @touches.has(Touch { finger, tile: to, gesture: :drag })
+      if touch.gesture is :grip(from) | :drag(from) and to != from {
+        if (old @touches).size == 1
+            and to is some(tile)
+            and (old @held).moved(from.interval_to(tile)) is some(chord) {
+          @held == chord and @touches.has(Touch { finger, tile, gesture: :drag(tile) })
+        } else {
+          @held == old @held and @touches.has(Touch { finger, tile: to, gesture: :drag(from) })
+        }
       } else {
-        @held == old @held and @touches.has(Touch { ..touch, gesture: :drag })
+        @held == old @held and @touches.has(Touch { ..touch, tile: to })
       }
     }
   }
 
   index = @touches.find_where(touch => touch.finger == finger) else return
-  from = @touches[index].tile
-  if from == to { return }
-  if not @is_holding {
-    @touches[index].tile = to
-  } else if @touches[index].gesture != :press {
-    @touches[index].gesture = :drag
+  @touches[index].tile = to
+  from = @touches[index].gesture.anchor() else return
+  if to == from { return }
+  @touches[index].gesture = :drag(from)
 
-    // Two fingers that both dragged the chord would move it twice as far.
-    if @touches.size == 1 and @move(from.interval_to(to)) { @touches[index].tile = to }
+  // Two fingers that both dragged the chord would move it twice as far.
+  if @touches.size == 1 and to is some(tile) and @move(from.interval_to(tile)) {
+    @touches[index].gesture = :drag(tile)
   }
 }
 
@@ -153,7 +169,7 @@ pub fn Hands.release(edit self, finger: Finger) {
   claim not @is_down(finger) and @leaves_the_rest(old self, finger)
 
   touch = @touches.first_where(it => it.finger == finger) else return
-  if touch.gesture == :grip { @held.remove(touch.tile) }
+  if touch.gesture is :grip(tile) { @held.remove(tile) }
   @cancel(finger)
 }
 
@@ -181,13 +197,14 @@ pub fn Hands.move(edit self, by: Interval) -> Bool {
   // A finger that had hold of the chord can go on dragging it, but takes no note away as it lifts.
   claim if result {
     every i, touch in old @touches {
-      @touches[i].gesture == if touch.gesture == :press { :press } else { :drag }
+      @touches[i].gesture
+        == if touch.gesture is :grip(from) | :drag(from) { :drag(from) } else { :press }
     }
   }
 
   @held = @held.moved(by) else return false
   for edit touch in @touches {
-    if touch.gesture == :grip { touch.gesture = :drag }
+    if touch.gesture is :grip(from) { touch.gesture = :drag(from) }
   }
 
   true

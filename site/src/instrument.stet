@@ -57,7 +57,7 @@ pub fn tune_down() {
 
 pub fn press(finger: Finger, tile: Tile) { @hands.press(finger, tile) }
 
-pub fn slide(finger: Finger, to: Tile) { @hands.slide(finger, to) }
+pub fn slide(finger: Finger, to: Tile?) { @hands.slide(finger, to) }
 
 pub fn release(finger: Finger) { @hands.release(finger) }
 
