@@ -70,6 +70,10 @@ class Sound(unittest.TestCase):
         self.peak(0.3)
         self.assertTrue(0 < self.peak(0.05) < 0.01 * full)
 
+    def test_a_tap_on_a_trackpad_is_heard(self):
+        self.tab.click("A4")  # No time passes between its press and its release.
+        self.assertGreater(self.peak(0.5), 0.1)
+
     def test_a_held_chord_bends_to_each_tuning_and_is_not_struck_again(self):
         self.tab.click("Major")
         self.assert_pitches(261.63, 329.63, 392.00)
