@@ -74,6 +74,36 @@ class Sound(unittest.TestCase):
         self.tab.click("A4")  # No time passes between its press and its release.
         self.assertGreater(self.peak(0.5), 0.1)
 
+    def test_a_press_of_any_length_and_kind_reaches_full_strength_and_then_stops(self):
+        tab = self.tab
+        tab.press("A4")
+        self.peak(1)
+        full = self.peak(0.1)
+        tab.let_go()
+        self.assert_falls_silent()
+        for kind, press, release in [
+            ("mouse", lambda: tab.press("A4"), tab.let_go),
+            ("finger", lambda: tab.touch("touchStart", "A4"), lambda: tab.touch("touchEnd")),
+            ("key", lambda: tab.key("keyDown", "h", "KeyH"), lambda: tab.key("keyUp", "h", "KeyH")),
+        ]:
+            for seconds in [0, 0.003, 0.01, 0.03, 0.1]:
+                with self.subTest(kind=kind, seconds=seconds):
+                    press()
+                    during = self.peak(seconds)
+                    release()
+                    loudest = max(during, self.peak(0.2))
+                    self.assert_falls_silent()
+                    self.assert_near([loudest / full], [1], 0.1)
+
+    def test_a_slide_leaves_no_pile_of_notes_behind_it(self):
+        """No time passes in it, as when a first finger slides before sound is allowed."""
+        self.tab.touch("touchStart", "C4")
+        for name in ["D4", "E4", "F♯4", "G♯4"]:
+            self.tab.touch("touchMove", name)
+        self.assertEqual(len(self.tab.run("ear.started()")), 5)
+        self.tab.touch("touchEnd")
+        self.assertLess(self.peak(0.5), 0.25)  # One note is about 0.2.
+
     def test_a_held_chord_bends_to_each_tuning_and_is_not_struck_again(self):
         self.tab.click("Major")
         self.assert_pitches(261.63, 329.63, 392.00)

@@ -135,6 +135,11 @@ class Tab:
         self.call("Input.dispatchTouchEvent", type=kind, touchPoints=points)
         self.settle()
 
+    def key(self, kind, typed, code):
+        """`typed` is the key's character, and `code` is its place on the keyboard."""
+        self.call("Input.dispatchKeyEvent", type=kind, key=typed, code=code)
+        self.settle()
+
     def slide(self, name, value):
         self.run(f"""{{
           const slider = {self.find(name)}
