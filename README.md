@@ -52,8 +52,8 @@ call, or what the synthesizer does with its voices. So these are only tested:
   tile has its step written on it too.
 - What the real synthesizer puts out. test/sound.py plays the built page in Chromium and measures a
   few notes and chords: their pitches, retuning while they sound, the fade to silence, the three
-  sounds and the volume. It also checks that all 95 tiles at once don't clip, and that a first touch
-  turns the sound on. Nobody has listened to it.
+  sounds and the volume. It also checks that the briefest tap is heard, that all 95 tiles at once
+  don't clip, and that a first touch turns the sound on. Nobody has listened to it.
 
 ## Choices that the brief left open
 

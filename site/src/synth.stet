@@ -9,11 +9,14 @@ const attack = 0.012
 const glide = 0.06
 const release = 0.07
 
+// A tap on a trackpad is let go at once, so a note is given this long to rise before it fades.
+const shortest_note = 0.06
+
 // This leaves room for a chord's notes to add up.
 const headroom = 0.35
 
 data Output { context: AudioContext, master: GainNode }
-data Pipe { tile: Tile, tone: OscillatorNode, gain: GainNode }
+data Pipe { tile: Tile, tone: OscillatorNode, gain: GainNode, started_at: F64 }
 
 var opened: Output? = none
 var pipes: List<Pipe> = []
@@ -31,8 +34,11 @@ fn sound(voices: [Voice], timbre: Timbre, volume: F64) {
   now = output.context.current_time
   output.master.gain.set_target_at_time(headroom * volume * volume, now, attack)
 
+  // A note that gives way to a new one fades at once, or a fast slide would pile them up.
+  has_new_note = voices.any(voice => not @pipes.any(pipe => pipe.tile == voice.tile))
   for pipe in @pipes {
-    if not voices.any(voice => voice.tile == pipe.tile) { pipe.fade_out(now) }
+    if voices.any(voice => voice.tile == pipe.tile) { continue }
+    pipe.fade_out(if has_new_note { now } else { max(now, pipe.started_at + shortest_note) })
   }
 
   wave = PeriodicWave(output.context, imag: [0.0] + timbre.harmonics())
@@ -70,10 +76,10 @@ fn start_pipe(output: Output, voice: Voice) -> Pipe {
   tone.connect(gain)
   gain.connect(output.master)
   tone.start()
-  Pipe { tile: voice.tile, tone, gain }
+  Pipe { tile: voice.tile, tone, gain, started_at: output.context.current_time }
 }
 
-fn Pipe.fade_out(self, now: F64) {
-  @gain.gain.set_target_at_time(0, now, release)
-  @tone.stop(now + 10.0 * release)
+fn Pipe.fade_out(self, from: F64) {
+  @gain.gain.set_target_at_time(0, from, release)
+  @tone.stop(from + 10.0 * release)
 }
