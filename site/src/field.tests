@@ -73,3 +73,17 @@ test "the line through a chord joins its tiles" {
   expect tab.attribute(css(".constellation polyline"), "points")
     == "613.1,408.8 798.8,334.5 928.8,390.3"
 }
+
+test "with keys alone, a player can hold the lowest C and the highest G together" {
+  tab = open_tab("/")
+  tab.press("space")
+  tab.press_in("Notes in the octave", "tab")
+  expect tab.is_focused(css("#field"))
+  for key in "up up left left left left left enter".words() { tab.press(key) }
+  for _ in 0..2 {
+    for key in "right right down right right right down".words() { tab.press(key) }
+  }
+
+  for key in "right right down right enter".words() { tab.press(key) }
+  expect heard() == "130.8 784.0"
+}
