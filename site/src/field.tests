@@ -1,5 +1,6 @@
-import test_tabs { css, open_tab }
-import ./helpers { FakeSpeaker, heard, part, point_at_tile, touch_tile }
+import test_tabs { BrowserTab, css, open_tab }
+import ./helpers { FakeSpeaker, heard, part, pitches_by_name, point_at_tile, touch_tile }
+import ./names
 import ./speaker { Speaker }
 
 with test_tabs, Speaker = FakeSpeaker {}
@@ -86,4 +87,38 @@ test "with keys alone, a player can hold the lowest C and the highest G together
 
   for key in "right right down right enter".words() { tab.press(key) }
   expect heard() == "130.8 784.0"
+}
+
+// Plays the tile that's so many whole and half steps from middle C, and then each new one that the
+// arrows lead to. It ends where it began.
+fn explore(tab: BrowserTab, wholes: Int, halves: Int, edit played: List<Tile>) {
+  here = tile.at(wholes, halves) else panic("the arrows stay on the keyboard")
+  tab.key_down("enter")
+  expect heard() == pitches_by_name([names.of_tile(here)], 53)
+  tab.key_up("enter")
+  expect heard() == ""
+  played.push(here)
+  for (there, back, w, h) in [
+    ("right", "left", wholes + 1, halves),
+    ("left", "right", wholes - 1, halves),
+    ("down", "up", wholes, halves + 1),
+    ("up", "down", wholes, halves - 1),
+  ] {
+    if tile.at(w, h) is some(next) and not played.has(next) {
+      tab.press(there)
+      explore(tab, w, h, edit played)
+      tab.press(back)
+    }
+  }
+}
+
+test "every tile can be played with keys alone" {
+  set_time_limit(180s)
+  tab = open_tab("/")
+  tab.press_in("53 notes", "enter")
+  tab.press("tab")
+  tab.press("tab")
+  var played = List<Tile>()
+  explore(tab, 0, 0, edit played)
+  expect played.size == 95
 }
