@@ -10,7 +10,8 @@ experimental, and it has been tried only in Chromium.
 ## Playing it
 
 - **Press the stars** with a mouse, several fingers or the computer's keys, where W is middle C. A
-  whole step up is the next star to the right, and a half step up is the one below.
+  whole step up is the next star to the right, and a half step up is the one below. For a star
+  that has no key, Tab to the keyboard, move the ring with the arrows, and press Enter.
 - **Hold a chord** with Hold or the space bar, or pick a ready-made one. Drag it, or use the arrows,
   to move it. Escape silences it.
 - **Change the number of notes** while it sounds, with the buttons, the slider, or `[` and `]`.
@@ -76,5 +77,6 @@ style sheet beside it. `.ci/run` proves the claims and runs the tests, which nee
 Python 3 for test/sound.py.
 
 It uses Stet's look, icons, data table, shortcuts, toasts and tooltips. The keys that play notes don't
-go through widgets/shortcuts, which knows nothing of a key being let go. On a phone the keyboard pans
-by a slider and not by extra/zoomable, whose drags and pinches are the gestures that play it.
+go through widgets/shortcuts, which knows nothing of a key being let go. The ring doesn't use
+widgets/list_keys, which moves along one axis. On a phone the keyboard pans by a slider and not by
+extra/zoomable, whose drags and pinches are the gestures that play it.

@@ -18,6 +18,9 @@
 
 .constellation polyline { fill: none; stroke: white; stroke-width: 5; }
 
+.cursor { display: none; fill: none; stroke: var(--gold); stroke-width: 7; pointer-events: none; }
+svg:focus .cursor { display: inline; }
+
 .pan { display: none; }
 
 @media (max-width: 40rem) {

@@ -1,6 +1,9 @@
 // The field of star tiles.
+import widgets/shortcuts
 import ./geometry
 import ./instrument
+import ./keys
+import ./moves { Move }
 import ./names
 import ./star { Star }
 import ./tile { Tile }
@@ -9,6 +12,12 @@ const crosses = geometry.crosses.map(square => "M{geometry.listed(square)}Z").jo
 
 const studs =
   geometry.crosses.map(square => "M{geometry.listed(geometry.shrunk(square, 0.07))}Z").join("")
+
+// How far a phone has slid along the keyboard.
+var pan_percent = 62
+
+// The tile that Enter plays while the keyboard has the focus.
+var cursor = tile.middle_c
 
 fn tile_under(event: PointerEvent) -> Tile? {
   scale = geometry.width / event.width
@@ -20,10 +29,21 @@ fn press(event: PointerEvent) {
   if tile_under(event) is some(pressed) { instrument.press(:pointer(event.id), pressed) }
 }
 
+// The arrows move the cursor here, and not the held chord. Enter is let go like any other key.
+fn steer(event: KeyEvent) {
+  pressed = shortcuts.keys_of(event) else return
+  if pressed == "enter" and not event.repeat { instrument.press(:key(event.code), @cursor) }
+  move = Move.all.first_where(it => it.arrow_key == pressed) else return
+  event.prevent_default()
+  event.stop_propagation()
+  @cursor = @cursor.moved(move.by) else return
+  @pan_percent = (100.0 * geometry.center(@cursor).x / geometry.width).to_int_clamped(0, 100)
+}
+
+fn id_of(it: Tile) -> HtmlName { "tile_{it.place.wholes}_{it.place.halves}" }
+
 // A phone shows part of the keyboard, and has a slider to choose which.
 pub view Field() {
-  var pan_percent = 62
-
   <div class="field" style.--pan="{@pan_percent}">
     <Tiles/>
     <label class="pan">
@@ -47,6 +67,11 @@ view Tiles() {
       viewBox="0 0 {geometry.width} {geometry.height}"
       role="group"
       aria-label="Keyboard"
+      tabindex="0"
+      aria-activedescendant={id_of(@cursor)}
+      on.keydown={steer(event)}
+      // A click mustn't give it the focus, which would take the arrows from the chord.
+      on.mousedown.prevent={keys.drop_focus()}
       on.pointerdown={press(event)}
       on.pointermove={instrument.slide(:pointer(event.id), tile_under(event))}
       on.pointerup={instrument.release(:pointer(event.id))}
@@ -58,6 +83,7 @@ view Tiles() {
       for key_tile in tile.all key names.of_tile(key_tile) {
         <Star
           tile={key_tile}
+          id={id_of(key_tile)}
           class="tile"
           role="button"
           aria-label={names.of_tile(key_tile)}
@@ -65,6 +91,12 @@ view Tiles() {
         />
       }
       <Constellation/>
+      <circle
+        class="cursor"
+        cx={geometry.center(@cursor).x}
+        cy={geometry.center(@cursor).y}
+        r="56"
+      />
     </svg>
   </div>
 }

@@ -1,5 +1,7 @@
 import test_tabs { BrowserTab, css, open_tab }
-import ./helpers { FakeSpeaker, heard, part, pitches_by_name, point_at_tile, touch_tile }
+import ./helpers {
+  FakeSpeaker, click_tile, heard, lit, part, pitches_by_name, point_at_tile, touch_tile,
+}
 import ./names
 import ./speaker { Speaker }
 
@@ -121,4 +123,28 @@ test "every tile can be played with keys alone" {
   var played = List<Tile>()
   explore(tab, 0, 0, edit played)
   expect played.size == 95
+}
+
+test "the arrows move just the ring while it shows, and a click gives them back to the chord" {
+  tab = open_tab("/")
+  tab.click("Major")
+  expect not tab.is_visible(css(".cursor"))
+  tab.press_in(css("#field"), "right")
+  expect tab.is_visible(css(".cursor")) and lit(tab) == "C E G"
+  expect tab.attribute(css("#field"), "aria-activedescendant")
+    == tab.attribute(css(".tile[aria-label='D4']"), "id")
+  click_tile(tab, "G4")
+  tab.press("right")
+  expect not tab.is_visible(css(".cursor")) and lit(tab) == "D F♯"
+}
+
+test "on a narrow screen, the keyboard slides to keep the ring in sight" {
+  tab = open_tab("/")
+  tab.resize(390, 844)
+  tab.focus(css("#field"))
+  for key in "up up left left left left left".words() {
+    tab.press(key)
+    ring = tab.bounding_box(css(".cursor"))
+    expect 0.0 < ring.x + ring.width / 2.0 < 390.0
+  }
 }

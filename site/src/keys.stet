@@ -40,7 +40,11 @@ pub fn key_up(event: KeyEvent) { instrument.release(:key(event.code)) }
 // A button that's clicked would keep the focus, and take the space bar away from Hold. One that's
 // pressed by a key does keep it.
 pub fn reclaim_space_bar() {
-  if has_focus("button") and document.active_element is some(button) { button.blur() }
+  if has_focus("button") { drop_focus() }
+}
+
+pub fn drop_focus() {
+  if document.active_element is some(focused) { focused.blur() }
 }
 
 // Space is left to a button that has the focus. The arrows are left to a slider, or to scrolling
