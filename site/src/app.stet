@@ -10,6 +10,7 @@ import ./keys
 import ./readout { Readout }
 import ./settings { Settings }
 import ./speaker { Speaker }
+import ./stop
 import ./synth { Synth }
 import ./tuner { Tuner }
 
@@ -18,7 +19,10 @@ with Speaker = Synth {}
 view Page() {
   <main
     class="dark page"
+    on.pointerdown={stop.finger_down(event)}
+    on.pointercancel={stop.finger_up(event)}
     on.pointerup={
+      stop.finger_up(event)
       keys.reclaim_space_bar()
       Speaker.wake()
     }

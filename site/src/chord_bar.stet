@@ -19,20 +19,18 @@ pub view ChordBar() {
     </div>
     <div class="moves" role="group" aria-label="Move the held chord">
       for move in Move.all {
-        <button
+        <Stop
           class="icon {move.name}"
           aria-label={move.title}
           data-tip={move.title}
           disabled={not instrument.can_move(move)}
-          on.click={instrument.nudge(move)}
+          on.press={instrument.nudge(move)}
         >
           <Icon name={icons.arrow_right}/>
-        </button>
+        </Stop>
       }
     </div>
-    <button disabled={instrument.notes.is_empty()} on.click={instrument.silence()}>
-      "Silence"
-    </button>
+    <Stop disabled={instrument.notes.is_empty()} on.press={instrument.silence()}>"Silence"</Stop>
   </section>
 }
 
@@ -40,11 +38,11 @@ view ShapeButton(shape: Shape) {
   live chord = shape.on(instrument.root)
   live is_sounding = @chord?.lowest_first(instrument.tuning) == some(instrument.notes)
 
-  <button
+  <Stop
     aria-pressed={@is_sounding}
     disabled={@chord is none}
-    on.click={if @chord is some(chord) { instrument.hold(chord) }}
+    on.press={if @chord is some(chord) { instrument.hold(chord) }}
   >
     {shape.title}
-  </button>
+  </Stop>
 }

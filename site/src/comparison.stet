@@ -5,6 +5,7 @@ import ./chord { Chord }
 import ./instrument
 import ./names
 import ./purity
+import ./stop { Stop }
 import ./survey { Goal }
 import ./tile
 import ./tuning { Tuning }
@@ -61,13 +62,13 @@ view Entry(goal: Goal, within: Tuning) {
     instrument.hold(@pair)
   }
 
-  <button
+  <Stop
     class="small ghost entry"
     class.sweet={@best.miss.abs() < 2.5}
     aria-pressed={@is_sounding}
-    on.click={toggle()}
+    on.press={toggle()}
   >
     <b>{names.of_note(@best.tile)}</b>
     " {purity.signed(@best.miss, 1)}"
-  </button>
+  </Stop>
 }

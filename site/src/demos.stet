@@ -2,6 +2,7 @@
 import icons { Icon }
 import ./instrument
 import ./scenes { Demo, Scene }
+import ./stop { Stop }
 
 const scene_length = 5s
 
@@ -48,14 +49,14 @@ pub view Demos() {
   <div class="demos" role="group" aria-label="Demonstrations">
     for demo in Demo.all {
       is_playing = @playing == demo
-      <button
+      <Stop
         class="small"
         aria-pressed={is_playing}
-        on.click={if is_playing { stop() } else { play(demo) }}
+        on.press={if is_playing { stop() } else { play(demo) }}
       >
         <Icon name={if is_playing { icons.square } else { icons.play }}/>
         {demo.title}
-      </button>
+      </Stop>
     }
   </div>
 }

@@ -40,6 +40,8 @@ pub type Hands {
 // The claims below say what can be heard in terms of these.
 spec fn Hands.sounds(self, tile: Tile) -> Bool { @sounding().tiles.has(tile) }
 
+spec fn Hands.is_touching(self) -> Bool { not @touches.is_empty() }
+
 spec fn Hands.is_down(self, finger: Finger) -> Bool {
   any touch in @touches { touch.finger == finger }
 }
@@ -93,8 +95,6 @@ pub fn Hands.sounding(self) -> Chord {
 
   if @is_holding { @held } else { Chord.of(@touches.filter_map(touch => touch.tile)) }
 }
-
-pub fn Hands.is_touching(self) -> Bool { not @touches.is_empty() }
 
 pub fn Hands.press(edit self, finger: Finger, tile: Tile) {
   claim every note: Tile {

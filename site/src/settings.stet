@@ -1,5 +1,6 @@
 // The choices of label, sound and volume.
 import ./instrument
+import ./stop { Stop }
 import ./voices { Timbre }
 
 // What's written under each tile's name.
@@ -17,9 +18,9 @@ pub view Settings() {
       "Label"
       <div class="segmented">
         for choice in Label.all {
-          <button class="small" aria-pressed={@label == choice} on.click={@label = choice}>
+          <Stop class="small" aria-pressed={@label == choice} on.press={@label = choice}>
             {choice.title}
-          </button>
+          </Stop>
         }
       </div>
     </div>
@@ -27,13 +28,13 @@ pub view Settings() {
       "Sound"
       <div class="segmented">
         for choice in Timbre.all {
-          <button
+          <Stop
             class="small"
             aria-pressed={instrument.timbre == choice}
-            on.click={instrument.set_timbre(choice)}
+            on.press={instrument.set_timbre(choice)}
           >
             {choice.title}
-          </button>
+          </Stop>
         }
       </div>
     </div>

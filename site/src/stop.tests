@@ -53,3 +53,14 @@ test "every button does for a spare finger just what it does for a mouse" {
   set_time_limit(120s)
   expect press_every_button(true) == press_every_button(false)
 }
+
+test "a spare finger's tap counts once, even if the browser sends a click for it" {
+  tab = open_tab("/")
+  touch_tile(tab, "D4", 1)
+  tab.finger_down("Hold", 10.0, 10.0, finger: 2)
+  tab.finger_up(finger: 1)
+  tab.finger_up(finger: 2)
+  expect tab.attribute("Hold", "aria-pressed") == "true"
+  tab.fire_event("Hold", "click")
+  expect tab.attribute("Hold", "aria-pressed") == "true"
+}
