@@ -1,4 +1,4 @@
-import test_tabs { BrowserTab, css, open_tab }
+import test_tabs { BrowserTab, css, in_row, open_tab }
 import ./glazes { Glazing }
 import ./tuning { Tuning }
 import ./helpers { FakeSpeaker, heard, named, part }
@@ -26,6 +26,23 @@ test "no remark is so long that it shifts the tiles" with test_tabs {
     tab.type("Notes in the octave", "{notes}")
     expect tab.bounding_box(css(".tuner")).height == height
   }
+}
+
+test "a refusal doesn't shift the tiles on a small phone" with test_tabs {
+  tab = open_tab("/")
+  tab.resize(305, 900)
+  before = tab.bounding_box(css("#field"))
+  tab.type("Notes in the octave", "16")
+  expect tab.bounding_box(css("#field")) == before
+}
+
+test "an entry of the table stays under the pointer, to be pressed again" with test_tabs {
+  tab = open_tab("/")
+  tab.resize(1100, 1000)
+  entry = in_row("12", "E +13.7")
+  before = tab.bounding_box(entry)
+  tab.click(entry)
+  expect tab.bounding_box(entry) == before
 }
 
 test "with the real synthesizer, neither a short piece nor random use makes the page panic"
