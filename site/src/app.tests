@@ -17,15 +17,28 @@ test "the page fits a phone, where a slider reaches the rest of the keyboard"
   expect heard() == "130.8 784.0"
 }
 
-test "no remark is so long that it shifts the tiles" with test_tabs {
-  set_time_limit(120s)
+// These widths include the narrowest of each of the style sheets' layouts.
+test "at any width, no tuning, chord or demonstration shifts the tiles or the table"
+    with test_tabs, Speaker = FakeSpeaker {} {
+  set_time_limit(180s)
   tab = open_tab("/")
-  tab.resize(each(360, 390, 700, 1000, 1280), 900)
-  height = tab.bounding_box(css(".tuner")).height
-  for notes in [13, 15, 16, 22, 24, 31, 41, 53, 70] {
+
+  // It's tall enough that nothing scrolls.
+  tab.resize(each(305, 360, 390, 545, 641, 700, 961, 1000, 1025, 1100, 1280), 3000)
+  parts = css(".tuner, #field, .comparison")
+  before = tab.bounding_boxes(parts)
+  for notes in [13, 15, 16, 22, 24, 28, 31, 41, 53, 70] {
     tab.type("Notes in the octave", "{notes}")
-    expect tab.bounding_box(css(".tuner")).height == height
+    expect tab.bounding_boxes(parts) == before
   }
+
+  for button in ["Sharps leave flats", "A third settles", "One shape, any key", "Seventh"] {
+    tab.click(button)
+    expect tab.bounding_boxes(parts) == before
+  }
+
+  for key in ["1", "2", "z", "x"] { tab.press(key) }
+  expect tab.bounding_boxes(parts) == before
 }
 
 test "a refusal doesn't shift the tiles on a small phone" with test_tabs {
