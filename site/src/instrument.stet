@@ -11,14 +11,13 @@ import ./tile { Tile }
 import ./tuning { Notes }
 import ./voices { Timbre }
 
-var dial = Dial()
+pub var dial = Dial()
 pub var hands = Hands()
 pub var timbre = Timbre.organ
 pub var volume_percent = 80
 
 pub live tuning = @dial.tuning
 pub live asked = @dial.asked
-pub live refusal = @dial.refusal()
 pub live glazing = Glazing(@tuning)
 pub live sounding = @hands.sounding()
 pub live notes = @sounding.lowest_first(@tuning)

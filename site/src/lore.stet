@@ -1,5 +1,7 @@
 // What the page says about a tuning.
-import ./tuning { Notes, Tuning }
+import ./dial { Dial }
+import ./glazes { Glazing }
+import ./tuning { Notes, Tuning, fewest_notes, most_notes }
 
 // The tunings that have a button of their own.
 pub const landmarks: List<Notes> = [12, 17, 19, 22, 31, 41, 53]
@@ -16,8 +18,23 @@ table story(notes: Notes) -> Str {
   else => ""
 }
 
-pub fn describe(tuning: Tuning) -> Text {
-  "{story(tuning.notes)} {sharps_and_flats(tuning)}".trim()
+pub fn remark_on(dial: Dial) -> Text {
+  now = dial.tuning
+  if dial.refusal() is some(reason) { return "Refused. {reason} Staying with {now.notes}." }
+  "{story(now.notes)} {sharps_and_flats(now)} {reach(now)}".trim()
+}
+
+// One for each place on the slider.
+pub const remarks: List<Text> = all_remarks()
+
+fn all_remarks() -> List<Text> {
+  var dial = Dial(), found = List<Text>()
+  for notes in fewest_notes..=most_notes {
+    dial.turn_to(notes)
+    found.push(remark_on(dial))
+  }
+
+  found
 }
 
 fn sharps_and_flats(tuning: Tuning) -> Text {
@@ -27,8 +44,8 @@ fn sharps_and_flats(tuning: Tuning) -> Text {
   "C♯ is {gap.abs().with_noun("step", "steps")} {side} D♭."
 }
 
-// `reached` is how many of the tuning's steps have a tile.
-pub fn reach(tuning: Tuning, reached: Int) -> Text {
+fn reach(tuning: Tuning) -> Text {
+  reached = Glazing(tuning).steps.size
   if reached == tuning.notes {
     ""
   } else {

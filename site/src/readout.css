@@ -1,10 +1,11 @@
-.readout { font-size: 0.85rem; }
-h2 { margin-top: 0.5rem; color: var(--gold); }
+/* It's always this high, and a big chord scrolls, so that the page doesn't jump as she plays. */
+.readout { --height: 15.5rem; min-height: var(--height); font-size: 0.85rem; }
+
+h2 { padding-top: 0.5rem; color: var(--gold); }
 p { margin-top: 0.45rem; color: var(--dim); line-height: 1.4; }
 b { color: var(--ivory); font-weight: 600; }
 
-/* A big chord scrolls here, so that the page doesn't jump under the player's hands. */
-ol { max-height: 15.5rem; margin: 0; padding: 0; overflow-y: auto; list-style: none; }
+ol { max-height: var(--height); margin: 0; padding: 0; overflow-y: auto; list-style: none; }
 
 li {
   display: grid;

@@ -28,7 +28,9 @@
   font-size: 1.05rem;
 }
 
-.remark { grid-column: 1 / -1; min-height: 1.5em; }
+.remarks { display: grid; grid-column: 1 / -1; font-variant-numeric: tabular-nums; }
+.remarks p { grid-area: 1 / 1; margin: 0; }
+.spacer { visibility: hidden; }
 .refused { color: var(--alarm); }
 .remark em { color: var(--gold); font-style: normal; font-weight: 600; }
 
@@ -109,9 +111,6 @@
   .slider { grid-column: 1 / -1; }
   .landmarks { display: flex; width: 100%; }
   .landmarks :global(button) { flex: 1; min-width: 0; }
-
-  /* There's room for the longest remark, so that retuning never shifts the tiles under a finger. */
-  .remark { min-height: 3em; }
 }
 
 @media (max-width: 40rem) {
@@ -124,5 +123,5 @@
   .column i { width: 3px; height: 3px; }
   .current i { width: 8px; height: 8px; }
   .column:not(.asked) b, .pure span { display: none; }
-  .remark { min-height: 4.05em; font-size: 0.8rem; line-height: 1.35; }
+  .remarks p { font-size: 0.8rem; line-height: 1.35; }
 }

@@ -48,16 +48,20 @@ pub view Tuner() {
 }
 
 view Remark() {
-  <p class="remark" class.refused={instrument.refusal is not none} role="status">
-    if instrument.refusal is some(reason) {
-      "Refused. {reason} Staying with {instrument.tuning.notes}."
-    } else if demos.scene is some(scene) {
-      <em>{scene.caption}</em>
-    } else {
-      "{lore.describe(instrument.tuning)} "
-      {lore.reach(instrument.tuning, instrument.glazing.steps.size)}
-    }
-  </p>
+  live is_refused = instrument.dial.refusal() is not none
+
+  <div class="remarks">
+    <p class="remark" class.refused={@is_refused} role="status">
+      if not @is_refused and demos.scene is some(scene) {
+        <em>{scene.caption}</em>
+      } else {
+        {lore.remark_on(instrument.dial)}
+      }
+    </p>
+    // These lie unseen under it, so that there's room for the longest in any font and at any
+    // width, and retuning never shifts the tiles under a finger.
+    for index, remark in lore.remarks key index { <p class="spacer">{remark}</p> }
+  </div>
 }
 
 // A slider whose track is a chart of each tuning's fifth. Those in the band keep the layout in
