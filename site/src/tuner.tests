@@ -58,6 +58,21 @@ test "the chart draws a fifth at its size, and marks the refused tunings" {
   expect tab.attribute(css(".column.current i"), "style") == "bottom: 44%;"
 }
 
+fn click_dot(tab: BrowserTab, notes: Int) {
+  dot = tab.bounding_box(css(".column:nth-child({notes - 4} of .column) i"))
+  slider = tab.bounding_box(css(".slider"))
+  tab.point_at(css(".slider"), dot.x + dot.width / 2.0 - slider.x, 20.0)
+  tab.pointer_down()
+  tab.pointer_up()
+}
+
+test "in a small window, a click on the dot beside the slider's mark chooses that dot" {
+  tab = open_tab("/")
+  tab.resize(390, 900)
+  click_dot(tab, 13)
+  expect tab.value("Notes in the octave") == "13"
+}
+
 test "a spare finger can retune while others hold a chord" {
   tab = open_tab("/")
   touch_tile(tab, "C4", 1)
