@@ -73,6 +73,16 @@ test "in a small window, a click on the dot beside the slider's mark chooses tha
   expect tab.value("Notes in the octave") == "13"
 }
 
+test "at any width, a click on a dot asks for that dot's tuning" {
+  set_time_limit(180s)
+  tab = open_tab("/")
+  tab.resize(each(390, 961, 1600), 900)
+  for notes in tuning.fewest_notes..=tuning.most_notes {
+    click_dot(tab, notes)
+    expect tab.value("Notes in the octave") == "{notes}"
+  }
+}
+
 test "a spare finger can retune while others hold a chord" {
   tab = open_tab("/")
   touch_tile(tab, "C4", 1)
