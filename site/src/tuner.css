@@ -34,11 +34,12 @@
 .refused { color: var(--alarm); }
 .remark em { color: var(--gold); font-style: normal; font-weight: 600; }
 
-.slider { position: relative; padding: 0.2rem 0 1.15rem; border-radius: 6px; }
+.slider { position: relative; container-type: inline-size; padding: 0.2rem 0 1.15rem; border-radius: 6px; }
 .slider:has(:focus-visible) { outline: 2px solid var(--gold); outline-offset: 3px; }
 
 /* The real slider lies unseen over the chart. Its thumb is one of the 68 columns wide. */
 .slider input {
+  --thumb: calc(100cqw / 68);
   position: absolute;
   inset: 0;
   width: 100%;
@@ -49,8 +50,11 @@
   appearance: none;
 }
 
-.slider input::-webkit-slider-thumb { width: 10px; height: 4rem; appearance: none; }
-.slider input::-moz-range-thumb { width: 10px; height: 4rem; }
+/* A finger can't pick out one column, and needs something to take hold of. */
+@media (pointer: coarse) { .slider input { --thumb: 10px; } }
+
+.slider input::-webkit-slider-thumb { width: var(--thumb); height: 4rem; appearance: none; }
+.slider input::-moz-range-thumb { width: var(--thumb); height: 4rem; }
 
 .chart { position: relative; display: flex; height: 2.7rem; }
 .band { position: absolute; inset-inline: 0; border-radius: 3px; background: #222a55; }
