@@ -40,6 +40,13 @@ test "space is still Hold after a click, but presses a button that was reached b
   expect tab.texts(css(".count strong")) == ["31"]
 }
 
+test "space is still Hold after a tap on a touch screen" {
+  tab = open_tab("/")
+  tab.tap("19 notes")
+  tab.press("space")
+  expect tab.attribute("Hold", "aria-pressed") == "true"
+}
+
 test "the arrows move a held chord, and say when it has reached the edge" {
   tab = open_tab("/")
   tab.click("Major")
