@@ -47,6 +47,22 @@ test "space is still Hold after a tap on a touch screen" {
   expect tab.attribute("Hold", "aria-pressed") == "true"
 }
 
+test "whatever was last clicked or tapped, space turns Hold on or off" {
+  set_time_limit(120s)
+  tab = open_tab("/")
+  is_tap = each(false, true)
+  for target in [
+    "More notes", "Notes in the octave", "Hold", "Major", "Reed", "Volume", "Fifth 3:2",
+    "A third settles", css(".tile[aria-label='A4']"),
+  ] {
+    if is_tap { tab.tap(target) } else { tab.click(target) }
+    before = tab.attribute("Hold", "aria-pressed")
+    tab.press("space")
+    expect tab.attribute("Hold", "aria-pressed") != before
+    expect tab.count(css("button:focus")) == 0
+  }
+}
+
 test "the arrows move a held chord, and say when it has reached the edge" {
   tab = open_tab("/")
   tab.click("Major")
