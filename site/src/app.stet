@@ -23,9 +23,10 @@ view Page() {
     on.pointercancel={stop.finger_up(event)}
     on.pointerup={
       stop.finger_up(event)
-      keys.reclaim_space_bar()
       Speaker.wake()
     }
+    // A tap sends this too, and focuses its button just before, which is after its pointerup.
+    on.mouseup={keys.reclaim_space_bar()}
     on.keydown={
       keys.key_down(event)
       Speaker.wake()
