@@ -67,6 +67,7 @@ call, or what the synthesizer does with its voices. So these are only tested:
 - Purity goes by an interval's size and not its name. It's measured against the nearest ratio whose
   odd factors are 9 at most, or 16:15 or 15:8, with octaves left out.
 - Two names for one pitch sound as one voice, so that they can't cancel each other.
+- The computer's keys go by their places on a US keyboard, whatever is printed on them.
 - Nothing is saved between visits.
 
 ## The code
@@ -74,7 +75,7 @@ call, or what the synthesizer does with its voices. So these are only tested:
 In site/src, the rules are in files with no state: tuning, dial, interval, tile, chord, hands, glazes,
 purity and their like. instrument.stet has the state, synth.stet has the sound, and each view has a
 style sheet beside it. `.ci/run` proves the claims and runs the tests, which need Chromium, and
-Python 3 for test/sound.py.
+Python 3 for those in test/.
 
 It uses Stet's look, icons, data table, shortcuts, toasts and tooltips. The keys that play notes don't
 go through widgets/shortcuts, which knows nothing of a key being let go. The ring doesn't use

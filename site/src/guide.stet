@@ -24,6 +24,7 @@ pub view Guide() {
     <p>
       <b>"Your computer’s keys play too,"</b>
       " in the same shapes. W is middle C, and W, R and G make a major chord."
+      " They go by their places on a US keyboard, whatever is printed on yours."
       " For any other star, Tab to the keyboard, move the ring with the arrows, and press Enter."
     </p>
     <shortcuts.Sheet commands={keys.commands} class="keys"/>

@@ -32,7 +32,17 @@ pub fn key_down(event: KeyEvent) {
     if not event.repeat { instrument.press(:key(event.code), tile) }
   } else if @listener.press(event, commands_that_apply()) is some(order) {
     if not (event.repeat and order == :hold) { carry_out(order) }
+  } else if order_at(event.code) is some(order) {
+    event.prevent_default()
+    carry_out(order)
   }
+}
+
+// Many keyboards have no keys for [ and ], so the two in those places do the same.
+table order_at(code: Str) -> Order? {
+  "BracketLeft"  => :fewer
+  "BracketRight" => :more
+  else           => none
 }
 
 pub fn key_up(event: KeyEvent) { instrument.release(:key(event.code)) }
