@@ -17,6 +17,14 @@ test "the page fits a phone, where a slider reaches the rest of the keyboard"
   expect heard() == "130.8 784.0"
 }
 
+test "the page doesn't scroll sideways, even on the smallest phone" with test_tabs {
+  tab = open_tab("/")
+  for width in [320, 305, 360, 545, 641, 961, 1025] {
+    tab.resize(width, 700)
+    expect not tab.overflows_horizontally(css("html"))
+  }
+}
+
 // These widths include the narrowest of each of the style sheets' layouts.
 test "at any width, no tuning, chord or demonstration shifts the tiles or the table"
     with test_tabs, Speaker = FakeSpeaker {} {
