@@ -19,6 +19,6 @@
 
 @media (max-width: 34rem) {
   .chord-bar { justify-content: space-between; column-gap: 0.25rem; }
-  .segmented { display: flex; order: 1; width: 100%; }
+  .segmented { display: flex; flex-wrap: wrap; order: 1; width: 100%; }
   .segmented :global(button) { flex: auto; padding-inline: 0.2rem; font-size: 0.85rem; }
 }

@@ -2,6 +2,8 @@
 
 .setting {
   display: flex;
+  flex-wrap: wrap;
+  justify-content: center;
   align-items: center;
   gap: 0.55rem;
   color: var(--dim);
