@@ -1,3 +1,4 @@
+import ./helpers { steps_by_name }
 import ./names
 
 fn row(notes: tuning.Notes) -> Text {
@@ -14,3 +15,23 @@ expect row(53) == "G4 −0.1, F♭4 −1.4, D♯4 +1.3, C♭♭5 +4.8"
 
 // Quarter tones have a seventh that's 18.8 cents narrow, but no tile plays it.
 expect row(24) == row(12)
+
+test "in every tuning, an entry's miss is true, and no tile has a smaller one" {
+  (goal, ratio) = each(
+    (Goal.fifth, 3.0 / 2.0),
+    (Goal.major_third, 5.0 / 4.0),
+    (Goal.minor_third, 6.0 / 5.0),
+    (Goal.seventh, 7.0 / 4.0),
+  )
+  for within in tuning.playable {
+    found = best(goal, within)
+    expect found.miss.is_near(miss_by_name(found.tile, within.notes, ratio), 0.001)
+    expect tile.all.all(
+      it => found.miss.abs() <= miss_by_name(it, within.notes, ratio).abs() + 0.001
+    )
+  }
+}
+
+fn miss_by_name(note: Tile, notes: Int, ratio: F64) -> F64 {
+  1200.0 * (F64(steps_by_name(names.of_tile(note), notes)) / F64(notes) - ratio.log2())
+}

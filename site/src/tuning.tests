@@ -40,5 +40,12 @@ test "stepping skips the refused tunings, and stops at each end" {
   expect Tuning(72).next() is none
 }
 
+test "stepping either way passes over no tuning that can be played" {
+  for index in 1..playable.size {
+    (coarser, finer) = (playable[index - 1], playable[index])
+    expect coarser.next() == finer and finer.previous() == coarser
+  }
+}
+
 expect Flaw.half_step_falls.reason(13)
   == "With 13 notes the closest fifth is 738 cents. That’s so wide that half steps run backward, and F would be lower than E."
