@@ -7,6 +7,20 @@ experimental, and it has been tried only in Chromium.
     stet run --watch    # serves it at http://127.0.0.1:8080
     stet release        # writes the site to site/dist
 
+## Questions for the owner
+
+The brief doesn't settle these. Each says what the page does now, and then the alternative.
+
+- **Should a tuning be offered if the tiles can't reach all of its steps?** Such tunings can be
+  played, and the page says how many steps are reached. So 24 sounds just like 12, with no quarter
+  tones, and 53 has 35 of its steps. They could be refused, or given a key that shifts by one step.
+- **May a chord that she has built be lost?** A demonstration, a ready-made chord or an entry of the
+  table replaces it, and a reload forgets it. There could be an Undo, or it could be saved.
+- **Should pressing what's already chosen stop a demonstration?** Only a change of chord or tuning
+  does. So if she presses Major while one plays C E G, its next scene still replaces that chord.
+- **Are the colors distinct enough?** Some are close, and more so for a color-blind player. Each tile
+  has its step written on it, unless she picks another label. The step could always show.
+
 ## Playing it
 
 - **Press the stars** with a mouse, several fingers or the computer's keys, where W is middle C. A
@@ -30,14 +44,15 @@ These are proved, for every number of notes from 5 to 72 and every tile:
 | A ready-made chord has the same shape on every root, and that root is its lowest note in every tuning. It's refused only if part of it would be off the keyboard. | shapes.stet |
 | With Hold off, just the tiles under a finger or a key sound, so lifting them all leaves silence. A finger's note follows it, stopping while it's off the keyboard, and no finger's press, slide or release changes another's note. | hands.stet |
 | Turning Hold on keeps just what's sounding, and turning it off keeps just the tiles that are down. While it's on, a press adds its tile. A release drops a tile only if the finger came down on it when it was already held, and neither the finger nor the chord has moved since. An interrupted touch drops no held note. Silence leaves nothing sounding. | hands.stet |
-| Each pitch in a chord gets exactly one audible voice, however many names it has. The sounding notes are sorted from the lowest. | voices.stet, chord.stet |
+| Each pitch in a chord gets exactly one voice whose level is above zero, however many names it has. The sounding notes are sorted from the lowest. | voices.stet, chord.stet |
 | Two tiles are given the same colors if they're the same step within the octave, and otherwise have no color in common. | glazes.stet |
 | Each tuning's fifth is the nearest that it has to 3:2, and every tile's step follows from that fifth and the octave. This is proved in whole numbers, with no rounding. | tuning.stet, tile.stet |
 | A tuning is refused exactly when that fifth isn't strictly between 4/7 and 3/5 of the octave. In the others, whole steps, half steps and sharps all raise the pitch, and an octave is an octave. | tuning.stet, tile.stet |
 | A refused tuning leaves the tuning as it was, and any other is taken up. There's a reason just when one is refused, and what it ends by saying of E and F, or of C and C♯, is true. | dial.stet, tuning.stet |
 
 The proofs stop at those files. They don't cover what the views draw, how a click or a key becomes a
-call, or what the synthesizer does with its voices. So these are only tested:
+call, or what the synthesizer does with its voices. In particular, they take a finger to be where
+the page last reported it. So these are only tested:
 
 - That the page draws those colors and steps on the tiles, the wheel and the list, and asks for the
   right frequencies. That's tried for every tile in every tuning. It reads each element's style, and
@@ -45,8 +60,12 @@ call, or what the synthesizer does with its voices. So these are only tested:
 - That clicks, fingers, keys and buttons reach the right tile and the right rule, and that an
   interrupted gesture or leaving the tab lifts the fingers. One test plays at random beside a plain
   model of what should be heard, and another drags a chord on and off the keyboard's edge.
+- That every tile can be played with keys alone, that a spare finger can press each button, and that
+  the keys work on six kinds of keyboard (test/layouts.py).
+- That playing never shifts the tiles or the table, and that a click on the slider chooses its dot.
+  These are tried at a few widths.
 - The rest of a refusal's words, and that the page shows them. All 19 refusals are read back.
-- Which notes each ready-made chord has, and which way each arrow goes.
+- Which notes each ready-made chord has, which way each arrow goes, and which tuning is next.
 - Names, the tiles' positions, distances from pure, the stars' fullness, the wheel, the table and
   the captions' figures.
 - That the colors differ enough to notice. With 31 or more on show, some are still close, so each
@@ -68,6 +87,9 @@ call, or what the synthesizer does with its voices. So these are only tested:
   odd factors are 9 at most, or 16:15 or 15:8, with octaves left out.
 - Two names for one pitch sound as one voice, so that they can't cancel each other.
 - The computer's keys go by their places on a US keyboard, whatever is printed on them.
+- After Silence or a ready-made chord, a finger or a key that's still down is ignored until it's
+  pressed again. So is a finger that comes down beside the keyboard and slides onto it.
+- Escape first closes a tooltip, if one is showing, and then takes a second press to silence.
 - Nothing is saved between visits.
 
 ## The code
