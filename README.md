@@ -7,19 +7,22 @@ experimental, and it has been tried only in Chromium.
     stet run --watch    # serves it at http://127.0.0.1:8080
     stet release        # writes the site to site/dist
 
-## Questions for the owner
+## The owner's decisions
 
-The brief doesn't settle these. Each says what the page does now, and then the alternative.
+- **Pressing a star, a chord or a tuning ends a demonstration,** even if that's what it was playing.
+  The press has its usual effect, and then the chord and the tuning stay until she changes them or
+  starts another. Label, Sound and Volume leave it running.
+- **A tuning is offered even if the tiles can't reach all of its steps,** and its remark says how
+  many they do. So 24 sounds just like 12, with no quarter tones, and 53 has 35 of its steps.
+- **A chord may be replaced or forgotten.** A demonstration, a ready-made chord or an entry of the
+  table replaces it, and a reload forgets it.
+- **The colors and the labels stand.** Some colors are close, and more so for a color-blind player.
+  Each tile has its step written on it, unless she picks another label.
 
-- **Should a tuning be offered if the tiles can't reach all of its steps?** Such tunings can be
-  played, and the page says how many steps are reached. So 24 sounds just like 12, with no quarter
-  tones, and 53 has 35 of its steps. They could be refused, or given a key that shifts by one step.
-- **May a chord that she has built be lost?** A demonstration, a ready-made chord or an entry of the
-  table replaces it, and a reload forgets it. There could be an Undo, or it could be saved.
-- **Should pressing what's already chosen stop a demonstration?** Only a change of chord or tuning
-  does. So if she presses Major while one plays C E G, its next scene still replaces that chord.
-- **Are the colors distinct enough?** Some are close, and more so for a color-blind player. Each tile
-  has its step written on it, unless she picks another label. The step could always show.
+The owner also accepts two limits:
+
+- The table's sort headings need a lone finger.
+- A touch on a narrow slider may land one dot off.
 
 ## Playing it
 
@@ -31,6 +34,10 @@ The brief doesn't settle these. Each says what the page does now, and then the a
 - **Change the number of notes** while it sounds, with the buttons, the slider, or `[` and `]`.
 - **A star's color is its step,** and the fuller the star, the purer its interval from the lowest
   note. The wheel shows names meeting and parting, and the list has the figures.
+- **The list names an interval by all the letters that it spans,** and its ratio has its octaves. So
+  C4 to D5 is a major ninth, near 9:4.
+- **The three natural Cs read C3, C4 and C5,** under any label, and C4 is middle C.
+- **A line joins a chord's stars,** and leaves each name that it crosses, and its label, clear.
 - The buttons at the top play short demonstrations, and the table compares all the tunings.
 
 ## Its rules
@@ -84,7 +91,8 @@ the page last reported it. So these are only tested:
   such as 24 whose fifths come full circle early. Those can be played, and the page says how many
   steps are reached.
 - Purity goes by an interval's size and not its name. It's measured against the nearest ratio whose
-  odd factors are 9 at most, or 16:15 or 15:8, with octaves left out.
+  odd factors are 9 at most, or 16:15 or 15:8, with octaves left out. The list then doubles that
+  ratio for each whole octave in the interval's steps, and gives it in lowest terms.
 - Two names for one pitch sound as one voice, so that they can't cancel each other.
 - The computer's keys go by their places on a US keyboard, whatever is printed on them.
 - After Silence or a ready-made chord, a finger or a key that's still down is ignored until it's
