@@ -41,3 +41,32 @@ test "one demonstration replaces another" {
   wait(4s)
   expect lit(tab) == "C E G B♭" and tab.texts(css(".count strong")) == ["12"]
 }
+
+test "pressing the tuning that a demonstration is playing ends it, and stays there" {
+  tab = open_tab("/")
+  tab.click("A third settles")
+  wait(2s)
+  tab.click("12 notes")
+  expect tab.attribute("A third settles", "aria-pressed") == "false"
+  expect tab.texts(css(".remark"))[0].starts_with("The piano’s tuning.")
+  wait(30s)
+  expect tab.texts(css(".count strong")) == ["12"] and heard() == "261.6 329.6"
+}
+
+test "pressing the chord that a demonstration is playing ends it, and keeps the chord" {
+  tab = open_tab("/")
+  tab.click("One shape, any key")
+  wait(2s)
+  tab.click("Major")
+  wait(30s)
+  expect tab.texts(css(".count strong")) == ["19"] and heard() == "261.6 325.6 390.8"
+  expect tab.attribute("Hold", "aria-pressed") == "true"
+}
+
+test "a change of sound leaves a demonstration running" {
+  tab = open_tab("/")
+  tab.click("A third settles")
+  tab.click("Reed")
+  wait(6s)
+  expect tab.texts(css(".count strong")) == ["19"]
+}
