@@ -1,5 +1,7 @@
-import test_tabs { css, open_tab, wait }
-import ./helpers { FakeSpeaker, heard, lit }
+import test_tabs { BrowserTab, css, in_row, open_tab, wait }
+import ./helpers { FakeSpeaker, click_dot, heard, lit, pitches_by_name, point_at_tile, touch_tile }
+import ./names
+import ./typing
 import ./speaker { Speaker }
 
 with test_tabs, Speaker = FakeSpeaker {}
@@ -69,4 +71,94 @@ test "a change of sound leaves a demonstration running" {
   tab.click("Reed")
   wait(6s)
   expect tab.texts(css(".count strong")) == ["19"]
+}
+
+// Every way to press a star, a chord or a tuning, and to do anything else to the chord.
+type Choice =
+  | mouse
+  | finger
+  | key
+  | ring
+  | chord
+  | entry
+  | landmark
+  | dot
+  | stepper
+  | bracket
+  | arrow
+  | hold
+  | silence
+
+// Where it can, this picks what the scene is already playing. A star is left pressed.
+fn choose(tab: BrowserTab, choice: Choice, shown: Scene) {
+  note = shown.chord.tiles.last() else panic("every scene has a chord")
+  match choice {
+    :mouse => {
+      point_at_tile(tab, names.of_tile(note))
+      tab.pointer_down()
+    }
+    :finger => touch_tile(tab, names.of_tile(note), 1)
+    :key => tab.key_down(typing.label_for(note)?.lower_ascii() else panic("it has a key"))
+    :ring => {
+      tab.focus(css("#field"))
+      tab.key_down("enter")
+    }
+    :chord => tab.click(if shown.chord.tiles.size == 4 { "Seventh" } else { "Major" })
+    :entry => tab.click(in_row("31", "E +0.8"))
+    :landmark => tab.click("{shown.notes} notes")
+    :dot => click_dot(tab, shown.notes)
+    :stepper => tab.click("More notes")
+    :bracket => tab.press("]")
+    :arrow => tab.click("Up a whole step")
+    :hold => tab.click("Hold")
+    :silence => tab.click("Silence")
+  }
+}
+
+fn is_demonstrating(tab: BrowserTab) -> Bool {
+  tab.count(css(".demos [aria-pressed=true], .remark em")) > 0
+}
+
+fn setting(tab: BrowserTab) -> (Text, List<Text>) { (heard(), tab.texts(css(".count strong"))) }
+
+test "whatever she chooses, in any scene, the demonstration ends at once and changes nothing more" {
+  set_time_limit(180s)
+  choice = each(Choice.all)
+  tab = open_tab("/")
+  tab.resize(1280, 1100)
+  for demo in Demo.all {
+    for index, shown in demo.scenes() {
+      tab.click(demo.title)
+      wait(scene_length * index + 1s)
+      expect is_demonstrating(tab)
+      choose(tab, choice, shown)
+      expect not is_demonstrating(tab)
+      chosen = setting(tab)
+      wait(30s)
+      expect setting(tab) == chosen
+      tab.reload()
+    }
+  }
+}
+
+test "a demonstration plays every scene through whatever doesn't choose a chord or a tuning" {
+  set_time_limit(120s)
+  tab = open_tab("/")
+  for demo in Demo.all {
+    // This key is let go after the demonstration has begun.
+    tab.key_down("w")
+    tab.click(demo.title)
+    for shown in demo.scenes() {
+      for button in ["Cents off pure", "Step", "Flute", "Organ", "Fifth 3:2"] { tab.click(button) }
+      tab.type("Volume", "{shown.notes}")
+      point_at_tile(tab, "A4")
+      tab.press("meta+c")
+      expect tab.texts(css(".remark em")) == [shown.caption]
+      expect heard() == pitches_by_name(shown.chord.tiles.map(names.of_tile), shown.notes)
+      if shown == demo.scenes()[0] { tab.key_up("w") }
+      wait(scene_length)
+    }
+
+    expect not is_demonstrating(tab) and heard() == ""
+  }
 }

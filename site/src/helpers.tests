@@ -42,6 +42,15 @@ pub fn touch_tile(tab: BrowserTab, name: Str, finger: Int) {
 
 pub fn click_tile(tab: BrowserTab, name: Str) { tab.click(css(".tile[aria-label='{name}']")) }
 
+// Clicks the slider at a tuning's dot.
+pub fn click_dot(tab: BrowserTab, notes: Int) {
+  dot = tab.bounding_box(css(".column:nth-child({notes - 4} of .column) i"))
+  slider = tab.bounding_box(css(".slider"))
+  tab.point_at(css(".slider"), dot.x + dot.width / 2.0 - slider.x, 20.0)
+  tab.pointer_down()
+  tab.pointer_up()
+}
+
 // The names of the tiles that are drawn as pressed, from left to right.
 pub fn lit(tab: BrowserTab) -> Text { tab.texts(css(".tile[aria-pressed=true] .name")).join(" ") }
 

@@ -1,5 +1,5 @@
 import test_tabs { BrowserTab, css, open_tab }
-import ./helpers { FakeSpeaker, heard, part, touch_tile }
+import ./helpers { FakeSpeaker, click_dot, heard, part, touch_tile }
 import ./speaker { Speaker }
 
 with test_tabs, Speaker = FakeSpeaker {}
@@ -56,14 +56,6 @@ test "the chart draws a fifth at its size, and marks the refused tunings" {
 
   // 700 cents is 22 of the 50 that the chart spans.
   expect tab.attribute(css(".column.current i"), "style") == "bottom: 44%;"
-}
-
-fn click_dot(tab: BrowserTab, notes: Int) {
-  dot = tab.bounding_box(css(".column:nth-child({notes - 4} of .column) i"))
-  slider = tab.bounding_box(css(".slider"))
-  tab.point_at(css(".slider"), dot.x + dot.width / 2.0 - slider.x, 20.0)
-  tab.pointer_down()
-  tab.pointer_up()
 }
 
 test "in a small window, a click on the dot beside the slider's mark chooses that dot" {
