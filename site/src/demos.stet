@@ -1,48 +1,25 @@
 // Plays a demonstration on the real instrument, until it ends or the player takes over.
 import icons { Icon }
 import ./instrument
-import ./scenes { Demo, Scene }
+import ./scenes { Demo }
 import ./stop { Stop }
 
 const scene_length = 5s
 
-var playing: Demo? = none
-pub var scene: Scene? = none
-
-live is_taken_over = @scene is some(shown)
-  and (instrument.asked != shown.notes or instrument.hands.held != shown.chord)
+var started: Demo? = none
+live playing = if instrument.scene is none { none } else { @started }
 
 action play(demo: Demo) {
   restart if running
 
-  @playing = demo
-  for next in demo.scenes() {
-    @scene = next
-    instrument.tune(next.notes)
-    instrument.hold(next.chord)
+  @started = demo
+  for scene in demo.scenes() {
+    instrument.show(scene)
     await sleep(scene_length)
+    if instrument.scene is none { return }
   }
 
-  forget()
   instrument.let_go()
-}
-
-task give_way {
-  run while @is_taken_over
-
-  play.stop()
-  forget()
-}
-
-fn stop() {
-  play.stop()
-  forget()
-  instrument.let_go()
-}
-
-fn forget() {
-  @playing = none
-  @scene = none
 }
 
 pub view Demos() {
@@ -52,7 +29,7 @@ pub view Demos() {
       <Stop
         class="small"
         aria-pressed={is_playing}
-        on.press={if is_playing { stop() } else { play(demo) }}
+        on.press={if is_playing { instrument.let_go() } else { play(demo) }}
       >
         <Icon name={if is_playing { icons.square } else { icons.play }}/>
         {demo.title}

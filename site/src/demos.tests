@@ -1,6 +1,8 @@
 import test_tabs { BrowserTab, css, in_row, open_tab, wait }
 import ./helpers { FakeSpeaker, click_dot, heard, lit, pitches_by_name, point_at_tile, touch_tile }
 import ./names
+import ./scenes { Scene }
+import ./tile { Tile }
 import ./typing
 import ./speaker { Speaker }
 
@@ -89,16 +91,22 @@ type Choice =
   | hold
   | silence
 
+fn top_note(shown: Scene) -> Tile { shown.chord.tiles.last() else panic("it has a chord") }
+
+fn key_for(note: Tile) -> Text {
+  typing.label_for(note)?.lower_ascii() else panic("it has a key")
+}
+
 // Where it can, this picks what the scene is already playing. A star is left pressed.
 fn choose(tab: BrowserTab, choice: Choice, shown: Scene) {
-  note = shown.chord.tiles.last() else panic("every scene has a chord")
+  note = top_note(shown)
   match choice {
     :mouse => {
       point_at_tile(tab, names.of_tile(note))
       tab.pointer_down()
     }
     :finger => touch_tile(tab, names.of_tile(note), 1)
-    :key => tab.key_down(typing.label_for(note)?.lower_ascii() else panic("it has a key"))
+    :key => tab.key_down(key_for(note))
     :ring => {
       tab.focus(css("#field"))
       tab.key_down("enter")
@@ -112,6 +120,16 @@ fn choose(tab: BrowserTab, choice: Choice, shown: Scene) {
     :arrow => tab.click("Up a whole step")
     :hold => tab.click("Hold")
     :silence => tab.click("Silence")
+  }
+}
+
+fn lift(tab: BrowserTab, choice: Choice, shown: Scene) {
+  match choice {
+    :mouse => tab.pointer_up()
+    :finger => tab.finger_up()
+    :key => tab.key_up(key_for(top_note(shown)))
+    :ring => tab.key_up("enter")
+    else => {}
   }
 }
 
@@ -136,7 +154,7 @@ test "whatever she chooses, in any scene, the demonstration ends at once and cha
       chosen = setting(tab)
       wait(30s)
       expect setting(tab) == chosen
-      tab.reload()
+      lift(tab, choice, shown)
     }
   }
 }

@@ -6,6 +6,7 @@ import ./moves { Move }
 import ./glazes { Glazing }
 import ./hands { Finger, Hands }
 import ./purity { Purity }
+import ./scenes { Scene }
 import ./speaker { Speaker }
 import ./tile { Tile }
 import ./tuning { Notes }
@@ -15,6 +16,9 @@ pub var dial = Dial()
 pub var hands = Hands()
 pub var timbre = Timbre.organ
 pub var volume_percent = 80
+
+// What a demonstration is playing. It goes on to its next scene only if this one is still here.
+pub var scene: Scene? = none
 
 pub live tuning = @dial.tuning
 pub live asked = @dial.asked
@@ -44,7 +48,20 @@ pub fn purity_of(note: Tile) -> Purity {
   purity.of_steps(@root.interval_to(note).steps(@tuning), @tuning)
 }
 
-pub fn tune(count: Notes) { @dial.turn_to(count) }
+pub fn show(next: Scene) {
+  @dial.turn_to(next.notes)
+  @hands.hold(next.chord)
+  @scene = next
+}
+
+// Each choice of a chord or a tuning calls this, even if it's the one that's already playing. A
+// finger that slides or lifts needn't, since a scene begins with none down.
+pub fn take_over() { @scene = none }
+
+pub fn tune(count: Notes) {
+  take_over()
+  @dial.turn_to(count)
+}
 
 pub fn tune_up() {
   if @tuning.next() is some(finer) { tune(finer.notes) }
@@ -54,7 +71,10 @@ pub fn tune_down() {
   if @tuning.previous() is some(coarser) { tune(coarser.notes) }
 }
 
-pub fn press(finger: Finger, tile: Tile) { @hands.press(finger, tile) }
+pub fn press(finger: Finger, tile: Tile) {
+  take_over()
+  @hands.press(finger, tile)
+}
 
 pub fn slide(finger: Finger, to: Tile?) { @hands.slide(finger, to) }
 
@@ -64,20 +84,33 @@ pub fn cancel(finger: Finger) { @hands.cancel(finger) }
 
 pub fn lift_fingers() { @hands.cancel_all() }
 
-pub fn toggle_hold() { @hands.set_holding(not @hands.is_holding) }
+pub fn toggle_hold() {
+  take_over()
+  @hands.set_holding(not @hands.is_holding)
+}
 
-pub fn hold(chord: Chord) { @hands.hold(chord) }
+pub fn hold(chord: Chord) {
+  take_over()
+  @hands.hold(chord)
+}
 
-pub fn silence() { @hands.silence() }
+pub fn silence() {
+  take_over()
+  @hands.silence()
+}
 
 // Silences the keyboard, and turns Hold off too.
-pub fn let_go() { @hands = Hands() }
+pub fn let_go() {
+  take_over()
+  @hands = Hands()
+}
 
 pub fn can_move(move: Move) -> Bool {
   not @hands.held.tiles.is_empty() and @hands.held.moved(move.by) is not none
 }
 
 pub fn nudge(move: Move) {
+  take_over()
   if not @hands.move(move.by) {
     toasts.show("That would take the chord off the keyboard.", duration: 2s)
   }

@@ -1,6 +1,5 @@
 // The controls that divide the octave.
 import icons { Icon }
-import ./demos
 import ./instrument
 import ./lore
 import ./stop { Stop }
@@ -52,7 +51,7 @@ view Remark() {
 
   <div class="remarks">
     <p class="remark" class.refused={@is_refused} role="status">
-      if not @is_refused and demos.scene is some(scene) {
+      if instrument.scene is some(scene) {
         <em>{scene.caption}</em>
       } else {
         {lore.remark_on(instrument.dial)}
@@ -86,6 +85,8 @@ view Slider() {
       max={most_notes}
       value={Int(instrument.asked)}
       on.input={if Notes.of(value) is some(notes) { instrument.tune(notes) }}
+      // A press on the dot that's already chosen sends no input.
+      on.pointerdown={if event.button == 0 { instrument.take_over() }}
     />
   </div>
 }
