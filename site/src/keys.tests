@@ -1,4 +1,4 @@
-import test_tabs { css, open_tab }
+import test_tabs { css, open_tab, role, wait }
 import ./helpers { FakeSpeaker, heard, lit }
 import ./speaker { Speaker }
 
@@ -103,4 +103,14 @@ test "Command lifts the keys that are down, since a Mac wouldn't report them" {
   tab.key_down("h")
   tab.press("meta+c")
   expect heard() == ""
+}
+
+test "one Escape silences while a tooltip is showing, and closes that too" {
+  tab = open_tab("/")
+  tab.click("Major")
+  tab.hover("Up a whole step")
+  wait(1s)
+  expect tab.is_visible(role(:tooltip))
+  tab.press("escape")
+  expect heard() == "" and not tab.is_visible(role(:tooltip))
 }
