@@ -1,4 +1,4 @@
-import test_tabs { css, open_tab, role, wait }
+import test_tabs { css, in_row, open_tab, role, wait }
 import ./helpers { FakeSpeaker, heard, lit }
 import ./speaker { Speaker }
 
@@ -113,4 +113,27 @@ test "one Escape silences while a tooltip is showing, and closes that too" {
   expect tab.is_visible(role(:tooltip))
   tab.press("escape")
   expect heard() == "" and not tab.is_visible(role(:tooltip))
+}
+
+test "one Escape silences, wherever the pointer or the focus is and whatever else is held down" {
+  set_time_limit(120s)
+  tab = open_tab("/")
+  escape = each("escape", "shift+escape", "ctrl+escape", "alt+escape", "meta+escape")
+  for target in Move.all.map(move => role(:button, move.title)) + [
+    "A third settles", "19 notes", "Notes in the octave", css("#field"), "Hold", "Volume",
+    "Fifth 3:2", in_row("31", "E +0.8"),
+  ] {
+    for is_focused in [false, true] {
+      tab.click("Major")
+
+      // A tooltip shows for the focus only if a key was used last.
+      tab.press("tab")
+      if is_focused { tab.focus(target) } else { tab.hover(target) }
+      wait(1s)
+      expect tab.is_visible(role(:tooltip)) == (tab.attribute(target, "data-tip") is not none)
+      expect heard() != ""
+      tab.press(escape)
+      expect heard() == ""
+    }
+  }
 }
