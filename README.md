@@ -30,7 +30,7 @@ The owner also accepts two limits:
   whole step up is the next star to the right, and a half step up is the one below. For a star
   that has no key, Tab to the keyboard, move the ring with the arrows, and press Enter.
 - **Hold a chord** with Hold or the space bar, or pick a ready-made one. Drag it, or use the arrows,
-  to move it. Escape silences it.
+  to move it. The first Escape always silences it.
 - **Change the number of notes** while it sounds, with the buttons, the slider, or `[` and `]`.
 - **A star's color is its step,** and the fuller the star, the purer its interval from the lowest
   note. The wheel shows names meeting and parting, and the list has the figures.
@@ -97,7 +97,6 @@ the page last reported it. So these are only tested:
 - The computer's keys go by their places on a US keyboard, whatever is printed on them.
 - After Silence or a ready-made chord, a finger or a key that's still down is ignored until it's
   pressed again. So is a finger that comes down beside the keyboard and slides onto it.
-- Escape first closes a tooltip, if one is showing, and then takes a second press to silence.
 - Nothing is saved between visits.
 
 ## The code

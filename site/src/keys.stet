@@ -9,8 +9,9 @@ pub type Order = hold | silence | fewer | more | nudge(Move)
 
 const pedal = Command { id: Order.hold, label: "Turn Hold on or off", keys: "space" }
 
-const others: List<Command<Order>> = [
-  Command { id: :silence, label: "Silence", keys: "escape" },
+const escape = Command { id: Order.silence, label: "Silence", keys: "escape" }
+
+const brackets: List<Command<Order>> = [
   Command { id: :fewer, label: "Fewer notes", keys: "[" },
   Command { id: :more, label: "More notes", keys: "]" },
 ]
@@ -18,9 +19,18 @@ const others: List<Command<Order>> = [
 const arrows: List<Command<Order>> =
   Move.all.map(move => Command { id: Order.nudge(move), label: move.title, keys: move.arrow_key })
 
-pub const commands: List<Command<Order>> = [pedal] + others + arrows
+pub const commands: List<Command<Order>> = [pedal, escape] + brackets + arrows
 
 var listener = shortcuts.Listener()
+
+// A tooltip keeps Escape from the page's handlers, so this hears it first, on its way in.
+task silence_on_escape {
+  window.on_keydown(event => {
+    if event.key != "Escape" { return }
+    event.prevent_default()
+    carry_out(escape.id)
+  }, capture: true)
+}
 
 pub fn key_down(event: KeyEvent) {
   // A Mac doesn't report the keys that are let go while Command is down.
@@ -60,7 +70,7 @@ pub fn drop_focus() {
 // Space is left to a button that has the focus. The arrows are left to a slider, or to scrolling
 // when there's no chord to move.
 fn commands_that_apply() -> List<Command<Order>> {
-  var found = copy others
+  var found = copy brackets
   if not has_focus("button") { found.push(pedal) }
   if not has_focus("input") and not instrument.hands.held.tiles.is_empty() { found.extend(arrows) }
   found
