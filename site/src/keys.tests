@@ -1,5 +1,5 @@
 import test_tabs { css, in_row, open_tab, role, wait }
-import ./helpers { FakeSpeaker, heard, lit }
+import ./helpers { FakeSpeaker, heard, lit, point_at_tile }
 import ./speaker { Speaker }
 
 with test_tabs, Speaker = FakeSpeaker {}
@@ -102,6 +102,18 @@ test "Command lifts the keys that are down, since a Mac wouldn't report them" {
   tab = open_tab("/")
   tab.key_down("h")
   tab.press("meta+c")
+  expect heard() == ""
+}
+
+test "Command lifts a key's note, and not the mouse's" {
+  tab = open_tab("/")
+  point_at_tile(tab, "A4")
+  tab.pointer_down()
+  tab.key_down("w")
+  expect heard() == "261.6 440.0"
+  tab.press("meta")
+  expect heard() == "440.0"
+  tab.pointer_up()
   expect heard() == ""
 }
 
