@@ -1,5 +1,6 @@
 // The rules are proved of Hands and Dial. This checks that the page's controls reach them, by
-// playing at random with keys and fingers at once, beside a plain model of what should be heard.
+// playing at random with keys, fingers and a mouse at once, beside a plain model of what should be
+// heard.
 import random
 import test_tabs { BrowserTab, css, open_tab }
 import ./helpers { FakeSpeaker, heard, pitches_by_name, point_at_tile, touch_tile }
@@ -12,6 +13,7 @@ table Digit | note: Text | key: Text? {
   s         | "D♭4"      | "s"
   thumb     | "C4"       | none
   pinky     | "D♭4"      | none
+  mouse     | "C♯4"      | none
 }
 
 table Count  | notes: Int | is_refused: Bool {
@@ -22,13 +24,13 @@ table Count  | notes: Int | is_refused: Bool {
   twenty_one | 21         | true
 }
 
-type Act = digit(Digit) | pedal | silence | tune(Count)
+type Act = digit(Digit) | pedal | silence | command | tune(Count)
 
 data Model {
   notes: Int = 12,
   is_holding: Bool = false,
   held: List<Text> = [],
-  // These are on the keyboard, though Silence may have made the page forget them.
+  // These are on the keyboard, though Silence or Command may have made the page forget them.
   down: List<Digit> = [],
   playing: List<Digit> = [],
   // These came down on a held note, and will drop it as they lift.
@@ -40,7 +42,15 @@ fn Model.sounding(self) -> List<Text> {
 }
 
 fn Model.press(edit self, tab: BrowserTab, digit: Digit) {
-  if digit.key is some(key) { tab.key_down(key) } else { touch_tile(tab, digit.note, Int(digit)) }
+  if digit.key is some(key) {
+    tab.key_down(key)
+  } else if digit == :mouse {
+    point_at_tile(tab, digit.note)
+    tab.pointer_down()
+  } else {
+    touch_tile(tab, digit.note, Int(digit))
+  }
+
   @down.push(digit)
   @playing.push(digit)
   if @held.has(digit.note) { @dropping.push(digit) }
@@ -48,7 +58,14 @@ fn Model.press(edit self, tab: BrowserTab, digit: Digit) {
 }
 
 fn Model.lift(edit self, tab: BrowserTab, digit: Digit) {
-  if digit.key is some(key) { tab.key_up(key) } else { tab.finger_up(finger: Int(digit)) }
+  if digit.key is some(key) {
+    tab.key_up(key)
+  } else if digit == :mouse {
+    tab.pointer_up()
+  } else {
+    tab.finger_up(finger: Int(digit))
+  }
+
   if @dropping.has(digit) { @held.retain(note => note != digit.note) }
   @down.retain(it => it != digit)
   @playing.retain(it => it != digit)
@@ -68,6 +85,11 @@ fn Model.perform(edit self, tab: BrowserTab, act: Act) {
       tab.press("escape")
       self = Model { notes: @notes, is_holding: @is_holding, down: @down }
     }
+    :command => {
+      tab.press("meta")
+      @playing.retain(it => it.key is none)
+      @dropping.retain(it => it.key is none)
+    }
     :tune(count) => {
       tab.type("Notes in the octave", "{count.notes}")
       if not count.is_refused { @notes = count.notes }
@@ -76,16 +98,17 @@ fn Model.perform(edit self, tab: BrowserTab, act: Act) {
 }
 
 // Opening a tab is slow, so this plays a few long pieces and not many short ones.
-test "whatever keys, fingers, Hold and the slider do together, the right pitches sound"
+test "whatever keys, fingers, the mouse, Command, Hold and the slider do together, the right pitches sound"
     with test_tabs, Speaker = FakeSpeaker {} {
   set_time_limit(180s)
   tab = open_tab("/")
   var model = Model {}, dice = random.new(each(1, 2))
   for _ in 0..200 {
-    act: Act = match dice.below(20) {
+    act: Act = match dice.below(22) {
       0 => :silence
       1..=3 => :pedal
       4..=6 => :tune(Count.all[dice.below(Count.all.size)])
+      7..=8 => :command
       else => :digit(Digit.all[dice.below(Digit.all.size)])
     }
 
