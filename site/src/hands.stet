@@ -181,6 +181,17 @@ pub fn Hands.cancel(edit self, finger: Finger) {
   @touches.retain(touch => touch.finger != finger)
 }
 
+// Ends the touches of the computer's keys, and leaves those of a mouse or a finger.
+pub fn Hands.cancel_keys(edit self) {
+  claim every touch: Touch {
+    @touches.has(touch) == ((old @touches).has(touch) and touch.finger is :pointer(_))
+  }
+
+  claim @held == old @held and @is_holding == old @is_holding
+
+  @touches.retain(touch => touch.finger is not :key(_))
+}
+
 pub fn Hands.cancel_all(edit self) {
   claim @sounding() == old @held and not @is_touching() and @is_holding == old @is_holding
 

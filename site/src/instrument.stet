@@ -39,7 +39,7 @@ task sound {
 task lift_fingers_on_leaving {
   loop {
     await Window.wait_for(["blur"])
-    lift_fingers()
+    @hands.cancel_all()
   }
 }
 
@@ -82,7 +82,7 @@ pub fn release(finger: Finger) { @hands.release(finger) }
 
 pub fn cancel(finger: Finger) { @hands.cancel(finger) }
 
-pub fn lift_fingers() { @hands.cancel_all() }
+pub fn lift_keys() { @hands.cancel_keys() }
 
 pub fn toggle_hold() {
   take_over()

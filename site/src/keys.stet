@@ -34,7 +34,7 @@ task silence_on_escape {
 
 pub fn key_down(event: KeyEvent) {
   // A Mac doesn't report the keys that are let go while Command is down.
-  if event.meta { instrument.lift_fingers() }
+  if event.meta { instrument.lift_keys() }
   if event.ctrl or event.meta or event.alt { return }
 
   if typing.tile_for(event.code) is some(tile) {
