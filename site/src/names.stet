@@ -3,7 +3,13 @@ import ./interval { Interval }
 import ./tile { Tile }
 
 const letters: List<Text> = ["F", "C", "G", "D", "A", "E", "B"]
-const ordinals: List<Text> = ["unison", "second", "third", "fourth", "fifth", "sixth", "seventh"]
+
+// These go as far as the keyboard's widest interval.
+const ordinals: List<Text> = [
+  "unison", "second", "third", "fourth", "fifth", "sixth", "seventh", "octave", "ninth", "tenth",
+  "eleventh", "twelfth", "thirteenth", "fourteenth", "fifteenth", "sixteenth", "seventeenth",
+  "eighteenth", "nineteenth", "twentieth", "twenty-first", "twenty-second",
+]
 
 // These three take a place in the chain of fifths, where C is 0.
 pub fn letter(fifths: Int) -> Text { letters[(fifths + 1).floor_mod(7)] }
@@ -32,16 +38,14 @@ pub fn tile_called(name: Str) -> Tile {
   tile.all.first_where(it => of_tile(it) == name) else panic("no tile is called {name}")
 }
 
-// Such as "minor third". A wider interval is named as if its octaves were left out.
+// Such as "minor third" or "major ninth". It's for an interval between two tiles.
 pub fn of_interval(span: Interval) -> Text {
   // In some tunings C♯ is above D♭, so an interval that sounds upward can be written downward.
   if span.letters() < 0 or (span.letters() == 0 and span.fifths() < 0) {
     return "reversed {of_interval(Interval { wholes: -span.wholes, halves: -span.halves })}"
   }
 
-  degree = span.letters() % 7
-  if degree == 0 and span.letters() > 0 { return "{quality(span.fifths())} octave" }
-  "{quality(span.fifths())} {ordinals[degree]}"
+  "{quality(span.fifths())} {ordinals[span.letters()]}"
 }
 
 fn quality(fifths: Int) -> Text {
