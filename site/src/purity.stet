@@ -18,6 +18,11 @@ pub fn Ratio.new(high: Int, low: Int) -> Ratio {
   Ratio { high, low, size: (octaves * F64(octave_size)).round().to_int_clamped() }
 }
 
+// A ratio that's in lowest terms stays so.
+fn Ratio.octave_wider(self) -> Ratio {
+  if @low % 2 == 0 { Ratio(@high, @low / 2) } else { Ratio(2 * @high, @low) }
+}
+
 pub fn Ratio.label(self) -> Text { "{@high}:{@low}" }
 
 pub fn Ratio.cents(self) -> F64 { F64(@size) / 1000.0 }
@@ -30,6 +35,13 @@ pub fn of_steps(steps: Int, tuning: Tuning) -> Purity {
   step = steps.floor_mod(tuning.notes)
   ratio = nearest_ratio(step, tuning.notes)
   Purity { ratio, miss: miss(step, tuning.notes, ratio) }
+}
+
+// The same miss, from a ratio that has the interval's whole octaves put back.
+pub fn with_octaves(steps: Size, tuning: Tuning) -> Purity {
+  var found = of_steps(steps, tuning)
+  for _ in 0..steps / tuning.notes { found.ratio = found.ratio.octave_wider() }
+  found
 }
 
 fn nearest_ratio(step: Int, notes: Int) -> Ratio {

@@ -14,6 +14,28 @@ test "octaves are left out, above and below" {
   expect words(each(-8, 16), 12) == "13.7¢ wide of 5:4"
 }
 
+test "octaves are put back, in lowest terms" {
+  expect [0, 12, 24, 19, 16, 28, 40, 13].map(steps => with_octaves(steps, Tuning(12)).ratio.label())
+    == ["1:1", "2:1", "4:1", "3:1", "5:2", "5:1", "10:1", "32:15"]
+
+  // These are a step short of an octave and of two, so they're already nearest to 2:1.
+  expect [52, 105].map(steps => with_octaves(steps, Tuning(53)).in_words())
+    == ["22.6¢ narrow of 2:1", "22.6¢ narrow of 4:1"]
+}
+
+test "in every tuning, a wide interval keeps its miss, which is its true distance from its ratio" {
+  for it in tuning.playable {
+    for steps in 0..4 * it.notes {
+      found = with_octaves(steps, it)
+      (high, low) = (found.ratio.high, found.ratio.low)
+      pure = 1200.0 * (F64(high) / F64(low)).log2()
+      expect found.miss == of_steps(steps, it).miss
+      expect found.miss.is_near(1200.0 * F64(steps) / F64(it.notes) - pure, 0.001)
+      for factor in 2..=low { expect high % factor != 0 or low % factor != 0 }
+    }
+  }
+}
+
 // The piano's tritone is halfway between 7:5 and 10:7.
 expect words(6, 12) == "17.5¢ wide of 7:5"
 

@@ -36,10 +36,12 @@ view Note(note: Tile) {
       <span class="what">"lowest note"</span>
       <span class="steps">"{note.hertz(instrument.tuning).to_fixed(1)} Hz"</span>
     } else {
+      steps = interval.steps(instrument.tuning)
+      nearest = purity.with_octaves(steps, instrument.tuning)
       <span class="what">{names.of_interval(interval)}</span>
-      <span class="steps">{interval.steps(instrument.tuning).with_noun("step", "steps")}</span>
-      <span class="miss">{instrument.purity_of(note).in_words()}</span>
-      <Meter miss={instrument.purity_of(note).miss}/>
+      <span class="steps">{steps.with_noun("step", "steps")}</span>
+      <span class="miss">{nearest.in_words()}</span>
+      <Meter miss={nearest.miss}/>
     }
   </li>
 }

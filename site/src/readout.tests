@@ -1,5 +1,5 @@
 import test_tabs { BrowserTab, css, open_tab }
-import ./helpers { FakeSpeaker }
+import ./helpers { FakeSpeaker, click_tile, heard }
 import ./speaker { Speaker }
 
 with test_tabs, Speaker = FakeSpeaker {}
@@ -37,6 +37,39 @@ test "the lowest note is the lowest by ear, whichever was pressed first" {
   expect rows(tab) == [
     "D♭4, lowest note, 272.5 Hz",
     "C♯4, reversed diminished second, 1 step, 41.1¢ narrow of 16:15",
+  ]
+}
+
+test "an interval of an octave or more has its own name and ratio" {
+  tab = open_tab("/")
+  tab.click("Hold")
+  for name in ["C3", "C4", "E4", "C5", "G5"] { click_tile(tab, name) }
+  expect rows(tab) == [
+    "C3, lowest note, 130.8 Hz",
+    "C4, perfect octave, 12 steps, exactly 2:1",
+    "E4, major tenth, 16 steps, 13.7¢ wide of 5:2",
+    "C5, perfect fifteenth, 24 steps, exactly 4:1",
+    "G5, perfect nineteenth, 31 steps, 2.0¢ narrow of 6:1",
+  ]
+}
+
+test "a ninth is a ninth in any tuning" {
+  tab = open_tab("/")
+  tab.click("Hold")
+  for name in ["C4", "E4", "G4", "B♭4", "D5"] { click_tile(tab, name) }
+  expect heard() == "261.6 329.6 392.0 466.2 587.3"
+  expect rows(tab)[4] == "D5, major ninth, 14 steps, 3.9¢ narrow of 9:4"
+  tab.click("31 notes")
+  expect rows(tab)[4] == "D5, major ninth, 36 steps, 10.4¢ narrow of 9:4"
+}
+
+test "a name goes by its letters and a ratio by its steps, where only one reaches the octave" {
+  tab = open_tab("/")
+  tab.click("Hold")
+  for name in ["C4", "B♯4", "C♭5"] { click_tile(tab, name) }
+  expect rows(tab)[1..] == [
+    "C♭5, diminished octave, 11 steps, 11.7¢ wide of 15:8",
+    "B♯4, augmented seventh, 12 steps, exactly 2:1",
   ]
 }
 
