@@ -11,7 +11,7 @@ test "with Hold on, clicks build a chord and take it apart" {
   expect heard() == "261.6 311.1 392.0"
   expect tab.attribute("Minor", "aria-pressed") == "true"
   click_tile(tab, "E♭4")
-  expect lit(tab) == "C G" and tab.attribute("Minor", "aria-pressed") == "false"
+  expect lit(tab) == "C4 G" and tab.attribute("Minor", "aria-pressed") == "false"
   tab.click("Hold")
   expect heard() == ""
 }
@@ -21,7 +21,7 @@ test "a held chord keeps its tiles through a change of tuning" {
   tab.click("Major")
   expect heard() == "261.6 329.6 392.0"
   tab.click("31 notes")
-  expect lit(tab) == "C E G" and heard() == "261.6 327.2 391.3"
+  expect lit(tab) == "C4 E G" and heard() == "261.6 327.2 391.3"
   tab.click("Silence")
   expect heard() == "" and tab.is_disabled("Silence")
 }
@@ -62,7 +62,7 @@ test "a chord that's dragged off the keyboard by its outermost note keeps that n
   tab.pointer_down()
   tab.point_at(css("#field"), 2.0, 430.0)
   tab.pointer_up()
-  expect lit(tab) == "C E G"
+  expect lit(tab) == "C3 E G"
 }
 
 test "turning Hold off leaves the tile that a finger is on, and not the one that it came down on" {
@@ -81,7 +81,7 @@ test "a spare finger on Hold catches the chord under the others" {
   tab.finger_down("Hold", 10.0, 10.0, finger: 2)
   tab.finger_up(finger: 2)
   tab.finger_up(finger: 1)
-  expect lit(tab) == "C"
+  expect lit(tab) == "C4"
 }
 
 test "a tap that does bring a click counts once" {
@@ -89,7 +89,7 @@ test "a tap that does bring a click counts once" {
   tab.key_down("w")
   tab.tap("Hold")
   tab.key_up("w")
-  expect lit(tab) == "C"
+  expect lit(tab) == "C4"
   tab.tap("Hold")
   expect lit(tab) == ""
 }
@@ -100,7 +100,7 @@ test "neither an interrupted touch nor a right click drops a held note" {
   touch_tile(tab, "E4", 1)
   tab.cancel_touch()
   tab.right_click(css(".tile[aria-label='G4']"))
-  expect lit(tab) == "C E G"
+  expect lit(tab) == "C4 E G"
 }
 
 test "each ready-made chord is laid on the lowest note" {

@@ -14,7 +14,7 @@ test "the table starts with the piano, and sorts by the size of a miss" {
 test "an entry plays its interval in its tuning, until it's pressed again" {
   tab = open_tab("/")
   tab.click(in_row("22", "D♯ −4.5"))
-  expect lit(tab) == "C D♯" and heard() == "261.6 326.2"
+  expect lit(tab) == "C4 D♯" and heard() == "261.6 326.2"
   tab.click(in_row("22", "D♯ −4.5"))
   expect heard() == ""
 }

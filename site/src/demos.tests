@@ -43,7 +43,7 @@ test "one demonstration replaces another" {
   wait(4s)
   tab.click("A seventh locks")
   wait(4s)
-  expect lit(tab) == "C E G B♭" and tab.texts(css(".count strong")) == ["12"]
+  expect lit(tab) == "C4 E G B♭" and tab.texts(css(".count strong")) == ["12"]
 }
 
 test "pressing the tuning that a demonstration is playing ends it, and stays there" {

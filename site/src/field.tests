@@ -130,7 +130,7 @@ test "the arrows move just the ring while it shows, and a click gives them back 
   tab.click("Major")
   expect not tab.is_visible(css(".cursor"))
   tab.press_in(css("#field"), "right")
-  expect tab.is_visible(css(".cursor")) and lit(tab) == "C E G"
+  expect tab.is_visible(css(".cursor")) and lit(tab) == "C4 E G"
   expect tab.attribute(css("#field"), "aria-activedescendant")
     == tab.attribute(css(".tile[aria-label='D4']"), "id")
   click_tile(tab, "G4")

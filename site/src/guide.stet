@@ -7,7 +7,7 @@ pub view Guide() {
     <h2>"Finding your way"</h2>
     <p>
       <b>"A whole step up is the next star to the right, and a half step up is the one below."</b>
-      " The stars with gold rims are the piano’s white keys. Sharps lie above them and flats below."
+      " The stars with gold rims are the piano’s white keys, and C4 is middle C. Sharps lie above them and flats below."
     </p>
     <p>
       <b>"With Hold on,"</b>

@@ -25,7 +25,7 @@ test "space catches the keys that are down, and neither kind of key acts again a
   tab.key_up("space")
   tab.key_repeat("w")
   tab.key_up("w")
-  expect lit(tab) == "C"
+  expect lit(tab) == "C4"
   tab.press("escape")
   expect heard() == ""
 }
@@ -80,7 +80,7 @@ test "the arrows belong to the slider while it has the focus" {
   tab = open_tab("/")
   tab.click("Major")
   tab.press_in("Notes in the octave", "right")
-  expect lit(tab) == "C E G" and tab.value("Notes in the octave") == "13"
+  expect lit(tab) == "C4 E G" and tab.value("Notes in the octave") == "13"
 }
 
 test "the browser's own shortcuts play nothing" {

@@ -1,4 +1,4 @@
-import test_tabs { open_tab }
+import test_tabs { css, open_tab }
 import ./helpers { FakeSpeaker, heard, part }
 import ./speaker { Speaker }
 
@@ -12,6 +12,17 @@ test "the tiles can be labeled with how far they are from pure" {
   tab.click("19 notes")
   expect ["C4", "E4", "E♭4", "G3"].flat_map(name => tab.texts(part(name, "detail")))
     == ["0", "−7", "0", "−7"]
+}
+
+test "the natural Cs read C3, C4 and C5 under every label, and while one sounds" {
+  tab = open_tab("/")
+  tab.click("Major")
+  for choice in Label.all {
+    tab.click(choice.title)
+    expect ["C3", "C4", "C5", "C♯4", "B♯3"].flat_map(name => tab.texts(part(name, "name")))
+      == ["C3", "C4", "C5", "C♯", "B♯"]
+    expect tab.texts(css(".raised .name")) == ["C4", "E", "G"]
+  }
 }
 
 test "the key that a tile is labeled with plays it" {

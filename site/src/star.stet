@@ -43,7 +43,8 @@ pub view Star(tile: Tile, ...g) {
         style.scale="{size.round_to(2)}"
       />
       <text class="name" y="2">
-        {names.letter(fifths)}
+        // The natural Cs have their octaves' numbers, to mark middle C.
+        if fifths == 0 { {names.of_tile(tile)} } else { {names.letter(fifths)} }
         <tspan class="accidentals">{names.accidentals(fifths)}</tspan>
       </text>
       <text class="detail" y="19">{@detail}</text>

@@ -24,12 +24,16 @@ fn written_on(tab: BrowserTab, selectors: [Text]) -> List<Text> {
   tab.texts(css(selectors.join(", "))).map(text => text.replace(" ", "")).sorted()
 }
 
+fn name_on(it: Tile) -> Text {
+  if names.of_tile(it) is "C3" | "C4" | "C5" { names.of_tile(it) } else { names.of_note(it) }
+}
+
 // Such as "F♯6", for a star with that name on step 6.
 fn labels(within: Tuning) -> List<Text> {
   tile.all
     .map(it => {
       step = steps_by_name(names.of_tile(it), within.notes).floor_mod(within.notes)
-      "{names.of_note(it)}{step}"
+      "{name_on(it)}{step}"
     })
     .sorted()
 }
@@ -108,7 +112,7 @@ test "every star's fullness and figure show its own interval from the lowest not
       // A star shrinks from 0.95 when it's pure to 0.62 when it's 24 cents out.
       scale = (0.95 - 0.33 * min(miss.abs(), 24.0) / 24.0).round_to(2)
       stars.push(".tile[aria-label='{name}']:has(.bright[style*='scale: {scale};'])")
-      figures.push("{names.of_note(it)}{purity.signed(miss, 0)}")
+      figures.push("{name_on(it)}{purity.signed(miss, 0)}")
     }
 
     expect written_on(tab, stars) == figures.sorted()
