@@ -148,5 +148,20 @@ class Tab:
         }}""")
         self.settle()
 
+    def resize(self, width, height, density=1):
+        self.call(
+            "Emulation.setDeviceMetricsOverride",
+            width=width,
+            height=height,
+            deviceScaleFactor=density,
+            mobile=False,
+        )
+        self.settle()
+
+    def screenshot(self):
+        """A PNG in base64, of the window as it is once everything has stopped moving."""
+        self.run("document.getAnimations().forEach(it => it.finish())")
+        return self.call("Page.captureScreenshot", optimizeForSpeed=True)["data"]
+
     def close(self):
         self.browser.call("Target.closeTarget", targetId=self.target)
