@@ -96,6 +96,12 @@ class Screen(unittest.TestCase):
             self.tab.slide("Notes in the octave", notes)
             self.assert_colors_go_by_step(notes)
 
+    def test_the_d_between_c_majors_notes_has_the_color_of_the_other_ds(self):
+        self.tab.click("Major")
+        colors = self.colors()
+        gap = math.dist(oklab(colors["D4"]["bright"]), oklab(colors["D3"]["bright"]))
+        self.assertLess(gap, UNNOTICED)
+
     def test_colors_go_by_step_under_the_pointer_and_the_ring_and_with_any_label(self):
         for label in ["Cents off pure", "Computer key"]:
             for notes in [12, 31]:
