@@ -7,6 +7,7 @@ import itertools
 import math
 import os
 import pathlib
+import random
 import sys
 import unittest
 
@@ -101,6 +102,18 @@ class Screen(unittest.TestCase):
         colors = self.colors()
         gap = math.dist(oklab(colors["D4"]["bright"]), oklab(colors["D3"]["bright"]))
         self.assertLess(gap, UNNOTICED)
+
+    def test_colors_go_by_step_whichever_tiles_are_sounding(self):
+        """The largest chords hem in the few tiles that they leave out."""
+        names = list(self.colors())
+        dice = random.Random(1)
+        self.tab.click("Hold")
+        for size in [1, 2, 3, 5, 10, 25, 50, 80, 95]:
+            self.tab.click(*dice.sample(names, size))
+            for notes in [12, 31, dice.choice(TUNINGS)]:
+                self.tab.slide("Notes in the octave", notes)
+                self.assert_colors_go_by_step(notes)
+            self.tab.click("Silence")
 
     def test_colors_go_by_step_under_the_pointer_and_the_ring_and_with_any_label(self):
         for label in ["Cents off pure", "Computer key"]:
