@@ -70,7 +70,7 @@ class Screen(unittest.TestCase):
             shown = [
                 (name, step_of(name, notes), oklab(it[layer]))
                 for name, it in colors.items()
-                if it[layer]
+                if layer in it
             ]
             for (a, a_step, a_color), (b, b_step, b_color) in itertools.combinations(shown, 2):
                 gap = math.dist(a_color, b_color)

@@ -11,10 +11,10 @@
 .crosses { fill: #1a2352; }
 .studs { fill: var(--grout); opacity: 0.6; }
 
-.constellation {
-  filter: drop-shadow(0 0 5px var(--night)) drop-shadow(0 0 14px var(--night));
-  pointer-events: none;
-}
+.constellation { pointer-events: none; }
+
+/* A wider shadow would dim the tiles beside the chord, and their colors would be wrong. */
+.sounding { filter: drop-shadow(0 0 2px var(--night)) drop-shadow(0 0 2px var(--night)); }
 
 .constellation polyline { fill: none; stroke: white; stroke-width: 5; }
 

@@ -108,6 +108,8 @@ view Constellation() {
 
   <g class="constellation" aria-hidden="true">
     <polyline points={geometry.listed(@notes.map(geometry.center))}/>
-    for note in @notes key names.of_tile(note) { <Star tile={note} class="raised"/> }
+    <g class="sounding">
+      for note in @notes key names.of_tile(note) { <Star tile={note} class="raised"/> }
+    </g>
   </g>
 }

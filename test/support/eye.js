@@ -46,13 +46,26 @@ function brightColor(picture, star) {
   return middle(found)
 }
 
-// The middle color of the deep star's eight points, or null if the bright star all but hides them.
+// Whether a pixel of one star may be under the chord's line, or under another star that's raised.
+function isCovered([x, y], star) {
+  const line = document.querySelector(".constellation polyline")
+  const point = new DOMPoint(x / devicePixelRatio, y / devicePixelRatio)
+    .matrixTransform(line.getScreenCTM().inverse())
+  const own = star.transform.baseVal[0].matrix
+  const isOwn = it => Math.hypot(it.x - own.e, it.y - own.f) < 1
+  return [...line.points].some(it => !isOwn(it) && Math.hypot(it.x - point.x, it.y - point.y) < 75)
+    || [-6, -3, 0, 3, 6].some(dx => [-6, -3, 0, 3, 6].some(dy =>
+      line.isPointInStroke(new DOMPoint(point.x + dx, point.y + dy))))
+}
+
+// The middle color of the deep star's points, or undefined if they're all hidden.
 function deepColor(picture, star) {
-  if (getComputedStyle(star.querySelector(".bright")).scale > 0.77) return null
+  if (getComputedStyle(star.querySelector(".bright")).scale > 0.77) return undefined
   const deep = star.querySelector(".deep")
   const at = placing(deep)
   const tips = [...deep.points].filter((_, index) => index % 2 == 0)
-  return middle(tips.map(({ x, y }) => picture(at(0.83 * x, 0.83 * y))))
+  const pixels = tips.map(({ x, y }) => at(0.83 * x, 0.83 * y))
+  return middle(pixels.filter(pixel => !isCovered(pixel, star)).map(picture))
 }
 
 window.eye = {
