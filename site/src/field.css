@@ -16,7 +16,14 @@
 /* A wider shadow would dim the tiles beside the chord, and their colors would be wrong. */
 .sounding { filter: drop-shadow(0 0 2px var(--night)) drop-shadow(0 0 2px var(--night)); }
 
-.constellation polyline { fill: none; stroke: white; stroke-width: 5; }
+/* The clip comes after the filter, so it keeps the line's shadow off the names too. */
+.constellation polyline {
+  fill: none;
+  stroke: white;
+  stroke-width: 5;
+  filter: drop-shadow(0 0 2px var(--night));
+  clip-path: url(#clear_of_writing);
+}
 
 .cursor { display: none; fill: none; stroke: var(--gold); stroke-width: 7; pointer-events: none; }
 svg:focus .cursor { display: inline; }

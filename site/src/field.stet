@@ -13,6 +13,10 @@ const crosses = geometry.crosses.map(square => "M{geometry.listed(square)}Z").jo
 const studs =
   geometry.crosses.map(square => "M{geometry.listed(geometry.shrunk(square, 0.07))}Z").join("")
 
+// The whole field, with a hole for the writing on each tile.
+const clear_of_writing = "M0,0H{geometry.width}V{geometry.height}H0Z"
+  + tile.all.map(it => "M{geometry.listed(star.writing_box(it))}Z").join("")
+
 // How far a phone has slid along the keyboard.
 var pan_percent = 62
 
@@ -107,6 +111,7 @@ view Constellation() {
   live notes = instrument.sounding.tiles.sorted_by(note => tile.along(note.place))
 
   <g class="constellation" aria-hidden="true">
+    <clipPath id="clear_of_writing"><path d={clear_of_writing} clip-rule="evenodd"/></clipPath>
     <polyline points={geometry.listed(@notes.map(geometry.center))}/>
     <g class="sounding">
       for note in @notes key names.of_tile(note) { <Star tile={note} class="raised"/> }

@@ -1,6 +1,6 @@
 // One tile's picture. Its color is its step, and the fuller its bright star, the purer its
 // interval.
-import ./geometry
+import ./geometry { Point }
 import ./instrument
 import ./names
 import ./purity
@@ -13,6 +13,17 @@ const corners = geometry.listed(geometry.star)
 // Even the sourest star leaves room for its name.
 const smallest = 0.62
 const largest = 0.95
+
+// The corners of a box round a tile's name and label, with a little room to spare.
+pub fn writing_box(tile: Tile) -> List<Point> {
+  fifths = tile.place.fifths()
+  extra_signs = if fifths == 0 { 1 } else { names.sharps(fifths).abs() }
+  half_width = 18.0 + 6.0 * F64(extra_signs)
+  center = geometry.center(tile)
+  [(-half_width, -21.0), (half_width, -21.0), (half_width, 28.0), (-half_width, 28.0)].map(
+    ((x, y)) => Point { x: center.x + x, y: center.y + y }
+  )
+}
 
 pub view Star(tile: Tile, ...g) {
   live glaze = instrument.glazing.of_tile(tile)

@@ -3,11 +3,9 @@
 
 // Where the page has put an element, as a function from its own units to the screen's pixels.
 function placing(element) {
-  const matrix = element.getScreenCTM()
-  return (x, y) => {
-    const point = new DOMPoint(x, y).matrixTransform(matrix)
-    return [Math.floor(point.x * devicePixelRatio), Math.floor(point.y * devicePixelRatio)]
-  }
+  const { a, b, c, d, e, f } = element.getScreenCTM()
+  const density = devicePixelRatio
+  return (x, y) => [a * x + c * y + e, b * x + d * y + f].map(it => Math.floor(it * density))
 }
 
 // A picture is a function from a pixel's place to its red, green and blue.
@@ -68,11 +66,51 @@ function deepColor(picture, star) {
   return middle(pixels.filter(pixel => !isCovered(pixel, star)).map(picture))
 }
 
+const differ = (a, b) => a.some((channel, index) => Math.abs(channel - b[index]) > 8)
+
+// Whether the line changes any of the ink in a star's middle, or anything within three units of it.
+function isStruckOut(star, [whole, noLine, noInk]) {
+  const at = placing(star.querySelector(".face"))
+  for (let x = -36; x <= 36; x++) {
+    for (let y = -36; y <= 36; y++) {
+      if (!differ(noLine(at(x, y)), noInk(at(x, y)))) continue
+      const near = [-3, 0, 3].flatMap(dx => [-3, 0, 3].map(dy => at(x + dx, y + dy)))
+      if (near.some(pixel => differ(whole(pixel), noLine(pixel)))) return true
+    }
+  }
+  return false
+}
+
 window.eye = {
   // Each tile's bright and deep colors, by its name.
   async colors(screenshot) {
     const picture = await decode(screenshot)
     return Object.fromEntries(stars().map(([name, star]) =>
       [name, { bright: brightColor(picture, star), deep: deepColor(picture, star) }]))
+  },
+
+  // The tiles whose writing the chord's line touches. It takes three screenshots: the whole page,
+  // the page without the line, and that without the tiles' writing.
+  async struckOut(screenshots) {
+    const pictures = await Promise.all(screenshots.map(decode))
+    return stars().filter(([_, star]) => isStruckOut(star, pictures)).map(([name]) => name)
+  },
+
+  // How many units show in white, of each stretch of the line whose stars have room for another
+  // between them. It takes the first two of those screenshots.
+  async lineShowing(screenshots) {
+    const [whole, noLine] = await Promise.all(screenshots.map(decode))
+    const line = document.querySelector(".constellation polyline")
+    const at = placing(line)
+    return [...line.points].slice(1).flatMap((to, index) => {
+      const from = line.points[index]
+      const length = Math.round(Math.hypot(to.x - from.x, to.y - from.y))
+      if (length < 200) return []
+      const along = (start, end, unit) => start + (end - start) * unit / length
+      return [...Array(length).keys()]
+        .map(unit => at(along(from.x, to.x, unit), along(from.y, to.y, unit)))
+        .filter(pixel => brightness(whole(pixel)) > 720 && differ(whole(pixel), noLine(pixel)))
+        .length
+    })
   },
 }
