@@ -13,6 +13,7 @@ import unittest
 
 sys.dont_write_bytecode = True
 from support.chromium import Chromium, Tab
+from support.notes import fifth_of, steps_of
 
 EYE = (pathlib.Path(__file__).parent / "support/eye.js").read_text()
 
@@ -20,18 +21,7 @@ EYE = (pathlib.Path(__file__).parent / "support/eye.js").read_text()
 NOTICEABLE = 0.02
 UNNOTICED = 0.005
 
-
-def fifth_of(notes):
-    return round(notes * math.log2(1.5))
-
-
 TUNINGS = [notes for notes in range(5, 73) if 4 / 7 < fifth_of(notes) / notes < 3 / 5]
-
-
-def step_of(name, notes):
-    """The step within the octave of a note such as F♯4, by its name alone."""
-    fifths = "FCGDAEB".index(name[0]) - 1 + 7 * (name.count("♯") - name.count("♭"))
-    return fifths * fifth_of(notes) % notes
 
 
 def oklab(color):
@@ -68,7 +58,7 @@ class Screen(unittest.TestCase):
         self.assertGreaterEqual(len(colors), at_least)
         for layer in ["bright", "deep"]:
             shown = [
-                (name, step_of(name, notes), oklab(it[layer]))
+                (name, steps_of(name, notes) % notes, oklab(it[layer]))
                 for name, it in colors.items()
                 if layer in it
             ]

@@ -3,13 +3,16 @@
 
 A page test can only see what the Speaker port is given, and this goes on from there.
 """
+import itertools
 import os
 import pathlib
+import random
 import sys
 import unittest
 
 sys.dont_write_bytecode = True
 from support.chromium import Chromium, Tab
+from support.notes import steps_of
 
 EAR = (pathlib.Path(__file__).parent / "support/ear.js").read_text()
 
@@ -137,6 +140,32 @@ class Sound(unittest.TestCase):
         self.assert_near(self.partials()[0], alone, 0.05)
         self.tab.click("C♯4")
         self.assert_near(self.partials()[0], alone, 0.05)
+
+    def assert_equally_strong(self, pitches):
+        levels = self.tab.run(f"ear.levels({pitches})")
+        self.assert_near(levels, [max(levels)] * len(pitches), 0.5)
+        self.assertGreater(min(levels), -45)
+
+    def test_the_five_pitches_of_a_ninth_chord_are_equally_strong_in_each_sound(self):
+        self.tab.click("Hold", "C4", "E4", "G4", "B♭4", "D5")
+        for sound in ["Organ", "Reed", "Flute"]:
+            self.tab.click(sound)
+            self.assert_equally_strong([261.63, 329.63, 392.00, 466.16, 587.33])
+
+    def test_every_pitch_is_as_strong_as_the_rest_as_a_chord_grows_and_is_retuned(self):
+        # These are plain sine waves, so that no note's harmonic falls on another note.
+        self.tab.run("OscillatorNode.prototype.setPeriodicWave = () => {}")
+        names = self.tab.run("[...document.querySelectorAll('.tile')].map(it => it.ariaLabel)")
+        random.Random(1).shuffle(names)
+        self.tab.slide("Volume", 50)
+        self.tab.click("Hold")
+        for start, end in itertools.pairwise([0, 2, 7, 30, 95]):
+            self.tab.click(*names[start:end])
+            for notes in [53, 12, 19]:
+                with self.subTest(tiles=end, notes=notes):
+                    self.tab.click(f"{notes} notes")
+                    steps = {steps_of(name, notes) for name in names[:end]}
+                    self.assert_equally_strong([261.6256 * 2 ** (it / notes) for it in steps])
 
     def test_each_sound_has_its_own_harmonics_even_on_a_held_note(self):
         self.tab.click("Hold", "A4")

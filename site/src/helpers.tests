@@ -20,10 +20,11 @@ pub FakeSpeaker is Speaker {
   fn wake(self) {}
 }
 
-// The frequencies that can be heard now, such as "261.6 392.0".
+// The frequencies that can be heard now, such as "261.6 392.0". They have to be equally strong.
 pub fn heard() -> Text {
   call = Speaker.play.calls.last() else return ""
   audible = call.args.voices.filter(voice => voice.level > 0.0)
+  expect audible.all(voice => voice.level == audible[0].level)
   audible.map(voice => voice.hertz).sorted().map(hertz => hertz.to_fixed(1)).join(" ")
 }
 

@@ -19,6 +19,9 @@ pub fn of_chord(chord: Chord, tuning: Tuning) -> List<Voice> {
     }
   }
 
+  // No pitch is stronger than another, and a voice that isn't heard adds nothing.
+  claim every voice in result { voice.level == 0.0 or voice.level == result[0].level }
+
   steps = chord.tiles.map(tile => tile.steps(tuning))
   level = 1.0 / F64(max(2, Set.of(steps).size)).sqrt()
   var voices = List<Voice>()

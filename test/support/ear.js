@@ -78,6 +78,20 @@ window.ear = {
     return found
   },
 
+  // Lets the sound settle, and returns how strong it is at each of these frequencies, in decibels.
+  // It listens for long enough to part two that are a hertz and a half apart.
+  async levels(pitches) {
+    await this.peak(1)
+    const samples = new Float32Array(4 * recorded)
+    for (let from = 0; from < samples.length; from += recorded) samples.set(await play(recorded), from)
+    const tapered = samples.map((sample, at) => sample * Math.sin(Math.PI * at / samples.length) ** 2)
+    return pitches.map(hertz => {
+      const turn = 2 * Math.PI * hertz / rate
+      const along = wave => tapered.reduce((sum, sample, at) => sum + sample * wave(turn * at), 0)
+      return 20 * Math.log10(4 * Math.hypot(along(Math.cos), along(Math.sin)) / samples.length)
+    })
+  },
+
   // The pitch that each oscillator so far began on, and how many haven't stopped.
   started: () => startingPitches,
   running: () => [...stopTimes.values()].filter(time => time > context.currentTime).length,
