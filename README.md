@@ -51,7 +51,8 @@ These are proved, for every number of notes from 5 to 72 and every tile:
 | A ready-made chord has the same shape on every root, and that root is its lowest note in every tuning. It's refused only if part of it would be off the keyboard. | shapes.stet |
 | With Hold off, just the tiles under a finger or a key sound, so lifting them all leaves silence. A finger's note follows it, stopping while it's off the keyboard, and no finger's press, slide or release changes another's note. | hands.stet |
 | Turning Hold on keeps just what's sounding, and turning it off keeps just the tiles that are down. While it's on, a press adds its tile. A release drops a tile only if the finger came down on it when it was already held, and neither the finger nor the chord has moved since. An interrupted touch drops no held note. Silence leaves nothing sounding. | hands.stet |
-| Each pitch in a chord gets exactly one voice whose level is above zero, however many names it has. The sounding notes are sorted from the lowest. | voices.stet, chord.stet |
+| Lifting the computer's keys, as Command does, lifts them all, and leaves the mouse, the fingers and a held chord as they were. | hands.stet |
+| Each pitch in a chord gets exactly one voice whose level is above zero, however many names it has, and all of those voices have the same level. The sounding notes are sorted from the lowest. | voices.stet, chord.stet |
 | Two tiles are given the same colors if they're the same step within the octave, and otherwise have no color in common. | glazes.stet |
 | Each tuning's fifth is the nearest that it has to 3:2, and every tile's step follows from that fifth and the octave. This is proved in whole numbers, with no rounding. | tuning.stet, tile.stet |
 | A tuning is refused exactly when that fifth isn't strictly between 4/7 and 3/5 of the octave. In the others, whole steps, half steps and sharps all raise the pitch, and an octave is an octave. | tuning.stet, tile.stet |
@@ -62,8 +63,15 @@ call, or what the synthesizer does with its voices. In particular, they take a f
 the page last reported it. So these are only tested:
 
 - That the page draws those colors and steps on the tiles, the wheel and the list, and asks for the
-  right frequencies. That's tried for every tile in every tuning. It reads each element's style, and
-  not the screen's pixels.
+  right frequencies. That's tried for every tile in every tuning.
+- That tiles match on the screen just when their steps do. test/screen.py compares the pixels of
+  every tile in every tuning in silence. In a few tunings it does so under chords of up to 95 notes,
+  under the pointer, with each label and on a phone.
+- That a chord's line shows, and touches no name or label (test/line.py). The gaps in it are of fixed
+  sizes, and have been tried with only the fonts of one machine.
+- That any choice of a star, a chord or a tuning ends a demonstration at once, and for good. Each
+  kind of choice is tried in every scene.
+- That the first Escape silences, wherever the pointer or the focus is.
 - That clicks, fingers, keys and buttons reach the right tile and the right rule, and that an
   interrupted gesture or leaving the tab lifts the fingers. One test plays at random beside a plain
   model of what should be heard, and another drags a chord on and off the keyboard's edge.
@@ -73,14 +81,16 @@ the page last reported it. So these are only tested:
   These are tried at a few widths.
 - The rest of a refusal's words, and that the page shows them. All 19 refusals are read back.
 - Which notes each ready-made chord has, which way each arrow goes, and which tuning is next.
-- Names, the tiles' positions, distances from pure, the stars' fullness, the wheel, the table and
-  the captions' figures.
+- That a chord's one level is loud enough, for chords of every size in every tuning.
+- Names, the list's ratios, the tiles' positions, distances from pure, the stars' fullness, the
+  wheel, the table and the captions' figures.
 - That the colors differ enough to notice. With 31 or more on show, some are still close, so each
   tile has its step written on it too.
 - What the real synthesizer puts out. test/sound.py plays the built page in Chromium and measures a
-  few notes and chords: their pitches, retuning while they sound, the fade to silence, the three
-  sounds and the volume. It also checks that the briefest tap is heard, that all 95 tiles at once
-  don't clip, and that a first touch turns the sound on. Nobody has listened to it.
+  few notes and chords: their pitches, that those are equally strong, retuning while they sound, the
+  fade to silence, the three sounds and the volume. It also checks that the briefest tap is heard,
+  that all 95 tiles at once don't clip, and that a first touch turns the sound on. Nobody has
+  listened to it.
 
 ## Choices that the brief left open
 
@@ -94,6 +104,10 @@ the page last reported it. So these are only tested:
   odd factors are 9 at most, or 16:15 or 15:8, with octaves left out. The list then doubles that
   ratio for each whole octave in the interval's steps, and gives it in lowest terms.
 - Two names for one pitch sound as one voice, so that they can't cancel each other.
+- Equal strength is of each note as it's played. As on an organ, a low note's harmonic can still add
+  to a higher note that it falls on, or take from it.
+- Whatever else acts on the chord ends a demonstration too: Hold, Silence, an arrow or an entry of
+  the table. So does a press on the slider. `[` at 12 notes chooses nothing, and leaves it running.
 - The computer's keys go by their places on a US keyboard, whatever is printed on them.
 - After Silence or a ready-made chord, a finger or a key that's still down is ignored until it's
   pressed again. So is a finger that comes down beside the keyboard and slides onto it.
@@ -107,6 +121,7 @@ style sheet beside it. `.ci/run` proves the claims and runs the tests, which nee
 Python 3 for those in test/.
 
 It uses Stet's look, icons, data table, shortcuts, toasts and tooltips. The keys that play notes don't
-go through widgets/shortcuts, which knows nothing of a key being let go. The ring doesn't use
-widgets/list_keys, which moves along one axis. On a phone the keyboard pans by a slider and not by
-extra/zoomable, whose drags and pinches are the gestures that play it.
+go through widgets/shortcuts, which knows nothing of a key being let go. Nor does Escape, which a
+tooltip would take first. The ring doesn't use widgets/list_keys, which moves along one axis. On a
+phone the keyboard pans by a slider and not by extra/zoomable, whose drags and pinches are the
+gestures that play it.
