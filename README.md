@@ -15,7 +15,7 @@ experimental, and it has been tried only in Chromium.
 - **A tuning is offered even if the tiles can't reach all of its steps,** and its remark says how
   many they do. So 24 sounds just like 12, with no quarter tones, and 53 has 35 of its steps.
 - **A chord may be replaced or forgotten.** A demonstration, a ready-made chord or an entry of the
-  table replaces it, and a reload forgets it.
+  table replaces it, and a reload forgets it, unless she has kept it in the progression.
 - **The colors and the labels stand.** Some colors are close, and more so for a color-blind player.
   Each tile has its step written on it, unless she picks another label.
 
@@ -39,6 +39,35 @@ The owner also accepts two limits:
 - **The three natural Cs read C3, C4 and C5,** under any label, and C4 is middle C.
 - **A line joins a chord's stars,** and leaves each name that it crosses, and its label, clear.
 - The buttons at the top play short demonstrations, and the table compares all the tunings.
+
+## Progressions
+
+- **Keep** adds whatever is sounding to the end of the strip, as it's spelled, and changes nothing
+  that's heard. The strip has room for 16 chords.
+- **Pressing a kept chord** holds it and chooses it. The chosen one can be replaced with what's
+  sounding, shifted earlier or later, or removed. Clear empties the strip.
+- **The strip's own arrows** move every chord, or none if a note would leave the keyboard. Undo takes
+  back this visit's edits and moves, one at a time.
+- **Play** ends a demonstration, turns Hold off, and loops the chords from the first, for 1, 2 or 4
+  seconds each. A new pace begins with the next chord, and a note that two chords share is unbroken.
+- **While it plays** she can retune it, move it and play over it, but not otherwise edit it. Stop
+  leaves her own notes, Silence and Escape leave nothing, and Hold holds all that was sounding. A
+  ready-made chord, a kept chord, an entry of the table or a demonstration stops it too.
+- **The progression and its pace are saved** in the browser, and nothing else is. A reload is silent.
+  If saving fails, the page says so and still plays.
+- **Copy link** gives an address for the progression, its pace and the tuning, which opens in silence
+  and is marked as shared. Her own is untouched until she presses Make it mine, and Back to mine
+  returns to it. A bad link is refused whole, with a reason.
+- **At 1366 by 768** the tuning buttons, the tiles, the strip, Keep and Play are in view together. On
+  a phone, the tiles and the list of sounding notes are. Keeping and playing never shift the tiles.
+
+These must always hold:
+
+- A kept chord comes back on exactly the tiles that she left it on, after any retuning, playing,
+  reload or link.
+- Moving a progression keeps every interval, within its chords and between them, in exact steps in
+  every tuning.
+- Opening a link never costs her her own progression.
 
 ## Its rules
 
@@ -111,7 +140,6 @@ the page last reported it. So these are only tested:
 - The computer's keys go by their places on a US keyboard, whatever is printed on them.
 - After Silence or a ready-made chord, a finger or a key that's still down is ignored until it's
   pressed again. So is a finger that comes down beside the keyboard and slides onto it.
-- Nothing is saved between visits.
 
 ## The code
 
