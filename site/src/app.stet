@@ -7,6 +7,7 @@ import ./demos { Demos }
 import ./field { Field }
 import ./guide { Guide }
 import ./keys
+import ./progression_bar { ProgressionBar }
 import ./readout { Readout }
 import ./settings { Settings }
 import ./speaker { Speaker }
@@ -45,6 +46,7 @@ view Page() {
       <div class="console">
         <Field/>
         <ChordBar/>
+        <ProgressionBar/>
         <Settings/>
       </div>
       <aside class="panel" aria-label="What's sounding">

@@ -55,6 +55,25 @@ pub fn click_dot(tab: BrowserTab, notes: Int) {
 // The names of the tiles that are drawn as pressed, from left to right.
 pub fn lit(tab: BrowserTab) -> Text { tab.texts(css(".tile[aria-pressed=true] .name")).join(" ") }
 
+// Keeps each of these chords, such as "C4 E4 G4", and leaves Hold on and nothing sounding.
+pub fn keep(tab: BrowserTab, chords: [Text]) {
+  if tab.attribute("Hold", "aria-pressed") == "false" { tab.click("Hold") }
+  tab.press("escape")
+  for chord in chords {
+    for name in chord.words() { click_tile(tab, name) }
+    tab.click("Keep")
+    tab.press("escape")
+  }
+}
+
+pub const cadence: List<Text> = ["C4 E4 G4", "C4 F4 A4", "B3 D4 G4"]
+
+// What the strip reads.
+pub fn kept(tab: BrowserTab) -> List<Text> { tab.texts(css(".kept")) }
+
+// A target for one of the strip's chords, where the first is 1.
+pub fn kept_chord(number: Int) -> Text { css("#strip li:nth-child({number}) .kept") }
+
 // How many steps above middle C a note such as "F♯4" is. This goes by the name alone, as a textbook
 // would, and uses none of the page's code.
 pub fn steps_by_name(name: Str, notes: Int) -> Int {

@@ -1,0 +1,39 @@
+#progression {
+  display: grid;
+  grid-template-columns: minmax(0, 1fr);
+  gap: 0.35rem;
+  padding: 0.45rem 0.6rem 0.35rem;
+  border: 1px solid var(--line);
+  border-radius: 14px;
+  background: var(--panel);
+}
+
+.deck { display: flex; align-items: center; gap: 0.4rem; }
+
+/* It's always this high, and scrolls sideways, so that nothing jumps as chords are kept. */
+#strip {
+  display: flex;
+  flex: 1;
+  align-items: center;
+  min-width: 0;
+  height: 2.9rem;
+  overflow: auto hidden;
+  border-radius: 9px;
+  background: var(--night);
+  scrollbar-width: thin;
+}
+
+#strip p { margin: 0; padding-inline: 0.7rem; color: var(--dim); font-size: 0.85rem; line-height: 1.2; }
+ol { display: flex; gap: 0.3rem; margin: 0; padding: 0 0.35rem; list-style: none; }
+li { margin: 0; }
+.kept { padding-inline: 0.55rem; white-space: nowrap; }
+
+.notices { display: flex; flex-wrap: wrap; align-items: center; gap: 0.25rem 0.75rem; }
+.notices p { margin: 0; color: var(--dim); font-size: 0.8rem; }
+.notices b { color: var(--gold); font-weight: 600; }
+
+@media (max-width: 40rem) {
+  .deck { flex-wrap: wrap; }
+  .deck > :global(button) { flex: 1; }
+  #strip { flex-basis: 100%; }
+}
