@@ -1,13 +1,14 @@
 // The state of the progression, and the things that a player can do to it.
+import ./desk { Desk }
 import ./progression { Progression }
-import ./strip { Edit, Strip }
+import ./strip { Edit }
 
-pub var strip = Strip(Progression())
+pub var desk = Desk(Progression())
 
-pub live progression = @strip.progression
+pub live progression = @desk.strip.progression
 
-pub fn allows(change: Edit) -> Bool { @strip.after(change) is not none }
+pub fn apply(change: Edit) { @desk.apply(change) }
 
-pub fn apply(change: Edit) { @strip = @strip.after(change) else return }
+pub fn undo() { @desk.undo() }
 
-pub fn choose(place: Int) { @strip.choose(place) }
+pub fn choose(place: Int) { @desk.choose(place) }

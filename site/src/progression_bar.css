@@ -28,6 +28,8 @@ ol { display: flex; gap: 0.3rem; margin: 0; padding: 0 0.35rem; list-style: none
 li { margin: 0; }
 .kept { padding-inline: 0.55rem; white-space: nowrap; }
 
+.tools { display: flex; flex-wrap: wrap; align-items: center; justify-content: space-between; gap: 0.35rem 0.5rem; }
+
 .notices { display: flex; flex-wrap: wrap; align-items: center; gap: 0.25rem 0.75rem; }
 .notices p { margin: 0; color: var(--dim); font-size: 0.8rem; }
 .notices b { color: var(--gold); font-weight: 600; }

@@ -8,12 +8,16 @@ import ./progression { most_chords }
 import ./stop { Stop }
 import ./strip { Edit }
 
+// This is in order, so that a chord is the same one whichever note she pressed first.
+live sounding = Chord.of(instrument.notes)
+
 pub view ProgressionBar() {
   <section id="progression" aria-label="Progression">
     <div class="deck">
-      <EditButton change={:keep(instrument.sounding)}><Icon name={icons.plus}/>"Keep"</EditButton>
+      <EditButton change={:keep(@sounding)}><Icon name={icons.plus}/>"Keep"</EditButton>
       <Chords/>
     </div>
+    <Tools/>
     <Notices/>
   </section>
 }
@@ -38,13 +42,32 @@ view KeptChord(place: Int, chord: Chord) {
     keeper.choose(place)
   }
 
-  <Stop class="kept" aria-pressed={keeper.strip.chosen == place} on.press={press()}>
+  <Stop class="kept" aria-pressed={keeper.desk.strip.chosen == place} on.press={press()}>
     {chord.lowest_first(instrument.tuning).map(names.of_tile).join(" ")}
   </Stop>
 }
 
+view Tools() {
+  <div class="tools">
+    <div class="segmented" role="group" aria-label="The chosen chord">
+      <EditButton class="small" change={:replace(@sounding)}>"Replace"</EditButton>
+      <EditButton class="small" change={:shift_earlier}>"Earlier"</EditButton>
+      <EditButton class="small" change={:shift_later}>"Later"</EditButton>
+      <EditButton class="small" change={:remove}>"Remove"</EditButton>
+    </div>
+    <div class="segmented">
+      <Stop class="small" disabled={not keeper.desk.can_undo()} on.press={keeper.undo()}>
+        "Undo"
+      </Stop>
+      <EditButton class="small" change={:clear}>"Clear"</EditButton>
+    </div>
+  </div>
+}
+
 view EditButton(change: Edit, children: view(), ...button) {
-  <Stop disabled={not keeper.allows(change)} on.press={keeper.apply(change)} ...>children()</Stop>
+  <Stop disabled={not keeper.desk.allows(change)} on.press={keeper.apply(change)} ...>
+    children()
+  </Stop>
 }
 
 view Notices() {

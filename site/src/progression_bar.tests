@@ -70,3 +70,69 @@ test "the strip is full with 16 chords, and says so" {
   expect kept(tab).size == 16 and tab.is_disabled("Keep")
   expect tab.texts(css(".tally")) == ["The strip is full, with 16 chords."]
 }
+
+test "the chosen chord is replaced and shifted, and Undo brings back what Clear took" {
+  tab = open_tab("/")
+  keep(tab, cadence)
+  tab.click(kept_chord(2))
+  for button in ["Minor", "Replace", "Earlier"] { tab.click(button) }
+  edited: List<Text> = ["C4 E♭4 G4", "C4 E4 G4", "B3 D4 G4"]
+  expect kept(tab) == edited and chosen(tab) == ["C4 E♭4 G4"]
+  tab.click("Clear")
+  expect kept(tab) == [] and heard() == "261.6 311.1 392.0"
+  tab.click("Undo")
+  expect kept(tab) == edited
+  for _ in 0..13 { tab.click("Keep") }
+  expect kept(tab).size == 16 and tab.is_disabled("Keep")
+  expect tab.is_visible("The strip is full, with 16 chords.")
+}
+
+fn enabled_edits(tab: BrowserTab) -> Text {
+  "Keep Replace Earlier Later Remove Undo Clear".words()
+    .list()
+    .filter(it => tab.is_enabled(it))
+    .join(" ")
+}
+
+test "just the edits that can be made are enabled" {
+  tab = open_tab("/")
+  expect enabled_edits(tab) == ""
+  keep(tab, cadence)
+  expect enabled_edits(tab) == "Undo Clear"
+  tab.click(kept_chord(1))
+  expect enabled_edits(tab) == "Keep Replace Later Remove Undo Clear"
+  tab.click("Silence")
+  tab.click("Later")
+  expect enabled_edits(tab) == "Earlier Later Remove Undo Clear"
+  tab.click("Later")
+  expect enabled_edits(tab) == "Earlier Remove Undo Clear"
+  tab.click("Remove")
+  expect enabled_edits(tab) == "Undo Clear" and kept(tab) == ["C4 F4 A4", "B3 D4 G4"]
+}
+
+test "Undo takes back one edit at a time, and changes nothing that's heard" {
+  tab = open_tab("/")
+  keep(tab, cadence)
+  tab.click(kept_chord(2))
+  var earlier = [kept(tab)[..0], kept(tab)[..1], kept(tab)[..2]].map(it => it.join(", "))
+  tab.click("Seventh")
+  for button in ["Replace", "Later", "Keep", "Remove", "Clear"] {
+    earlier.push(kept(tab).join(", "))
+    tab.click(button)
+  }
+
+  for strip in reverse earlier {
+    tab.click("Undo")
+    expect kept(tab).join(", ") == strip and heard() == "261.6 329.6 392.0 466.2"
+  }
+
+  expect tab.is_disabled("Undo")
+}
+
+test "replacing a chord with itself leaves nothing to undo, in whatever order it was played" {
+  tab = open_tab("/")
+  keep(tab, ["G4 C4 E4"])
+  tab.click(kept_chord(1))
+  for button in ["Major", "Replace", "Undo"] { tab.click(button) }
+  expect kept(tab) == []
+}

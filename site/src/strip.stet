@@ -2,7 +2,8 @@
 import ./chord { Chord }
 import ./progression { Progression }
 
-pub type Edit = keep(Chord)
+// Replacing, shifting and removing are of the chosen chord.
+pub type Edit = keep(Chord) | replace(Chord) | shift_earlier | shift_later | remove | clear
 
 pub type Strip { pub readonly progression: Progression, pub readonly chosen: Int? = none }
   claim if @chosen is some(place) { 0 <= place < @progression.chords.size }
@@ -20,6 +21,11 @@ pub fn Strip.choose(edit self, place: Int) {
 pub fn Strip.after(self, change: Edit) -> Strip? {
   match change {
     :keep(chord) => @keeping(chord)
+    :replace(chord) => @replacing(chord)
+    :shift_earlier => @shifting(-1)
+    :shift_later => @shifting(1)
+    :remove => @removing()
+    :clear => @clearing()
   }
 }
 
@@ -30,4 +36,52 @@ fn Strip.keeping(self, chord: Chord) -> Strip? {
   }
 
   Strip { progression: try Progression.of(@progression.chords + [chord]), chosen: @chosen }
+}
+
+fn Strip.replacing(self, chord: Chord) -> Strip? {
+  claim (result is none) == (chord.tiles.is_empty() or @chosen is none)
+  claim if result is some(after) and @chosen is some(place) {
+    after.progression.chords == @progression.chords.with_item_at(place, chord)
+      and after.chosen == place
+  }
+
+  place = try @chosen
+  var chords = @progression.chords
+  chords[place] = chord
+  Strip { progression: try Progression.of(chords), chosen: place }
+}
+
+// The chosen chord changes places with another, and stays chosen.
+fn Strip.shifting(self, by: Int) -> Strip? {
+  spec before = @progression.chords
+  claim (result is not none) == (@chosen is some(from) and 0 <= from + by < before.size)
+  claim if result is some(after) and @chosen is some(from) {
+    after.chosen == from + by
+      and after.progression.chords
+        == before.with_item_at(from, before[from + by]).with_item_at(from + by, before[from])
+  }
+
+  place = try @chosen
+  var chords = @progression.chords
+  if not (0 <= place + by < chords.size) { return none }
+  chords.swap(place, place + by)
+  Strip { progression: try Progression.of(chords), chosen: place + by }
+}
+
+fn Strip.removing(self) -> Strip? {
+  claim (result is none) == (@chosen is none)
+  claim if result is some(after) and @chosen is some(place) {
+    after.progression.chords == @progression.chords.without(place) and after.chosen is none
+  }
+
+  var chords = @progression.chords
+  _ = chords.remove(try @chosen)
+  Strip(try Progression.of(chords))
+}
+
+fn Strip.clearing(self) -> Strip? {
+  claim (result is none) == @progression.chords.is_empty()
+  claim if result is some(after) { after.progression.chords.is_empty() }
+
+  if @progression.chords.is_empty() { none } else { Strip(Progression()) }
 }
