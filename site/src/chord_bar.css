@@ -11,7 +11,7 @@
 
 /* Each arrow points the way that the chord will go on the tilted grid. */
 .moves { display: flex; gap: 0.25rem; }
-.moves button { border-radius: 50%; }
+.arrow { border-radius: 50%; }
 .whole_up :global(svg) { rotate: -22deg; }
 .half_up :global(svg) { rotate: 68deg; }
 .whole_down :global(svg) { rotate: 158deg; }

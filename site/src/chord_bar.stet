@@ -19,19 +19,28 @@ pub view ChordBar() {
     </div>
     <div class="moves" role="group" aria-label="Move the held chord">
       for move in Move.all {
-        <Stop
-          class="icon {move.name}"
-          aria-label={move.title}
-          data-tip={move.title}
+        <Arrow
+          move={move}
+          label={move.title}
           disabled={not instrument.can_move(move)}
           on.press={instrument.nudge(move)}
-        >
-          <Icon name={icons.arrow_right}/>
-        </Stop>
+        />
       }
     </div>
     <Stop disabled={instrument.notes.is_empty()} on.press={instrument.silence()}>"Silence"</Stop>
   </section>
+}
+
+pub view Arrow(move: Move, label: Str, disabled: Bool, on.press) {
+  <Stop
+    class="icon arrow {move.name}"
+    aria-label={label}
+    data-tip={label}
+    disabled={disabled}
+    on.press={on.press()}
+  >
+    <Icon name={icons.arrow_right}/>
+  </Stop>
 }
 
 view ShapeButton(shape: Shape) {

@@ -1,5 +1,7 @@
 // The state of the progression, and the things that a player can do to it.
+import widgets/toasts
 import ./desk { Desk }
+import ./moves { Move }
 import ./progression { Progression }
 import ./strip { Edit }
 
@@ -8,6 +10,11 @@ pub var desk = Desk(Progression())
 pub live progression = @desk.strip.progression
 
 pub fn apply(change: Edit) { @desk.apply(change) }
+
+pub fn nudge(move: Move) {
+  if @desk.allows(:move(move.by)) { return apply(:move(move.by)) }
+  toasts.show("That would take a note of the progression off the keyboard, so nothing moved.")
+}
 
 pub fn undo() { @desk.undo() }
 

@@ -1,5 +1,7 @@
 // A progression is a row of chords. Like them, it's made of tiles and knows nothing of tunings.
 import ./chord { Chord }
+import ./interval { Interval }
+import ./tuning { Tuning }
 
 pub const most_chords = 16
 
@@ -13,4 +15,39 @@ pub fn Progression.new() -> Progression { Progression { chords: [] } }
 pub fn Progression.of(take chords: List<Chord>) -> Progression? {
   if chords.size > most_chords or chords.any(chord => chord.tiles.is_empty()) { return none }
   Progression { chords }
+}
+
+// Every chord moves or none does.
+pub fn Progression.moved(self, by: Interval) -> Progression? {
+  claim (result is none) == any chord in @chords { any tile in chord.tiles { tile.moved(by) is none } }
+  claim if result is some(after) {
+    after.chords.size == @chords.size
+      and every i in 0..@chords.size { @chords[i].moved(by) == some(after.chords[i]) }
+  }
+
+  claim if result is some(after) { keeps_every_interval(self, after) }
+
+  var chords = List<Chord>()
+  for chord in @chords { chords.push(try chord.moved(by)) }
+  Progression { chords }
+}
+
+// In every tuning, any two notes are as many steps apart as they were, whether they're in one chord
+// or in two.
+pub spec fn keeps_every_interval(before: Progression, after: Progression) -> Bool {
+  (was, now) = (before.chords, after.chords)
+  now.size == was.size
+    and (every a in 0..was.size { now[a].tiles.size == was[a].tiles.size })
+    and every tuning: Tuning {
+      every a in 0..was.size {
+        every b in 0..was.size {
+          every i in 0..was[a].tiles.size {
+            every j in 0..was[b].tiles.size {
+              now[b].tiles[j].steps(tuning) - now[a].tiles[i].steps(tuning)
+                == was[b].tiles[j].steps(tuning) - was[a].tiles[i].steps(tuning)
+            }
+          }
+        }
+      }
+    }
 }

@@ -29,6 +29,7 @@ li { margin: 0; }
 .kept { padding-inline: 0.55rem; white-space: nowrap; }
 
 .tools { display: flex; flex-wrap: wrap; align-items: center; justify-content: space-between; gap: 0.35rem 0.5rem; }
+.arrows { display: flex; gap: 0.25rem; }
 
 .notices { display: flex; flex-wrap: wrap; align-items: center; gap: 0.25rem 0.75rem; }
 .notices p { margin: 0; color: var(--dim); font-size: 0.8rem; }

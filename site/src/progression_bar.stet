@@ -1,8 +1,10 @@
 // The strip of kept chords, and its controls.
 import icons { Icon }
 import ./chord { Chord }
+import ./chord_bar { Arrow }
 import ./instrument
 import ./keeper
+import ./moves { Move }
 import ./names
 import ./progression { most_chords }
 import ./stop { Stop }
@@ -54,6 +56,16 @@ view Tools() {
       <EditButton class="small" change={:shift_earlier}>"Earlier"</EditButton>
       <EditButton class="small" change={:shift_later}>"Later"</EditButton>
       <EditButton class="small" change={:remove}>"Remove"</EditButton>
+    </div>
+    <div class="arrows" role="group" aria-label="Move the progression">
+      for move in Move.all {
+        <Arrow
+          move={move}
+          label="Progression {move.title.lower_ascii()}"
+          disabled={keeper.progression.chords.is_empty()}
+          on.press={keeper.nudge(move)}
+        />
+      }
     </div>
     <div class="segmented">
       <Stop class="small" disabled={not keeper.desk.can_undo()} on.press={keeper.undo()}>

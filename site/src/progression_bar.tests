@@ -136,3 +136,37 @@ test "replacing a chord with itself leaves nothing to undo, in whatever order it
   for button in ["Major", "Replace", "Undo"] { tab.click(button) }
   expect kept(tab) == []
 }
+
+const off_the_keyboard =
+  "That would take a note of the progression off the keyboard, so nothing moved."
+
+test "the whole progression moves, or none of it does and the page says why" {
+  tab = open_tab("/")
+  expect tab.is_disabled("Progression up a whole step")
+  keep(tab, cadence)
+  tab.click("Progression up a whole step")
+  expect kept(tab) == ["D4 F♯4 A4", "D4 G4 B4", "C♯4 E4 A4"]
+  keep(tab, ["C5 E5 G5"])
+  expect not tab.is_visible(off_the_keyboard)
+  tab.click("Progression up a whole step")
+  expect kept(tab) == ["D4 F♯4 A4", "D4 G4 B4", "C♯4 E4 A4", "C5 E5 G5"]
+  expect tab.is_visible(off_the_keyboard)
+  tab.click("Undo")
+  tab.click("Undo")
+  expect kept(tab) == cadence
+}
+
+test "each of the strip's arrows goes its own way, and leaves the held chord and the choice alone" {
+  tab = open_tab("/")
+  keep(tab, ["C4 E4", "B3"])
+  tab.click(kept_chord(1))
+  for (way, moved) in [
+    ("up a half step", "D♭4 F4, C4"),
+    ("down a whole step", "C♭4 E♭4, B♭3"),
+    ("down a half step", "B♭3 D4, A3"),
+    ("up a whole step", "C4 E4, B3"),
+  ] {
+    tab.click("Progression {way}")
+    expect kept(tab).join(", ") == moved and chosen(tab) == kept(tab)[..1] and lit(tab) == "C4 E"
+  }
+}

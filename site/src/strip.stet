@@ -1,9 +1,10 @@
 // A progression with a chosen chord, and the ways to edit it.
 import ./chord { Chord }
+import ./interval { Interval }
 import ./progression { Progression }
 
 // Replacing, shifting and removing are of the chosen chord.
-pub type Edit = keep(Chord) | replace(Chord) | shift_earlier | shift_later | remove | clear
+pub type Edit = keep(Chord) | replace(Chord) | shift_earlier | shift_later | remove | clear | move(Interval)
 
 pub type Strip { pub readonly progression: Progression, pub readonly chosen: Int? = none }
   claim if @chosen is some(place) { 0 <= place < @progression.chords.size }
@@ -26,6 +27,7 @@ pub fn Strip.after(self, change: Edit) -> Strip? {
     :shift_later => @shifting(1)
     :remove => @removing()
     :clear => @clearing()
+    :move(by) => @moving(by)
   }
 }
 
@@ -84,4 +86,11 @@ fn Strip.clearing(self) -> Strip? {
   claim if result is some(after) { after.progression.chords.is_empty() }
 
   if @progression.chords.is_empty() { none } else { Strip(Progression()) }
+}
+
+fn Strip.moving(self, by: Interval) -> Strip? {
+  claim result?.progression == @progression.moved(by)
+  claim if result is some(after) { after.chosen == @chosen }
+
+  Strip { progression: try @progression.moved(by), chosen: @chosen }
 }
