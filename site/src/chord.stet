@@ -26,6 +26,12 @@ pub fn Chord.add(edit self, tile: Tile) {
   if not @tiles.has(tile) { @tiles.push(tile) }
 }
 
+pub fn Chord.plus(self, other: Chord) -> Chord {
+  claim every tile: Tile { result.tiles.has(tile) == (@tiles.has(tile) or other.tiles.has(tile)) }
+
+  Chord.of(@tiles + other.tiles)
+}
+
 pub fn Chord.remove(edit self, tile: Tile) {
   claim every other: Tile {
     @tiles.has(other) == (other != tile and (old @tiles).has(other))

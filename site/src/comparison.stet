@@ -3,6 +3,7 @@ import fields
 import extra/data_table
 import ./chord { Chord }
 import ./instrument
+import ./keeper
 import ./names
 import ./purity
 import ./stop { Stop }
@@ -54,7 +55,9 @@ pub view Comparison() {
 view Entry(goal: Goal, within: Tuning) {
   live best = survey.best(goal, within)
   live pair = Chord.of([tile.middle_c, @best.tile])
-  live is_sounding = instrument.tuning == within and instrument.sounding == @pair
+
+  // A progression that's passing through this pair doesn't count, so a press then holds it.
+  live is_sounding = not keeper.is_playing and instrument.tuning == within and instrument.sounding == @pair
 
   fn toggle() {
     if @is_sounding { return instrument.let_go() }

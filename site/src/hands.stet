@@ -237,6 +237,16 @@ pub fn Hands.set_holding(edit self, is_holding: Bool) {
   for edit touch in @touches { touch.gesture = :press }
 }
 
+// Turns Hold on, and catches the notes of this chord too, which were sounding beside her own.
+pub fn Hands.hold_along_with(edit self, chord: Chord) {
+  claim @is_holding and @has_fingers_of(old self)
+  claim every note: Tile { @sounds(note) == ((old self).sounds(note) or chord.tiles.has(note)) }
+  claim every touch in @touches { touch.gesture == :press }
+
+  @set_holding(true)
+  @held = @held.plus(chord)
+}
+
 pub fn Hands.hold(edit self, chord: Chord) {
   claim @sounding() == chord and @is_holding and not @is_touching()
 

@@ -5,6 +5,7 @@ import ./dial { Dial }
 import ./moves { Move }
 import ./glazes { Glazing }
 import ./hands { Finger, Hands }
+import ./keeper
 import ./purity { Purity }
 import ./scenes { Scene }
 import ./speaker { Speaker }
@@ -23,7 +24,7 @@ pub var scene: Scene? = none
 pub live tuning = @dial.tuning
 pub live asked = @dial.asked
 pub live glazing = Glazing(@tuning)
-pub live sounding = @hands.sounding()
+pub live sounding = @hands.sounding().plus(keeper.sounding)
 pub live notes = @sounding.lowest_first(@tuning)
 
 // The note that intervals are measured from.
@@ -49,6 +50,7 @@ pub fn purity_of(note: Tile) -> Purity {
 }
 
 pub fn show(next: Scene) {
+  keeper.stop()
   @dial.turn_to(next.notes)
   @hands.hold(next.chord)
   @scene = next
@@ -86,23 +88,34 @@ pub fn lift_keys() { @hands.cancel_keys() }
 
 pub fn toggle_hold() {
   take_over()
-  @hands.set_holding(not @hands.is_holding)
+  if @hands.is_holding { return @hands.set_holding(false) }
+  @hands.hold_along_with(keeper.sounding)
+  keeper.stop()
 }
 
 pub fn hold(chord: Chord) {
   take_over()
+  keeper.stop()
   @hands.hold(chord)
 }
 
 pub fn silence() {
   take_over()
+  keeper.stop()
   @hands.silence()
 }
 
 // Silences the keyboard, and turns Hold off too.
 pub fn let_go() {
   take_over()
+  keeper.stop()
   @hands = Hands()
+}
+
+pub fn play_progression() {
+  take_over()
+  @hands.set_holding(false)
+  keeper.play()
 }
 
 pub fn can_move(move: Move) -> Bool {

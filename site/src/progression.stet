@@ -5,6 +5,13 @@ import ./tuning { Tuning }
 
 pub const most_chords = 16
 
+// How long each chord lasts.
+pub table Pace | seconds: Int {
+  fast | 1
+  medium | 2
+  slow | 4
+}
+
 pub type Progression { pub readonly chords: List<Chord> }
   claim @chords.size <= most_chords
   claim every chord in @chords { not chord.tiles.is_empty() }

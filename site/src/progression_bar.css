@@ -10,6 +10,12 @@
 
 .deck { display: flex; align-items: center; gap: 0.4rem; }
 
+/* It's as wide for Stop as for Play, so that the strip stays still. */
+.play { width: 5.4rem; }
+.play :global(svg) { width: 0.8rem; height: 0.8rem; fill: currentColor; }
+.play:enabled { color: var(--gold); }
+.play.playing { background: var(--ivory); color: var(--ink); }
+
 /* It's always this high, and scrolls sideways, so that nothing jumps as chords are kept. */
 #strip {
   display: flex;
@@ -27,6 +33,8 @@
 ol { display: flex; gap: 0.3rem; margin: 0; padding: 0 0.35rem; list-style: none; }
 li { margin: 0; }
 .kept { padding-inline: 0.55rem; white-space: nowrap; }
+#strip .kept[aria-current] { background: var(--ivory); color: var(--ink); }
+#strip .kept[aria-current][aria-pressed="true"] { box-shadow: inset 0 0 0 3px var(--gold); }
 
 .tools { display: flex; flex-wrap: wrap; align-items: center; justify-content: space-between; gap: 0.35rem 0.5rem; }
 .arrows { display: flex; gap: 0.25rem; }

@@ -6,7 +6,7 @@ import ./instrument
 import ./keeper
 import ./moves { Move }
 import ./names
-import ./progression { most_chords }
+import ./progression { Pace, most_chords }
 import ./stop { Stop }
 import ./strip { Edit }
 
@@ -17,6 +17,15 @@ pub view ProgressionBar() {
   <section id="progression" aria-label="Progression">
     <div class="deck">
       <EditButton change={:keep(@sounding)}><Icon name={icons.plus}/>"Keep"</EditButton>
+      <Stop
+        class="play"
+        class.playing={keeper.is_playing}
+        disabled={keeper.progression.chords.is_empty()}
+        on.press={if keeper.is_playing { keeper.stop() } else { instrument.play_progression() }}
+      >
+        <Icon name={if keeper.is_playing { icons.square } else { icons.play }}/>
+        if keeper.is_playing { "Stop" } else { "Play" }
+      </Stop>
       <Chords/>
     </div>
     <Tools/>
@@ -44,13 +53,30 @@ view KeptChord(place: Int, chord: Chord) {
     keeper.choose(place)
   }
 
-  <Stop class="kept" aria-pressed={keeper.desk.strip.chosen == place} on.press={press()}>
+  <Stop
+    class="kept"
+    aria-pressed={keeper.desk.strip.chosen == place}
+    aria-current={if keeper.desk.current == place { "true" }}
+    on.press={press()}
+  >
     {chord.lowest_first(instrument.tuning).map(names.of_tile).join(" ")}
   </Stop>
 }
 
 view Tools() {
   <div class="tools">
+    <div class="segmented paces" role="group" aria-label="Each chord lasts">
+      for pace in Pace.all {
+        <Stop
+          class="small"
+          aria-label={pace.seconds.with_noun("second", "seconds")}
+          aria-pressed={keeper.desk.pace == pace}
+          on.press={keeper.set_pace(pace)}
+        >
+          "{pace.seconds} s"
+        </Stop>
+      }
+    </div>
     <div class="segmented" role="group" aria-label="The chosen chord">
       <EditButton class="small" change={:replace(@sounding)}>"Replace"</EditButton>
       <EditButton class="small" change={:shift_earlier}>"Earlier"</EditButton>

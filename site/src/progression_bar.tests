@@ -79,7 +79,7 @@ test "the chosen chord is replaced and shifted, and Undo brings back what Clear 
   edited: List<Text> = ["C4 E♭4 G4", "C4 E4 G4", "B3 D4 G4"]
   expect kept(tab) == edited and chosen(tab) == ["C4 E♭4 G4"]
   tab.click("Clear")
-  expect kept(tab) == [] and heard() == "261.6 311.1 392.0"
+  expect kept(tab) == [] and tab.is_disabled("Play") and heard() == "261.6 311.1 392.0"
   tab.click("Undo")
   expect kept(tab) == edited
   for _ in 0..13 { tab.click("Keep") }

@@ -1,0 +1,151 @@
+import test_tabs { BrowserTab, css, in_row, open_tab, wait }
+import ./helpers { FakeSpeaker, cadence, heard, keep, kept, kept_chord, lit, point_at_tile }
+import ./speaker { Speaker }
+
+with test_tabs, Speaker = FakeSpeaker {}
+
+// These are the cadence's chords with 12 notes.
+const tonic = "261.6 329.6 392.0"
+const subdominant = "261.6 349.2 440.0"
+const dominant = "246.9 293.7 392.0"
+
+fn playing(chords: [Text]) -> BrowserTab {
+  tab = open_tab("/")
+  keep(tab, chords)
+  tab.click("Play")
+  tab
+}
+
+fn current(tab: BrowserTab) -> List<Text> { tab.texts(css(".kept[aria-current=true]")) }
+
+fn is_holding(tab: BrowserTab) -> Bool { tab.attribute("Hold", "aria-pressed") == "true" }
+
+fn is_stopped(tab: BrowserTab) -> Bool { tab.is_visible("Play") and current(tab) == [] }
+
+test "the cadence loops with Hold off, until Escape or Silence leaves nothing" {
+  tab = playing(cadence)
+  wait(1s)
+  expect heard() == tonic and not is_holding(tab) and current(tab) == ["C4 E4 G4"]
+  for (pitches, chord) in [(subdominant, "C4 F4 A4"), (dominant, "B3 D4 G4"), (tonic, "C4 E4 G4")] {
+    wait(2s)
+    expect heard() == pitches and current(tab) == [chord]
+  }
+
+  tab.key_down("h")
+  if each(true, false) { tab.press("escape") } else { tab.click("Silence") }
+  expect heard() == "" and is_stopped(tab)
+  wait(10s)
+  expect heard() == ""
+}
+
+test "it's retuned at once, and neither that nor a setting loses the beat" {
+  tab = playing(cadence)
+  wait(3s)
+  tab.click("31 notes")
+  expect heard() == "261.6 349.9 437.5"
+  for button in ["Cents off pure", "Reed"] { tab.click(button) }
+  tab.type("Volume", "50")
+  wait(1.5s)
+  expect heard() == "244.7 292.6 391.3"
+  tab.type("Notes in the octave", "13")
+  wait(1.4s)
+  expect heard() == "244.7 292.6 391.3"
+  wait(0.2s)
+  expect heard() == "261.6 327.2 391.3"
+}
+
+test "her note sounds through each change of chord, and Hold catches it with the rest" {
+  tab = playing(cadence)
+  wait(1s)
+  point_at_tile(tab, "A4")
+  tab.pointer_down()
+  expect heard() == "261.6 329.6 392.0 440.0"
+  wait(2s)
+  expect heard() == subdominant
+  wait(2s)
+  expect heard() == "246.9 293.7 392.0 440.0" and lit(tab) == "B D G A"
+  expect tab.texts(css(".swatch")) == ["B3", "D4", "G4", "A4"] and tab.count(css(".needle")) == 4
+  tab.press("space")
+  tab.pointer_up()
+  wait(10s)
+  expect heard() == "246.9 293.7 392.0 440.0" and is_holding(tab) and is_stopped(tab)
+}
+
+test "Play and Stop leave the notes that she has down, and Play starts again from the first" {
+  tab = open_tab("/")
+  keep(tab, cadence)
+  tab.click(kept_chord(3))
+  tab.key_down("h")
+  tab.click("Play")
+  expect heard() == "261.6 329.6 392.0 440.0"
+  wait(3.5s)
+  tab.click("Stop")
+  expect heard() == "440.0" and not is_holding(tab) and is_stopped(tab)
+  tab.key_up("h")
+  tab.click("Play")
+  wait(1.9s)
+  expect heard() == tonic
+  wait(0.2s)
+  expect heard() == subdominant
+}
+
+test "a new pace begins with the next chord" {
+  tab = playing(cadence)
+  wait(0.5s)
+  tab.click("1 second")
+  wait(1.4s)
+  expect heard() == tonic
+  wait(0.2s)
+  tab.click("4 seconds")
+  wait(0.8s)
+  expect heard() == subdominant
+  wait(0.2s)
+  expect heard() == dominant
+  wait(3.8s)
+  expect heard() == dominant
+  wait(0.2s)
+  expect heard() == tonic
+}
+
+test "while it plays it can be moved, which is heard at once, but not otherwise edited" {
+  tab = open_tab("/")
+  keep(tab, cadence)
+  tab.click(kept_chord(2))
+  tab.click("Play")
+  wait(3s)
+  tab.click("Progression up a whole step")
+  expect heard() == "293.7 392.0 493.9"
+  edits = "Keep Replace Earlier Later Remove Undo Clear".words().list()
+  expect edits.all(button => tab.is_disabled(button))
+  wait(1.1s)
+  expect heard() == "277.2 329.6 440.0"
+  tab.click("Stop")
+  tab.click("Undo")
+  expect kept(tab) == cadence
+}
+
+test "a ready-made chord, a kept chord or an entry of the table stops it, and is held" {
+  tab = playing(["C4 E4", "B3 D4"])
+  (target, held) = each(
+    ("Minor", "261.6 311.1 392.0"),
+    (kept_chord(1)[..], "261.6 329.6"),
+    (kept_chord(2)[..], "246.9 293.7"),
+    (in_row("12", "E +13.7")[..], "261.6 329.6"),
+    (in_row("31", "E +0.8")[..], "261.6 327.2"),
+  )
+  tab.click(target)
+  expect is_stopped(tab) and is_holding(tab)
+  wait(3s)
+  expect heard() == held
+}
+
+test "a demonstration stops it, and Play ends a demonstration" {
+  tab = playing(cadence)
+  tab.click("Sharps leave flats")
+  wait(3s)
+  expect heard() == "277.2" and is_stopped(tab)
+  tab.click("Play")
+  expect heard() == tonic and tab.count(css(".demos [aria-pressed=true]")) == 0
+  wait(33s)
+  expect heard() == subdominant
+}
