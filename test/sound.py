@@ -15,6 +15,7 @@ from support.chromium import Chromium, Tab
 from support.notes import steps_of
 
 EAR = (pathlib.Path(__file__).parent / "support/ear.js").read_text()
+METRONOME = (pathlib.Path(__file__).parent / "support/metronome.js").read_text()
 
 
 def setUpModule():
@@ -23,9 +24,11 @@ def setUpModule():
     unittest.addModuleCleanup(browser.close)
 
 
-class Sound(unittest.TestCase):
+class Listening(unittest.TestCase):
+    script = EAR
+
     def setUp(self):
-        self.tab = Tab(browser, EAR)
+        self.tab = Tab(browser, self.script)
         self.addCleanup(self.tab.close)
 
     def peak(self, seconds):
@@ -50,6 +53,8 @@ class Sound(unittest.TestCase):
         self.assertEqual(self.peak(0.5), 0)
         self.assertEqual(self.tab.run("ear.running()"), 0)
 
+
+class Sound(Listening):
     def test_a_tile_sounds_its_own_pitch_until_it_is_let_go(self):
         for name, hertz in [("C3", 130.81), ("A4", 440.0), ("G5", 783.99), ("A4", 440.0)]:
             self.tab.press(name)
@@ -198,6 +203,59 @@ class Sound(unittest.TestCase):
                 self.assertTrue(0.5 < peak < 1, f"{sound} in {tuning} peaks at {peak}")
         self.tab.click("Silence")
         self.assert_falls_silent()
+
+
+class Progressions(Listening):
+    script = EAR + METRONOME
+
+    def play(self, *chords):
+        self.tab.click("Hold")
+        for chord in chords:
+            self.tab.click(*chord.split())
+            self.tab.click("Keep", "Silence")
+        self.assert_falls_silent()
+        self.tab.click("Play")
+
+    def next_chord(self, names):
+        self.tab.run("metronome.pass(2)")
+        self.tab.wait_for(f"document.querySelector('.kept[aria-current]').innerText == '{names}'")
+        self.tab.settle()
+
+    def struck_by(self, change):
+        """The pitches of the oscillators that a change starts."""
+        before = len(self.tab.run("ear.started()"))
+        change()
+        return sorted(self.tab.run("ear.started()")[before:])
+
+    def test_only_the_notes_that_change_are_struck(self):
+        self.play("C4 E4 G4", "C4 F4 A4")
+        self.assert_pitches(261.63, 329.63, 392.00)
+        self.assert_near(self.struck_by(lambda: self.next_chord("C4 F4 A4")), [349.23, 440], 0.01)
+        self.assert_pitches(261.63, 349.23, 440.00)
+        self.assertEqual(self.struck_by(lambda: self.tab.click("31 notes")), [])
+        self.assert_pitches(261.63, 349.86, 437.54)
+        self.tab.click("Stop")
+        self.assert_falls_silent()
+
+    def test_a_pitch_is_unbroken_as_it_passes_between_its_names_and_between_her_and_the_chords(self):
+        self.play("C♯4", "C♯4", "D♭4", "B♯♯3 D♭4")
+        self.peak(1)
+        full = self.peak(0.1)
+        for change in [
+            lambda: self.next_chord("C♯4"),
+            lambda: self.next_chord("D♭4"),
+            lambda: self.tab.press("C♯4"),
+            lambda: self.next_chord("B♯♯3 D♭4"),
+            lambda: self.tab.let_go(),
+            lambda: self.next_chord("C♯4"),
+        ]:
+            change()
+            self.assert_near([self.peak(0.01) / full for _ in range(30)], [1] * 30, 0.02)
+
+        # Each voice still bends to its own name's pitch.
+        self.tab.press("D♭4")
+        self.tab.slide("Notes in the octave", 19)
+        self.assert_pitches(271.35, 281.43)
 
 
 class Waking(unittest.TestCase):
