@@ -27,7 +27,9 @@ pub fn Chord.add(edit self, tile: Tile) {
 }
 
 pub fn Chord.plus(self, other: Chord) -> Chord {
-  claim every tile: Tile { result.tiles.has(tile) == (@tiles.has(tile) or other.tiles.has(tile)) }
+  claim every tile: Tile {
+    result.tiles.has(tile) == (@tiles.has(tile) or other.tiles.has(tile))
+  }
 
   Chord.of(@tiles + other.tiles)
 }

@@ -57,7 +57,8 @@ view Entry(goal: Goal, within: Tuning) {
   live pair = Chord.of([tile.middle_c, @best.tile])
 
   // A progression that's passing through this pair doesn't count, so a press then holds it.
-  live is_sounding = not keeper.is_playing and instrument.tuning == within and instrument.sounding == @pair
+  live is_sounding =
+    not keeper.is_playing and instrument.tuning == within and instrument.sounding == @pair
 
   fn toggle() {
     if @is_sounding { return instrument.let_go() }

@@ -41,7 +41,8 @@ pub fn Desk.allows(self, change: Edit) -> Bool {
 
 pub fn Desk.apply(edit self, change: Edit) {
   // While it plays it can be moved, without losing its place, but not otherwise edited.
-  claim if (change is :move(_) or not old @is_playing()) and (old @strip).after(change) is some(after) {
+  claim if (change is :move(_) or not old @is_playing())
+      and (old @strip).after(change) is some(after) {
     @strip == after
   } else {
     @strip == old @strip

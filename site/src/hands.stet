@@ -240,11 +240,14 @@ pub fn Hands.set_holding(edit self, is_holding: Bool) {
 // Turns Hold on, and catches the notes of this chord too, which were sounding beside her own.
 pub fn Hands.hold_along_with(edit self, chord: Chord) {
   claim @is_holding and @has_fingers_of(old self)
-  claim every note: Tile { @sounds(note) == ((old self).sounds(note) or chord.tiles.has(note)) }
+  claim every note: Tile {
+    @sounds(note) == ((old self).sounds(note) or chord.tiles.has(note))
+  }
+
   claim every touch in @touches { touch.gesture == :press }
 
   @set_holding(true)
-  @held = @held.plus(chord)
+  for note in chord.tiles { @held.add(note) }
 }
 
 pub fn Hands.hold(edit self, chord: Chord) {

@@ -7,9 +7,9 @@ pub const most_chords = 16
 
 // How long each chord lasts.
 pub table Pace | seconds: Int {
-  fast | 1
-  medium | 2
-  slow | 4
+  fast         | 1
+  medium       | 2
+  slow         | 4
 }
 
 pub type Progression { pub readonly chords: List<Chord> }
@@ -26,7 +26,10 @@ pub fn Progression.of(take chords: List<Chord>) -> Progression? {
 
 // Every chord moves or none does.
 pub fn Progression.moved(self, by: Interval) -> Progression? {
-  claim (result is none) == any chord in @chords { any tile in chord.tiles { tile.moved(by) is none } }
+  claim (result is none) == any chord in @chords {
+    any tile in chord.tiles { tile.moved(by) is none }
+  }
+
   claim if result is some(after) {
     after.chords.size == @chords.size
       and every i in 0..@chords.size { @chords[i].moved(by) == some(after.chords[i]) }

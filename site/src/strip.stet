@@ -4,7 +4,14 @@ import ./interval { Interval }
 import ./progression { Progression }
 
 // Replacing, shifting and removing are of the chosen chord.
-pub type Edit = keep(Chord) | replace(Chord) | shift_earlier | shift_later | remove | clear | move(Interval)
+pub type Edit =
+  | keep(Chord)
+  | replace(Chord)
+  | shift_earlier
+  | shift_later
+  | remove
+  | clear
+  | move(Interval)
 
 pub type Strip { pub readonly progression: Progression, pub readonly chosen: Int? = none }
   claim if @chosen is some(place) { 0 <= place < @progression.chords.size }
