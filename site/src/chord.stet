@@ -1,12 +1,16 @@
 // A chord is a set of tiles. It knows nothing of tunings, which is why retuning can't bend it.
+import json { Json }
 import ./interval { Interval }
 import ./tile { Tile }
 import ./tuning { Tuning }
 
 pub type Chord { pub readonly tiles: List<Tile> }
+  // allow(slow-guard): there are 95 tiles, so a longer list soon repeats one.
   claim every later in 0..@tiles.size {
     every earlier in 0..later { @tiles[earlier] != @tiles[later] }
   }
+
+pub Chord is Json
 
 pub fn Chord.new() -> Chord { Chord { tiles: [] } }
 

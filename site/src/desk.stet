@@ -2,19 +2,25 @@
 // played to.
 import extra/undo { History }
 import ./chord { Chord }
-import ./progression { Pace, Progression }
+import ./progression { Pace, Piece }
 import ./strip { Edit, Strip }
 
 pub type Desk {
   pub readonly strip: Strip,
-  pub readonly pace: Pace = :medium,
+  pub readonly pace: Pace,
   // The place of the chord that's being played.
   pub readonly current: Int? = none,
   history: History<Strip> = History<Strip>.new(max_steps: Size.largest()),
 }
   claim if @current is some(place) { 0 <= place < @strip.progression.chords.size }
 
-pub fn Desk.new(take progression: Progression) -> Desk { Desk { strip: Strip(progression) } }
+pub fn Desk.new(piece: Piece) -> Desk {
+  claim result.piece() == piece and not result.is_playing()
+
+  Desk { strip: Strip(piece.progression), pace: piece.pace }
+}
+
+pub fn Desk.piece(self) -> Piece { Piece { progression: @strip.progression, pace: @pace } }
 
 pub fn Desk.is_playing(self) -> Bool { @current is not none }
 

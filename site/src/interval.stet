@@ -1,11 +1,13 @@
 // An interval as the keyboard sees it: so many tiles one way and so many the other. It has no size
 // until a tuning gives it one.
+import json { Json }
 import ./tuning { Tuning }
 
 // This is far more than the width of the keyboard.
 pub type Span = Int where -99 <= it <= 99
 
 pub data Interval { wholes: Span = 0, halves: Span = 0 }
+Interval is Json
 
 pub const unison = Interval {}
 pub const octave = Interval { wholes: 5, halves: 2 }

@@ -1,12 +1,18 @@
 // The state of the progression, and the things that a player can do to it.
+import storage
 import widgets/toasts
 import ./desk { Desk }
 import ./moves { Move }
-import ./progression { Pace, Progression }
+import ./progression { Pace, Piece }
 import ./strip { Edit }
 
-pub var desk = Desk(Progression())
+live saved =
+  storage.slot("progression", Piece {}, shows_notice: false, on.outside_change: take_up_saved())
 
+pub var desk = Desk(@saved.value)
+
+pub live has_failed_to_save = @saved.has_failed
+pub live is_unreadable = @saved.is_unreadable
 pub live progression = @desk.strip.progression
 pub live is_playing = @desk.is_playing()
 pub live sounding = @desk.sounding()
@@ -26,18 +32,29 @@ task keep_time {
   }
 }
 
-pub fn apply(change: Edit) { @desk.apply(change) }
+// Another tab has saved, so Undo here would now erase its work.
+fn take_up_saved() { @desk = Desk(@saved.value) }
+
+// Makes a change to the newest progression, and saves it if it's any different.
+fn save_after(change: fn(edit Desk)) {
+  @saved.read_again()
+  before = @desk.piece()
+  change(edit @desk)
+  if @desk.piece() != before { @saved.set(@desk.piece()) }
+}
+
+pub fn apply(change: Edit) { save_after(desk => desk.apply(change)) }
 
 pub fn nudge(move: Move) {
   if @desk.allows(:move(move.by)) { return apply(:move(move.by)) }
   toasts.show("That would take a note of the progression off the keyboard, so nothing moved.")
 }
 
-pub fn undo() { @desk.undo() }
+pub fn undo() { save_after(desk => desk.undo()) }
 
 pub fn choose(place: Int) { @desk.choose(place) }
 
-pub fn set_pace(pace: Pace) { @desk.set_pace(pace) }
+pub fn set_pace(pace: Pace) { save_after(desk => desk.set_pace(pace)) }
 
 pub fn play() { @desk.play() }
 

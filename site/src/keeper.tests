@@ -1,4 +1,4 @@
-import test_tabs { BrowserTab, css, in_row, open_tab, wait }
+import test_tabs { BrowserTab, css, in_row, open_blank_tab, open_tab, wait }
 import ./helpers { FakeSpeaker, cadence, heard, keep, kept, kept_chord, lit, point_at_tile }
 import ./speaker { Speaker }
 
@@ -148,4 +148,129 @@ test "a demonstration stops it, and Play ends a demonstration" {
   expect heard() == tonic and tab.count(css(".demos [aria-pressed=true]")) == 0
   wait(33s)
   expect heard() == subdominant
+}
+
+test "a sharp and a flat are still themselves after a reload" {
+  tab = open_tab("/")
+  keep(tab, ["C♯4", "D♭4"])
+  for number in 1..=2 {
+    tab.click(kept_chord(number))
+    expect heard() == "277.2"
+  }
+
+  tab.reload()
+  expect heard() == "" and kept(tab) == ["C♯4", "D♭4"]
+  tab.click("19 notes")
+  tab.click("Play")
+  wait(1s)
+  expect heard() == "271.3"
+  wait(2s)
+  expect heard() == "281.4"
+}
+
+fn pressed(tab: BrowserTab) -> List<Text> { tab.texts(css("button[aria-pressed=true]")) }
+
+test "a reload keeps the progression and its pace, and nothing else" {
+  tab = open_tab("/")
+  expect pressed(tab) == ["12", "2 s", "Step", "Organ"]
+  keep(tab, cadence)
+  for target in [kept_chord(2)[..], "31 notes", "Reed", "Computer key", "4 seconds", "Play"] {
+    tab.click(target)
+  }
+
+  tab.reload()
+  wait(5s)
+  expect heard() == "" and is_stopped(tab) and tab.is_disabled("Undo")
+  expect kept(tab) == cadence and pressed(tab) == ["12", "4 s", "Step", "Organ"]
+}
+
+test "every edit, move and Undo is saved at once" {
+  tab = open_tab("/")
+  keep(tab, cadence)
+  other = open_tab("/")
+  tab.click(kept_chord(2))
+  tab.click("Minor")
+  for button in [
+    "Replace",
+    "Later",
+    "Earlier",
+    "Progression up a half step",
+    "Remove",
+    "Clear",
+    "Undo",
+  ] {
+    tab.click(button)
+    other.reload()
+    expect kept(other) == kept(tab)
+  }
+}
+
+const not_saved =
+  "Your progression couldn’t be saved. It still plays, but your changes won’t outlast this page."
+
+test "if saving fails the page says so and still plays, and the next save catches up" {
+  tab = open_tab("/")
+  keep(tab, cadence[..1])
+  tab.set_storage_full(true)
+  keep(tab, cadence[1..])
+  expect tab.is_visible(not_saved) and kept(tab) == cadence
+  tab.click("Play")
+  wait(5s)
+  expect heard() == dominant
+  tab.set_storage_full(false)
+  tab.click("1 second")
+  expect not tab.is_visible(not_saved)
+  tab.reload()
+  expect kept(tab) == cadence
+}
+
+// A saved progression of one chord, with tiles at these places.
+fn saved_with(places: [Text]) -> Text {
+  `{"progression":{"chords":[{"tiles":[`
+    + places.map(it => `{"place":` + it + "}").join(",")
+    + "]}]}}"
+}
+
+test "a saved progression is read whole or not at all, and one that can't be read isn't erased" {
+  tab = open_blank_tab()
+  tab.store(:local, "progression", saved_with([`{}`, `{"wholes":1,"halves":-1}`]))
+  tab.visit("/")
+  expect kept(tab) == ["C4 C♯4"]
+  for damaged in [
+    "[",
+    saved_with([]),
+    saved_with([`{}`, `{}`]),
+    saved_with([`{}`, `{"wholes":10}`]),
+  ] {
+    tab.store(:local, "progression", damaged, is_heard: false)
+    tab.reload()
+    expect kept(tab) == [] and tab.is_visible("Your saved progression couldn’t be read.")
+    keep(tab, ["A4"])
+    expect tab.stored(:local, "progression.unread") == damaged and tab.count(css(".trouble")) == 0
+
+    // Otherwise the next copy would go under another key.
+    tab.store(:local, "progression.unread", none)
+  }
+}
+
+test "two tabs keep one progression, and neither one's Undo erases the other's work" {
+  (first, second) = (open_tab("/"), open_tab("/"))
+  keep(first, ["C4"])
+  keep(second, ["D4"])
+  expect kept(first) == ["C4", "D4"] and first.is_disabled("Undo")
+  first.click("Play")
+  wait(3s)
+  second.click("Clear")
+  expect kept(first) == [] and is_stopped(first) and lit(first) == ""
+}
+
+test "a tab that missed another's save doesn't write over it" {
+  tab = open_tab("/")
+  keep(tab, ["A4"])
+  tab.click("Major")
+  tab.store(:local, "progression", saved_with([`{"wholes":1}`]), is_heard: false)
+  (button, left) = each(("Keep", "D4, C4 E4 G4"), ("Undo", "D4"), ("1 second", "D4"))
+  tab.click(button)
+  tab.reload()
+  expect kept(tab).join(", ") == left
 }

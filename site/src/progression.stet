@@ -1,4 +1,5 @@
 // A progression is a row of chords. Like them, it's made of tiles and knows nothing of tunings.
+import json { Json }
 import ./chord { Chord }
 import ./interval { Interval }
 import ./tuning { Tuning }
@@ -15,6 +16,16 @@ pub table Pace | seconds: Int {
 pub type Progression { pub readonly chords: List<Chord> }
   claim @chords.size <= most_chords
   claim every chord in @chords { not chord.tiles.is_empty() }
+
+pub Progression is Json
+
+// This is all that's saved.
+pub data Piece { progression: Progression = Progression(), pace: Pace = :medium }
+pub Piece is Json
+
+pub proof fn is_read_as_it_was_saved(piece: Piece) {
+  claim json.try_decode<Piece>(json.encode(piece)) == piece
+}
 
 pub fn Progression.new() -> Progression { Progression { chords: [] } }
 

@@ -41,6 +41,7 @@ li { margin: 0; }
 
 .notices { display: flex; flex-wrap: wrap; align-items: center; gap: 0.25rem 0.75rem; }
 .notices p { margin: 0; color: var(--dim); font-size: 0.8rem; }
+.notices .trouble { color: var(--alarm); }
 .notices b { color: var(--gold); font-weight: 600; }
 
 @media (max-width: 40rem) {

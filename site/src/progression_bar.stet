@@ -117,5 +117,12 @@ view Notices() {
         "{keeper.progression.chords.size} of {most_chords} chords kept."
       }
     </p>
+    if keeper.has_failed_to_save {
+      <p class="trouble" role="alert">
+        "Your progression couldn’t be saved. It still plays, but your changes won’t outlast this page."
+      </p>
+    } else if keeper.is_unreadable {
+      <p class="trouble" role="alert">"Your saved progression couldn’t be read."</p>
+    }
   </div>
 }

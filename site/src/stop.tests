@@ -24,7 +24,8 @@ test "a spare finger that slides off a button doesn't press it" {
 // Presses every button above the table, and one row of it, while a finger rests on a star. It
 // returns what's heard and what's chosen after each.
 fn press_every_button(is_by_finger: Bool) -> List<Text> {
-  tab = open_tab("/")
+  // Each run has a browser of its own, so as not to find what the other has saved.
+  tab = open_tab("/", browser: if is_by_finger { "fingers" } else { "mouse" })
   tab.resize(1280, 1100)
   page = css(".page")
   boxes = tab.bounding_boxes(css("button:not(table *)")) + tab.bounding_boxes(css(".entry"))[..4]

@@ -1,4 +1,5 @@
 // The keyboard's tiles: which there are, what they're called and how they sound.
+import json { Json }
 import ./interval { Interval }
 import ./tuning { Tuning }
 
@@ -22,6 +23,7 @@ pub fn is_on_keyboard(place: Interval) -> Bool {
 
 // A tile's place is its interval from middle C.
 pub data Tile { place: Interval } where is_on_keyboard(place)
+Tile is Json
 
 pub const middle_c = Tile { place: Interval {} }
 

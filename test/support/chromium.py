@@ -164,4 +164,5 @@ class Tab:
         return self.call("Page.captureScreenshot", optimizeForSpeed=True)["data"]
 
     def close(self):
+        self.run("localStorage.clear()")  # The next tab starts with nothing saved.
         self.browser.call("Target.closeTarget", targetId=self.target)
