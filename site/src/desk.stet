@@ -11,16 +11,28 @@ pub type Desk {
   // The place of the chord that's being played.
   pub readonly current: Int? = none,
   history: History<Strip> = History<Strip>.new(max_steps: Size.largest()),
+  // Her own, while one from a link is on show.
+  set_aside: Piece? = none,
 }
   claim if @current is some(place) { 0 <= place < @strip.progression.chords.size }
 
 pub fn Desk.new(piece: Piece) -> Desk {
-  claim result.piece() == piece and not result.is_playing()
+  claim result.piece() == piece and not result.is_playing() and not result.is_shared()
 
   Desk { strip: Strip(piece.progression), pace: piece.pace }
 }
 
-pub fn Desk.piece(self) -> Piece { Piece { progression: @strip.progression, pace: @pace } }
+pub fn Desk.piece(self) -> Piece { Piece { progression: copy @strip.progression, pace: @pace } }
+
+pub fn Desk.is_shared(self) -> Bool { @set_aside is not none }
+
+// Her own progression and its pace, which are what's saved.
+pub fn Desk.mine(self) -> Piece { @set_aside else @piece() }
+
+// Whatever has been done to a shared progression, her own is as it was.
+spec fn Desk.spares_mine(self, before: Desk) -> Bool {
+  @is_shared() == before.is_shared() and (not @is_shared() or @mine() == before.mine())
+}
 
 pub fn Desk.is_playing(self) -> Bool { @current is not none }
 
@@ -37,6 +49,7 @@ pub fn Desk.sounding(self) -> Chord {
 
 pub fn Desk.choose(edit self, place: Int) {
   require 0 <= place < @strip.progression.chords.size
+  claim @strip.chosen == place and @piece() == old @piece() and @spares_mine(old self)
 
   @strip.choose(place)
 }
@@ -54,7 +67,7 @@ pub fn Desk.apply(edit self, change: Edit) {
     @strip == old @strip
   }
 
-  claim @current == old @current and @pace == old @pace
+  claim @current == old @current and @pace == old @pace and @spares_mine(old self)
 
   if @allows(change) and @strip.after(change) is some(after) and after != @strip {
     @history.record(replace(edit @strip, after))
@@ -65,7 +78,7 @@ pub fn Desk.can_undo(self) -> Bool { not @is_playing() and @history.can_undo() }
 
 pub fn Desk.undo(edit self) {
   claim if old @is_playing() { @strip == old @strip }
-  claim @current == old @current and @pace == old @pace
+  claim @current == old @current and @pace == old @pace and @spares_mine(old self)
 
   if @can_undo() { @history.undo(edit @strip) }
 }
@@ -96,4 +109,38 @@ pub fn Desk.stop(edit self) {
   claim identical(self, Desk { ..old self, current: none })
 
   @current = none
+}
+
+pub fn Desk.open_shared(edit self, piece: Piece) {
+  claim @piece() == piece and @is_shared() and not @is_playing() and not @can_undo()
+  claim @mine() == old @mine()
+
+  self = Desk { ..Desk(piece), set_aside: @mine() }
+}
+
+pub fn Desk.back_to_mine(edit self) {
+  claim @piece() == old @mine() and not @is_shared() and not @can_undo()
+
+  self = Desk(@mine())
+}
+
+// This is one edit of her own progression, so Undo brings back the chords that she had.
+pub fn Desk.make_mine(edit self) {
+  claim @mine() == old @piece() and not @is_shared() and @current == old @current
+
+  former = @set_aside.take() else return
+  @history.clear()
+  if former.progression != @strip.progression { @history.record(Strip(former.progression)) }
+}
+
+// Another tab has saved this as her own. Its work can't be undone here, where that would erase it.
+pub fn Desk.take_up(edit self, saved: Piece) {
+  claim @mine() == saved and @is_shared() == old @is_shared()
+  claim if @is_shared() {
+    @strip == old @strip and @current == old @current
+  } else {
+    not @can_undo()
+  }
+
+  if @is_shared() { @set_aside = saved } else { self = Desk(saved) }
 }

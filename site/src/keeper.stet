@@ -32,15 +32,14 @@ task keep_time {
   }
 }
 
-// Another tab has saved, so Undo here would now erase its work.
-fn take_up_saved() { @desk = Desk(@saved.value) }
+fn take_up_saved() { @desk.take_up(@saved.value) }
 
-// Makes a change to the newest progression, and saves it if it's any different.
+// This first catches up with any other tab. It saves only if her own progression has changed.
 fn save_after(change: fn(edit Desk)) {
   @saved.read_again()
-  before = @desk.piece()
+  before = @desk.mine()
   change(edit @desk)
-  if @desk.piece() != before { @saved.set(@desk.piece()) }
+  if @desk.mine() != before { @saved.set(@desk.mine()) }
 }
 
 pub fn apply(change: Edit) { save_after(desk => desk.apply(change)) }
@@ -59,3 +58,9 @@ pub fn set_pace(pace: Pace) { save_after(desk => desk.set_pace(pace)) }
 pub fn play() { @desk.play() }
 
 pub fn stop() { @desk.stop() }
+
+pub fn open_shared(piece: Piece) { @desk.open_shared(piece) }
+
+pub fn back_to_mine() { @desk.back_to_mine() }
+
+pub fn make_mine() { save_after(desk => desk.make_mine()) }

@@ -7,6 +7,7 @@ import ./keeper
 import ./moves { Move }
 import ./names
 import ./progression { Pace, most_chords }
+import ./sharing { CopyLink, SharedNotice, UncopiedLink }
 import ./stop { Stop }
 import ./strip { Edit }
 
@@ -98,6 +99,7 @@ view Tools() {
         "Undo"
       </Stop>
       <EditButton class="small" change={:clear}>"Clear"</EditButton>
+      <CopyLink/>
     </div>
   </div>
 }
@@ -117,6 +119,8 @@ view Notices() {
         "{keeper.progression.chords.size} of {most_chords} chords kept."
       }
     </p>
+    if keeper.desk.is_shared() { <SharedNotice/> }
+    <UncopiedLink/>
     if keeper.has_failed_to_save {
       <p class="trouble" role="alert">
         "Your progression couldn’t be saved. It still plays, but your changes won’t outlast this page."

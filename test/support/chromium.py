@@ -73,14 +73,15 @@ class Chromium:
 class Tab:
     """A new tab that shows the page, with `script` run before the page's own."""
 
-    def __init__(self, browser, script):
+    def __init__(self, browser, script, address="/"):
         self.browser = browser
+        self.origin = f"http://127.0.0.1:{browser.server.server_port}"
         self.target = browser.call("Target.createTarget", url="about:blank")["targetId"]
         session = browser.call("Target.attachToTarget", targetId=self.target, flatten=True)
         self.call = functools.partial(browser.call, session=session["sessionId"])
         self.call("Page.enable")
         self.call("Page.addScriptToEvaluateOnNewDocument", source=script)
-        self.call("Page.navigate", url=f"http://127.0.0.1:{browser.server.server_port}/")
+        self.call("Page.navigate", url=self.origin + address)
         self.wait_for("document.querySelector('.tile')")
 
     def run(self, expression):
@@ -164,5 +165,6 @@ class Tab:
         return self.call("Page.captureScreenshot", optimizeForSpeed=True)["data"]
 
     def close(self):
-        self.run("localStorage.clear()")  # The next tab starts with nothing saved.
+        # The next tab starts with nothing saved.
+        self.call("Storage.clearDataForOrigin", origin=self.origin, storageTypes="local_storage")
         self.browser.call("Target.closeTarget", targetId=self.target)

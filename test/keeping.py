@@ -1,0 +1,72 @@
+#!/usr/bin/env python3
+"""Tries the built page with the largest progression, and in browsers that won't save or copy."""
+import os
+import sys
+import unittest
+
+sys.dont_write_bytecode = True
+from support.chromium import Chromium, Tab
+
+LINK = "/?chords=C4.E4.G4-Cs4.Eb4&pace=1&notes=31"
+
+
+def setUpModule():
+    global browser
+    browser = Chromium(os.environ["SITE"])
+    unittest.addModuleCleanup(browser.close)
+
+
+class Keeping(unittest.TestCase):
+    def open(self, script, address="/"):
+        tab = Tab(browser, script, address)
+        self.addCleanup(tab.close)
+        tab.resize(1366, 1000)
+        return tab
+
+    def texts(self, tab, selector):
+        return tab.run(f"[...document.querySelectorAll('{selector}')].map(it => it.textContent)")
+
+    def test_16_chords_of_every_tile_come_back_from_a_link_and_from_storage(self):
+        tab = self.open("navigator.clipboard.writeText = async text => { window.copied = text }")
+        names = tab.run("[...document.querySelectorAll('.tile')].map(it => it.ariaLabel)")
+        tab.click("Hold", *names)
+        tab.click(*["Keep"] * 16)
+        strip = self.texts(tab, ".kept")
+        self.assertEqual([sorted(chord.split()) for chord in strip], [sorted(names)] * 16)
+        self.assertEqual(self.texts(self.open(""), ".kept"), strip)
+
+        tab.call("Page.bringToFront")  # A hidden tab gets no frames.
+        tab.click("Copy link")
+        tab.wait_for("window.copied")
+        self.assertTrue(tab.run("copied").startswith(f"{tab.origin}/?chords="))
+        address = tab.run("copied").removeprefix(tab.origin)
+        tab.click("Clear")
+        shared = self.open("", address)
+        self.assertEqual(self.texts(shared, ".kept"), strip)
+        shared.click("1 second", "Play")
+        shared.wait_for("document.querySelector('li:nth-child(2) [aria-current]')")
+        self.assertEqual(len(self.texts(shared, ".swatch")), 95)
+
+    def test_with_no_storage_at_all_the_page_says_so_and_still_plays(self):
+        tab = self.open("""Object.defineProperty(window, "localStorage", {
+          get() { throw new DOMException("Access is denied.", "SecurityError") },
+        })""")
+        tab.click("Major", "Keep", "Minor", "Keep", "1 second", "Play")
+        self.assertEqual(self.texts(tab, ".kept"), ["C4 E4 G4", "C4 E♭4 G4"])
+        self.assertIn("couldn’t be saved", self.texts(tab, ".trouble")[0])
+        tab.wait_for("document.querySelector('li:nth-child(2) [aria-current]')")
+
+    def test_a_link_that_the_browser_wont_copy_is_shown_until_it_is_out_of_date(self):
+        refuse = """delete Navigator.prototype.clipboard
+          document.execCommand = () => false"""
+        tab = self.open(refuse, LINK)
+        tab.click("Copy link")
+        field = "document.querySelector('.uncopied input')"
+        tab.wait_for(field)
+        self.assertEqual(tab.run(f"{field}.value"), tab.origin + LINK)
+        self.assertEqual(self.texts(tab, ".toast"), [])
+        tab.click("19 notes")
+        self.assertIsNone(tab.run(field))
+
+
+unittest.main()
