@@ -1,6 +1,7 @@
 // How to read the page, and its keys.
 import widgets/shortcuts
 import ./keys
+import ./progression { most_chords }
 
 pub view Guide() {
   <section class="guide">
@@ -12,6 +13,19 @@ pub view Guide() {
     <p>
       <b>"With Hold on,"</b>
       " press stars to build a chord. Press one again to drop it, or drag it to carry the whole shape."
+    </p>
+    <p>
+      <b>"Keep adds what’s sounding to a progression"</b>
+      " of up to {most_chords} chords. Press a kept chord to hear it and choose it, and then replace it with what’s sounding, shift it earlier or later, or remove it."
+      " The arrows under the strip move the whole progression, and Undo takes back one change at a time."
+    </p>
+    <p>
+      <b>"Play loops the progression,"</b>
+      " for 1, 2 or 4 seconds a chord. Meanwhile you can change the tuning, move it or play over it, and Hold catches all that’s sounding. Stop it to edit it."
+    </p>
+    <p>
+      <b>"Your progression is saved in this browser."</b>
+      " Copy link shares it, with its pace and the tuning. One that’s shared with you takes the place of yours only if you press Make it mine."
     </p>
     <p>
       <b>"The slider’s dots are each tuning’s closest fifth."</b>
