@@ -80,6 +80,10 @@ html, body { background: var(--night); }
 
 .page h2 { font-family: var(--font-heading); font-size: 1.35rem; letter-spacing: 0; }
 
+@media (width > 80rem) and (height < 56rem) {
+  .masthead hgroup { display: flex; align-items: baseline; gap: 1rem; }
+}
+
 @media (max-width: 64rem) {
   .stage, .notes { grid-template-columns: minmax(0, 1fr); }
 }
@@ -92,4 +96,9 @@ html, body { background: var(--night); }
   .page { padding-inline: 0.75rem; }
   .masthead h1 { font-size: 1.45rem; }
   .masthead p { font-size: 0.85rem; }
+
+  /* The list of sounding notes comes up under the chords' buttons, to be in view with the tiles. */
+  .stage { gap: 0.6rem; }
+  .console, .panel { display: contents; }
+  #progression, .settings, .wheel { order: 1; }
 }

@@ -1,8 +1,11 @@
-import test_tabs { BrowserTab, css, in_row, open_tab }
+import test_tabs { BoundingBox, BrowserTab, css, in_row, open_blank_tab, open_tab, wait }
 import ./glazes { Glazing }
 import ./tuning { Tuning }
-import ./helpers { FakeSpeaker, heard, named, part }
+import ./helpers { FakeSpeaker, heard, kept, kept_chord, named, part }
 import ./speaker { Speaker }
+
+// It has 16 chords, which are too wide for the strip.
+const full_link = "/?chords={List.filled(16, "Css4.Ess4.Gss4").join("-")}&pace=1&notes=12"
 
 test "the page fits a phone, where a slider reaches the rest of the keyboard"
     with test_tabs, Speaker = FakeSpeaker {} {
@@ -18,7 +21,7 @@ test "the page fits a phone, where a slider reaches the rest of the keyboard"
 }
 
 test "the page doesn't scroll sideways, even on the smallest phone" with test_tabs {
-  tab = open_tab("/")
+  tab = open_tab(each("/", full_link))
   for width in [320, 305, 360, 545, 641, 961, 1025] {
     tab.resize(width, 700)
     expect not tab.overflows_horizontally(css("html"))
@@ -91,4 +94,86 @@ test "a note has one color on its tile, on the wheel and in the list" with test_
   expect has_glaze(tab, part("E♭4", "bright"), "E♭4")
   expect has_glaze(tab, css("[data-name='E♭'] circle"), "E♭4")
   expect has_glaze(tab, css(".swatch", text: "E♭4"), "E♭4")
+}
+
+fn is_inside(box: BoundingBox, frame: BoundingBox) -> Bool {
+  frame.x <= box.x
+    and box.x + box.width <= frame.x + frame.width
+    and frame.y <= box.y
+    and box.y + box.height <= frame.y + frame.height
+}
+
+fn is_in_strip(tab: BrowserTab, chord: Str) -> Bool {
+  is_inside(tab.bounding_box(chord), tab.bounding_box(css("#strip")))
+}
+
+const laptop = BoundingBox { x: 0.0, y: 0.0, width: 1366.0, height: 768.0 }
+const phone = BoundingBox { x: 0.0, y: 0.0, width: 390.0, height: 844.0 }
+
+test "on a laptop, the tunings, the tiles and the progression stay in view as 16 chords are kept and played"
+    with test_tabs, Speaker = FakeSpeaker {} {
+  set_time_limit(120s)
+  tab = open_tab("/")
+  tab.resize(1366, 768)
+  parts = css(".masthead, .tuner, #field, .chord-bar, #progression")
+  before = tab.bounding_boxes(parts)
+  expect before.size == 5 and before.all(box => is_inside(box, laptop))
+  tab.click("Minor")
+  for number in 1..=16 {
+    tab.click("Keep")
+    expect is_in_strip(tab, kept_chord(number)) and tab.bounding_boxes(parts) == before
+  }
+
+  expect not is_in_strip(tab, kept_chord(1))
+  tab.click("Play")
+  wait(1s)
+  for beat in 0..17 {
+    current = kept_chord(beat % 16 + 1)
+    expect tab.attribute(current, "aria-current") == "true" and is_in_strip(tab, current)
+    expect tab.bounding_boxes(parts) == before
+    wait(2s)
+  }
+}
+
+test "the chosen chord stays in sight as it's shifted" with test_tabs, Speaker = FakeSpeaker {} {
+  tab = open_tab(full_link)
+  tab.resize(390, 844)
+  tab.click(kept_chord(1))
+  for number in 2..=5 {
+    tab.click("Later")
+    expect is_in_strip(tab, kept_chord(number))
+  }
+}
+
+test "on a phone, the tiles, the list and the strip are in view together, and playing scrolls nothing else"
+    with test_tabs, Speaker = FakeSpeaker {} {
+  set_time_limit(120s)
+  tab = open_tab("/")
+  tab.resize(390, 844)
+  tab.click("Major")
+  tab.scroll_by(css(".tuner"), 0.0, tab.bounding_box(css(".window")).y - 5.0)
+  parts = css(".window, .readout li, .deck")
+  before = tab.bounding_boxes(parts)
+  expect before.size == 5 and before.all(box => is_inside(box, phone))
+  for _ in 0..16 { tab.click("Keep") }
+  tab.click("Play")
+  expect kept(tab).size == 16 and tab.bounding_boxes(parts) == before
+  expect not tab.overflows_horizontally(css("html"))
+
+  // Now the strip is below the screen.
+  tab.scroll_by(css(".chord-bar"), 0.0, -1000.0)
+  tiles = tab.bounding_box(css(".window"))
+  wait(19s)
+  expect tab.bounding_box(css(".window")) == tiles
+    and not is_inside(tab.bounding_box(css("#strip")), phone)
+  expect is_in_strip(tab, kept_chord(10))
+}
+
+test "a link opens with its mark in view, which on a laptop takes no scrolling" with test_tabs {
+  screen = each(laptop, phone)
+  tab = open_blank_tab()
+  tab.resize(screen.width.to_int_clamped(), screen.height.to_int_clamped())
+  tab.visit(full_link)
+  expect is_inside(tab.bounding_box(css(".shared")), screen)
+  expect (tab.bounding_box(css(".page")).y == 0.0) == (screen == laptop)
 }

@@ -30,6 +30,11 @@ svg:focus .cursor { display: inline; }
 
 .pan { display: none; }
 
+/* In a wide, short window, the tiles leave room under them for the progression. */
+@media (width > 64rem) {
+  .window { max-width: max(48rem, (100svh - 23rem) * 2.07); margin-inline: auto; }
+}
+
 @media (max-width: 40rem) {
   .window { margin-inline: -0.75rem; overflow-x: clip; }
 

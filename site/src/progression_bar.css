@@ -29,15 +29,22 @@
   scrollbar-width: thin;
 }
 
-#strip p { margin: 0; padding-inline: 0.7rem; color: var(--dim); font-size: 0.85rem; line-height: 1.2; }
+#strip p { margin: 0 0.7rem; color: var(--dim); font-size: 0.85rem; line-height: 1.2; }
 ol { display: flex; gap: 0.3rem; margin: 0; padding: 0 0.35rem; list-style: none; }
 li { margin: 0; }
 .kept { padding-inline: 0.55rem; white-space: nowrap; }
 #strip .kept[aria-current] { background: var(--ivory); color: var(--ink); }
 #strip .kept[aria-current][aria-pressed="true"] { box-shadow: inset 0 0 0 3px var(--gold); }
 
-.tools { display: flex; flex-wrap: wrap; align-items: center; justify-content: space-between; gap: 0.35rem 0.5rem; }
-.arrows { display: flex; gap: 0.25rem; }
+.tools {
+  display: flex;
+  flex-wrap: wrap;
+  align-items: center;
+  justify-content: space-between;
+  gap: 0.35rem 0.5rem;
+}
+.tool { display: flex; align-items: center; gap: 0.25rem; }
+.tool > span { margin-right: 0.25rem; color: var(--dim); font-size: 0.82rem; }
 
 .notices { display: flex; flex-wrap: wrap; align-items: center; gap: 0.25rem 0.75rem; }
 .notices p { margin: 0; color: var(--dim); font-size: 0.8rem; }
@@ -48,4 +55,6 @@ li { margin: 0; }
   .deck { flex-wrap: wrap; }
   .deck > :global(button) { flex: 1; }
   #strip { flex-basis: 100%; }
+  .tools > .segmented { display: flex; flex: auto; }
+  .tools > .segmented :global(button) { flex: auto; }
 }

@@ -1,5 +1,7 @@
 // The strip of kept chords, and its controls.
+import browser
 import icons { Icon }
+import page
 import ./chord { Chord }
 import ./chord_bar { Arrow }
 import ./instrument
@@ -10,6 +12,9 @@ import ./progression { Pace, most_chords }
 import ./sharing { CopyLink, SharedNotice, UncopiedLink }
 import ./stop { Stop }
 import ./strip { Edit }
+
+// In pixels.
+const glimpse = 32.0
 
 // This is in order, so that a chord is the same one whichever note she pressed first.
 live sounding = Chord.of(instrument.notes)
@@ -34,7 +39,43 @@ pub view ProgressionBar() {
   </section>
 }
 
+// Scrolls the strip to a chord. `Window.scroll_into_view` would scroll the page too, and shift the
+// tiles.
+fn scroll_to_chord(place: Int) {
+  await next_draw()
+  frame = page.rect("#strip") else return
+  chord = page.rect("#strip li:nth-child({place + 1})") else return
+  scroller = document.get_element_by_id("strip") else return
+
+  // A little of each neighbor shows too, and a chord that's too wide shows its lowest notes.
+  past_left = chord.x - frame.x - glimpse
+  past_right = chord.x + chord.width - (frame.x + frame.width) + glimpse
+  scroller.scroll_left += min(past_left, max(past_right, 0.0))
+}
+
 view Chords() {
+  var count = keeper.progression.chords.size
+
+  task follow_the_playing {
+    restart on keeper.desk.current, keeper.progression
+
+    if keeper.desk.current is some(place) { await scroll_to_chord(place) }
+  }
+
+  task follow_the_keeping {
+    restart on keeper.progression.chords.size
+
+    has_grown = keeper.progression.chords.size > @count
+    @count = keeper.progression.chords.size
+    if has_grown { await scroll_to_chord(@count - 1) }
+  }
+
+  task follow_the_choice {
+    restart on keeper.desk.strip.chosen
+
+    if keeper.desk.strip.chosen is some(place) { await scroll_to_chord(place) }
+  }
+
   <div id="strip">
     if keeper.progression.chords.is_empty() {
       <p>"Play a chord, and press Keep to begin a progression."</p>
@@ -66,25 +107,23 @@ view KeptChord(place: Int, chord: Chord) {
 
 view Tools() {
   <div class="tools">
-    <div class="segmented paces" role="group" aria-label="Each chord lasts">
-      for pace in Pace.all {
-        <Stop
-          class="small"
-          aria-label={pace.seconds.with_noun("second", "seconds")}
-          aria-pressed={keeper.desk.pace == pace}
-          on.press={keeper.set_pace(pace)}
-        >
-          "{pace.seconds} s"
-        </Stop>
-      }
+    <div class="tool" role="group" aria-label="Pace">
+      <span class="wide-only">"Pace"</span>
+      <div class="segmented paces">
+        for pace in Pace.all {
+          <Stop
+            class="small"
+            aria-label={pace.seconds.with_noun("second", "seconds")}
+            aria-pressed={keeper.desk.pace == pace}
+            on.press={keeper.set_pace(pace)}
+          >
+            "{pace.seconds} s"
+          </Stop>
+        }
+      </div>
     </div>
-    <div class="segmented" role="group" aria-label="The chosen chord">
-      <EditButton class="small" change={:replace(@sounding)}>"Replace"</EditButton>
-      <EditButton class="small" change={:shift_earlier}>"Earlier"</EditButton>
-      <EditButton class="small" change={:shift_later}>"Later"</EditButton>
-      <EditButton class="small" change={:remove}>"Remove"</EditButton>
-    </div>
-    <div class="arrows" role="group" aria-label="Move the progression">
+    <div class="tool" role="group" aria-label="Move the progression">
+      <span>"Move all"</span>
       for move in Move.all {
         <Arrow
           move={move}
@@ -93,6 +132,12 @@ view Tools() {
           on.press={keeper.nudge(move)}
         />
       }
+    </div>
+    <div class="segmented" role="group" aria-label="The chosen chord">
+      <EditButton class="small" change={:replace(@sounding)}>"Replace"</EditButton>
+      <EditButton class="small" change={:shift_earlier}>"Earlier"</EditButton>
+      <EditButton class="small" change={:shift_later}>"Later"</EditButton>
+      <EditButton class="small" change={:remove}>"Remove"</EditButton>
     </div>
     <div class="segmented">
       <Stop class="small" disabled={not keeper.desk.can_undo()} on.press={keeper.undo()}>

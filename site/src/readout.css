@@ -50,3 +50,8 @@ li:first-child > * { grid-row: 1; }
   background: white;
   transition: left 0.4s;
 }
+
+/* Four rows fit, which leaves room on the screen for the tiles and the strip. */
+@media (max-width: 40rem) {
+  .readout { --height: 12rem; height: var(--height); overflow-y: auto; }
+}
