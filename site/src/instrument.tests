@@ -2,8 +2,8 @@
 // playing at random with keys, fingers and a mouse at once, beside a plain model of what should be
 // heard.
 import random
-import test_tabs { BrowserTab, css, open_tab }
-import ./helpers { FakeSpeaker, heard, pitches_by_name, point_at_tile, touch_tile }
+import test_tabs { BrowserTab, css, open_tab, wait }
+import ./helpers { FakeSpeaker, heard, kept, pitches_by_name, point_at_tile, touch_tile }
 
 // With so few notes, two fingers often meet on one tile, or on two names for one pitch. A digit
 // goes down if it's up, and otherwise lifts.
@@ -24,7 +24,7 @@ table Count  | notes: Int | is_refused: Bool {
   twenty_one | 21         | true
 }
 
-type Act = digit(Digit) | pedal | silence | command | tune(Count)
+type Act = digit(Digit) | pedal | silence | command | tune(Count) | keep | play | beat
 
 data Model {
   notes: Int = 12,
@@ -35,10 +35,14 @@ data Model {
   playing: List<Digit> = [],
   // These came down on a held note, and will drop it as they lift.
   dropping: List<Digit> = [],
+  kept: List<List<Text>> = [],
+  // The place of the kept chord that's being played.
+  current: Int? = none,
 }
 
 fn Model.sounding(self) -> List<Text> {
-  if @is_holding { @held } else { @playing.map(digit => digit.note) }
+  if @is_holding { return @held }
+  @playing.map(digit => digit.note) + (@current.map(place => @kept[place]) else [])
 }
 
 fn Model.press(edit self, tab: BrowserTab, digit: Digit) {
@@ -80,10 +84,11 @@ fn Model.perform(edit self, tab: BrowserTab, act: Act) {
       @held = if @is_holding { [] } else { @sounding() }
       @is_holding = not @is_holding
       @dropping = []
+      @current = none
     }
     :silence => {
       tab.press("escape")
-      self = Model { notes: @notes, is_holding: @is_holding, down: @down }
+      self = Model { notes: @notes, is_holding: @is_holding, down: @down, kept: @kept }
     }
     :command => {
       tab.press("meta")
@@ -93,6 +98,25 @@ fn Model.perform(edit self, tab: BrowserTab, act: Act) {
     :tune(count) => {
       tab.type("Notes in the octave", "{count.notes}")
       if not count.is_refused { @notes = count.notes }
+    }
+    :keep => {
+      can_keep = @current is none and not @sounding().is_empty() and @kept.size < 16
+      expect tab.is_enabled("Keep") == can_keep
+      if not can_keep { return }
+      tab.fire_event("Keep", "click")
+      @kept.push(@sounding())
+    }
+    :play => if @current is not none {
+      tab.fire_event("Stop", "click")
+      @current = none
+    } else if not @kept.is_empty() {
+      tab.fire_event("Play", "click")
+      wait(1s)
+      self = Model { ..self, is_holding: false, held: [], dropping: [], current: 0 }
+    }
+    :beat => {
+      wait(2s)
+      @current = @current.map(place => (place + 1) % @kept.size)
     }
   }
 }
@@ -119,6 +143,34 @@ test "whatever keys, fingers, the mouse, Command, Hold and the slider do togethe
   for digit in copy model.down { model.lift(tab, digit) }
   if model.is_holding { model.perform(tab, :pedal) }
   expect heard() == ""
+}
+
+// The buttons are clicked without the mouse, which may be down on a star.
+test "whatever she keeps, loops and plays over the loop, the right pitches sound and the strip is as she left it"
+    with test_tabs, Speaker = FakeSpeaker {} {
+  set_time_limit(180s)
+  tab = open_tab("/")
+  var model = Model {}, dice = random.new(each(1, 2))
+  for _ in 0..200 {
+    act: Act = match dice.below(30) {
+      0 => :silence
+      1..=2 => :pedal
+      3..=4 => :tune(Count.all[dice.below(Count.all.size)])
+      5 => :command
+      6..=8 => :keep
+      9..=12 => :play
+      13..=18 => :beat
+      else => :digit(Digit.all[dice.below(Digit.all.size)])
+    }
+
+    model.perform(tab, act)
+    expect heard() == pitches_by_name(model.sounding(), model.notes)
+  }
+
+  tab.reload()
+  expect model.kept.size > 3
+  expect kept(tab).map(chord => Set.of(chord.words().list().map(name => "{name}")))
+    == model.kept.map(chord => Set.of(chord))
 }
 
 // These are the keyboard's left edge, where a chord soon runs out of room. None is off the
