@@ -20,14 +20,43 @@ pub type Refusal =
   | too_many_chords
 
 // Such as "Fs4" or "Bbb3", which no address has to escape.
-fn code_of(note: Tile) -> Text { names.of_tile(note).replace("♯", "s").replace("♭", "b") }
+const codes: List<Text> = tile.all.map(it => names.of_tile(it).replace("♯", "s").replace("♭", "b"))
 
-const codes: List<Text> = tile.all.map(code_of)
+fn code_of(note: Tile) -> Text {
+  claim never panics
+  claim not result.has('.') and not result.has('-')
+
+  proof tile.is_listed(note)
+  codes[tile.all.find(note) else panic("every tile is listed")]
+}
+
+// A chord's text is its notes' codes with dots between, and dashes go between the chords.
+spec fn spells(text: [u8], chord: Chord) -> Bool {
+  text.parts('.') == chord.tiles.map(note => code_of(note).bytes)
+}
+
+spec fn spells_all(text: [u8], chords: [Chord]) -> Bool {
+  parts = text.parts('-')
+  parts.size == chords.size and every i in 0..parts.size { spells(parts[i], chords[i]) }
+}
+
+fn text_of(chord: Chord) -> Text {
+  claim chord.tiles.is_empty() or spells(result, chord)
+  claim not result.has('-')
+
+  words = chord.tiles.map(code_of)
+  proof split_undoes_join(words, ".")
+  words.join(".")
+}
 
 pub fn query_for(shared: Shared) -> Query {
-  chords = shared.piece.progression.chords.map(chord => chord.tiles.map(code_of).join("."))
+  spec chords = shared.piece.progression.chords
+  claim chords.is_empty() or spells_all(result.chords, chords)
+
+  words = shared.piece.progression.chords.map(text_of)
+  proof split_undoes_join(words, "-")
   Query {
-    chords: chords.join("-"),
+    chords: words.join("-"),
     pace: "{shared.piece.pace.seconds}",
     notes: "{shared.tuning.notes}",
   }
@@ -44,18 +73,48 @@ pub fn Query.read(self) -> Shared {
 }
 
 fn read_progression(text: Str) -> Progression {
+  claim every written: Progression {
+    if spells_all(text, written.chords) { succeeds and result == written }
+  }
+
   var chords = List<Chord>()
-  for part in text.split('-') { chords.push(read_chord(part)) }
+  for at, part in text.split('-').list() {
+    invariant every written: Progression {
+      if spells_all(text, written.chords) { chords == written.chords[..at] }
+    }
+
+    chords.push(read_chord(part))
+  }
+
   Progression.of(chords) else fail Refusal.too_many_chords
 }
 
 fn read_chord(text: Str) -> Chord {
+  claim every written: Chord {
+    if spells(text, written) { succeeds and result == written }
+  }
+
   var chord = Chord()
-  for code in text.split('.') { chord.add(read_tile(code)) }
+  for at, code in text.split('.').list() {
+    invariant every written: Chord {
+      if spells(text, written) { chord.tiles == written.tiles[..at] }
+    }
+
+    chord.add(read_tile(code))
+  }
+
   chord
 }
 
 fn read_tile(code: Str) -> Tile {
+  claim every note: Tile {
+    if code == code_of(note) { succeeds and result == note }
+  }
+
+  prove every i in 0..codes.size {
+    every j in 0..i { codes[i] != codes[j] }
+  }
+
   if codes.find_where(it => it == code) is some(index) { return tile.all[index] }
   fail if is_a_note(code) { Refusal.off_the_keyboard } else { Refusal.unreadable }
 }
@@ -79,5 +138,27 @@ pub fn Refusal.reason(self) -> Text {
     :scrambled(notes, flaw) => flaw.reason(notes)
     :off_the_keyboard => "It has a note that’s off the keyboard."
     :too_many_chords => "It has more than {most_chords} chords."
+  }
+}
+
+// Copy link is disabled while the strip is empty.
+pub proof fn comes_back(shared: Shared) {
+  require not shared.piece.progression.chords.is_empty()
+  claim query_for(shared).read() returns found and found == shared
+}
+
+proof fn split_undoes_join(words: [Text], separator: Str) {
+  require separator.size == 1 and every word in words { not word.has(separator[0]) }
+  claim words.is_empty()
+    or words.join(separator).parts(separator[0]) == words.map(word => word.bytes)
+  claim every byte: u8 {
+    if words.join(separator).has(byte) {
+      byte == separator[0] or any word in words { word.has(byte) }
+    }
+  }
+
+  if words.size > 1 {
+    split_undoes_join(words[..words.size - 1], separator)
+    parts_join(words[..words.size - 1].join(separator), separator[0], words[words.size - 1])
   }
 }

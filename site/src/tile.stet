@@ -41,6 +41,18 @@ fn all_tiles() -> List<Tile> {
   found.sorted_by(tile => along(tile.place))
 }
 
+pub proof fn is_listed(tile: Tile) {
+  claim all.has(tile)
+
+  prove every wholes in -20..=20 {
+    every halves in -20..=20 {
+      if at(wholes, halves) is some(found) { all.has(found) }
+    }
+  }
+
+  prove at(tile.place.wholes, tile.place.halves) == tile
+}
+
 // The tile that's so many whole steps and half steps from middle C, if the keyboard reaches it.
 pub fn at(wholes: Int, halves: Int) -> Tile? {
   claim (result is not none)
