@@ -45,7 +45,6 @@ fn text_of(chord: Chord) -> Text {
   claim not result.has('-')
 
   words = chord.tiles.map(code_of)
-  proof split_undoes_join(words, ".")
   words.join(".")
 }
 
@@ -54,7 +53,6 @@ pub fn query_for(shared: Shared) -> Query {
   claim chords.is_empty() or spells_all(result.chords, chords)
 
   words = shared.piece.progression.chords.map(text_of)
-  proof split_undoes_join(words, "-")
   Query {
     chords: words.join("-"),
     pace: "{shared.piece.pace.seconds}",
@@ -145,20 +143,4 @@ pub fn Refusal.reason(self) -> Text {
 pub proof fn comes_back(shared: Shared) {
   require not shared.piece.progression.chords.is_empty()
   claim query_for(shared).read() returns found and found == shared
-}
-
-proof fn split_undoes_join(words: [Text], separator: Str) {
-  require separator.size == 1 and every word in words { not word.has(separator[0]) }
-  claim words.is_empty()
-    or words.join(separator).parts(separator[0]) == words.map(word => word.bytes)
-  claim every byte: u8 {
-    if words.join(separator).has(byte) {
-      byte == separator[0] or any word in words { word.has(byte) }
-    }
-  }
-
-  if words.size > 1 {
-    split_undoes_join(words[..words.size - 1], separator)
-    parts_join(words[..words.size - 1].join(separator), separator[0], words[words.size - 1])
-  }
 }
