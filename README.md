@@ -78,14 +78,19 @@ These are proved, for every number of notes from 5 to 72 and every tile:
 | Moving a held chord, by arrow or by drag, keeps every pair of its notes the same number of steps apart, in every tuning. An arrow moves every note by the same interval, unless one would leave the keyboard, and then none moves. | chord.stet, hands.stet |
 | A lone finger that takes hold of a held chord carries it as far as the finger goes. The chord waits if there's no room, or if another finger is down. | hands.stet |
 | A ready-made chord has the same shape on every root, and that root is its lowest note in every tuning. It's refused only if part of it would be off the keyboard. | shapes.stet |
-| With Hold off, just the tiles under a finger or a key sound, so lifting them all leaves silence. A finger's note follows it, stopping while it's off the keyboard, and no finger's press, slide or release changes another's note. | hands.stet |
-| Turning Hold on keeps just what's sounding, and turning it off keeps just the tiles that are down. While it's on, a press adds its tile. A release drops a tile only if the finger came down on it when it was already held, and neither the finger nor the chord has moved since. An interrupted touch drops no held note. Silence leaves nothing sounding. | hands.stet |
+| With Hold off, her own notes are just the tiles under a finger or a key, so lifting them all leaves none. A finger's note follows it, stopping while it's off the keyboard, and no finger's press, slide or release changes another's note. | hands.stet |
+| Turning Hold on keeps just what's sounding, and turning it off keeps just the tiles that are down. While it's on, a press adds its tile. A release drops a tile only if the finger came down on it when it was already held, and neither the finger nor the chord has moved since. An interrupted touch drops no held note. Silence leaves none of her notes sounding. Hold catches a progression's chord along with them. | hands.stet |
 | Lifting the computer's keys, as Command does, lifts them all, and leaves the mouse, the fingers and a held chord as they were. | hands.stet |
 | Each pitch in a chord gets exactly one voice whose level is above zero, however many names it has, and all of those voices have the same level. The sounding notes are sorted from the lowest. | voices.stet, chord.stet |
 | Two tiles are given the same colors if they're the same step within the octave, and otherwise have no color in common. | glazes.stet |
 | Each tuning's fifth is the nearest that it has to 3:2, and every tile's step follows from that fifth and the octave. This is proved in whole numbers, with no rounding. | tuning.stet, tile.stet |
 | A tuning is refused exactly when that fifth isn't strictly between 4/7 and 3/5 of the octave. In the others, whole steps, half steps and sharps all raise the pitch, and an octave is an octave. | tuning.stet, tile.stet |
 | A refused tuning leaves the tuning as it was, and any other is taken up. There's a reason just when one is refused, and what it ends by saying of E and F, or of C and C♯, is true. | dial.stet, tuning.stet |
+| A progression has 16 chords at most, and none is silent. Keeping, replacing, shifting, removing and clearing do just that, and leave every other chord on its tiles. Each is refused only if it has nothing to act on, or no room. | progression.stet, strip.stet |
+| Moving a progression keeps any two of its notes, in one chord or in two, the same number of steps apart in every tuning. Every note moves by the same interval, unless one would leave the keyboard, and then none moves. | progression.stet |
+| Playing goes through the chords in order from the first, and round again, and changes none of them. Meanwhile a move keeps its place, and any other edit, or Undo, is refused. | desk.stet |
+| The text that's saved reads back as the same tiles and pace. A link's three parameters read back as the same tiles, pace and tuning. | progression.stet, link.stet |
+| Opening a shared progression, and editing, moving, undoing, pacing or playing it, leaves her own as it was. Back to mine shows hers, and Make it mine makes hers the one on show. | desk.stet |
 
 The proofs stop at those files. They don't cover what the views draw, how a click or a key becomes a
 call, or what the synthesizer does with its voices. In particular, they take a finger to be where
@@ -104,6 +109,14 @@ the page last reported it. So these are only tested:
 - That clicks, fingers, keys and buttons reach the right tile and the right rule, and that an
   interrupted gesture or leaving the tab lifts the fingers. One test plays at random beside a plain
   model of what should be heard, and another drags a chord on and off the keyboard's edge.
+- That the strip's buttons reach the right edit, and that Undo takes back one at a time.
+- That a progression keeps time, sounds along with her notes, and is stopped by just what should stop
+  it. A test keeps, loops and plays over it at random, beside the same plain model.
+- That only her own progression is saved, and at once: with two tabs, with storage that's full,
+  damaged or refused, and after each kind of edit to a shared one.
+- That a link's address carries its parameters, and that a bad one is refused whole with the right
+  reason. test/keeping.py sends 16 chords of all 95 tiles through a link and through storage.
+- What's in view at 1366 by 768 and at 390 by 844, and that the strip follows the current chord.
 - That every tile can be played with keys alone, that a spare finger can press each button, and that
   the keys work on six kinds of keyboard (test/layouts.py).
 - That playing never shifts the tiles or the table, and that a click on the slider chooses its dot.
@@ -118,8 +131,8 @@ the page last reported it. So these are only tested:
 - What the real synthesizer puts out. test/sound.py plays the built page in Chromium and measures a
   few notes and chords: their pitches, that those are equally strong, retuning while they sound, the
   fade to silence, the three sounds and the volume. It also checks that the briefest tap is heard,
-  that all 95 tiles at once don't clip, and that a first touch turns the sound on. Nobody has
-  listened to it.
+  that all 95 tiles at once don't clip, that a first touch turns the sound on, and that a pitch is
+  unbroken from one chord to the next, even under another name. Nobody has listened to it.
 
 ## Choices that the brief left open
 
@@ -140,16 +153,34 @@ the page last reported it. So these are only tested:
 - The computer's keys go by their places on a US keyboard, whatever is printed on them.
 - After Silence or a ready-made chord, a finger or a key that's still down is ignored until it's
   pressed again. So is a finger that comes down beside the keyboard and slides onto it.
+- Editing the strip changes nothing that's heard, and leaves a demonstration running. Keep and Undo
+  are edits, so they're disabled while it plays. Undo never changes the pace.
+- The arrow keys still move only a held chord, and not the progression.
+- An entry of the table that's pressed while the progression plays is always held, even if those two
+  notes were just what was sounding.
+- Edits to a shared progression aren't saved, so a reload opens the link as it was. Make it mine is
+  one edit of her own progression, so Undo brings back the chords that she had. Back to mine stops
+  the playing, and leaves the tuning.
+- Her tabs have one progression. When one changes it, the others show that, stop playing and forget
+  what they could undo. A tab that's showing a shared one carries on.
+- A link reads like `/?chords=C4.E4.G4-Cs4.Eb4&pace=2&notes=31`. If the browser won't copy it, the
+  page shows it.
+- A saved progression that can't be read shows as empty, and the page says so. A copy of its text is
+  kept in the browser.
+- In a wide, short window the tiles are smaller, to leave room for the strip. On a phone, the list
+  shows four notes at a time, and the wheel is below the settings.
 
 ## The code
 
 In site/src, the rules are in files with no state: tuning, dial, interval, tile, chord, hands, glazes,
-purity and their like. instrument.stet has the state, synth.stet has the sound, and each view has a
-style sheet beside it. `.ci/run` proves the claims and runs the tests, which need Chromium, and
-Python 3 for those in test/.
+progression, strip, desk, link and their like. instrument.stet has the keyboard's state, keeper.stet
+has the progression's, synth.stet has the sound, and each view has a style sheet beside it. saved/
+records the layout of what's saved. `.ci/run` proves the claims and runs the tests, which need
+Chromium, and Python 3 for those in test/.
 
-It uses Stet's look, icons, data table, shortcuts, toasts and tooltips. The keys that play notes don't
-go through widgets/shortcuts, which knows nothing of a key being let go. Nor does Escape, which a
+It uses Stet's look, icons, data table, shortcuts, toasts, tooltips and undo. The keys that play notes
+don't go through widgets/shortcuts, which knows nothing of a key being let go. Nor does Escape, which a
 tooltip would take first. The ring doesn't use widgets/list_keys, which moves along one axis. On a
 phone the keyboard pans by a slider and not by extra/zoomable, whose drags and pinches are the
-gestures that play it.
+gestures that play it. The strip isn't an extra/sortable, since a press there plays the chord, a
+resting finger would lift it, and it's the chosen chord that she shifts.
