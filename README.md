@@ -7,6 +7,14 @@ experimental, and it has been tried only in Chromium.
     stet run --watch    # serves it at http://127.0.0.1:8080
     stet release        # writes the site to site/dist
 
+## A question for the owner
+
+**Should one note go to its twin alone?** The ticket on twins says to let "that note" go to one. But
+with 12 notes, F♭♭4 F4 would then go up a half step to E4 G♭4. That's another shape, and with 19 notes
+it's 4 steps wide where it was 2. A move must keep every interval in every tuning, so all the notes
+go to twins together, here E4 E♯♯4. The cost is that a shape with both far sharps and far flats can
+still stick, though each of its notes has a twin.
+
 ## The owner's decisions
 
 - **Pressing a star, a chord or a tuning ends a demonstration,** even if that's what it was playing.
@@ -18,6 +26,8 @@ experimental, and it has been tried only in Chromium.
   table replaces it, and a reload forgets it, unless she has kept it in the progression.
 - **The colors and the labels stand.** Some colors are close, and more so for a color-blind player.
   Each tile has its step written on it, unless she picks another label.
+- **The choices that were made for progressions stand,** and so does the layout for a phone on its
+  side, which is a tablet's.
 
 The owner also accepts two limits:
 
@@ -46,7 +56,7 @@ The owner also accepts two limits:
   that's heard. The strip has room for 16 chords.
 - **Pressing a kept chord** holds it and chooses it. The chosen one can be replaced with what's
   sounding, shifted earlier or later, or removed. Clear empties the strip.
-- **The strip's own arrows** move every chord, or none if a note would leave the keyboard. Undo takes
+- **The strip's own arrows** move every chord, or none if there's no room, even on twins. Undo takes
   back this visit's edits and moves, one at a time.
 - **Play** ends a demonstration, turns Hold off, and loops the chords from the first, for 1, 2 or 4
   seconds each. A new pace begins with the next chord, and a note that two chords share is unbroken.
@@ -68,6 +78,27 @@ These must always hold:
 - Moving a progression keeps every interval, within its chords and between them, in exact steps in
   every tuning.
 - Opening a link never costs her her own progression.
+
+## Twins
+
+A twin is a star with the very pitch that a note was going to, in the tuning that's in use. A near
+miss isn't one, and nor is the same step in another octave.
+
+- **When an arrow would take a note off the keyboard, the notes go to twins.** That's so of the held
+  chord's arrows, the arrow keys and the strip's arrows, whether or not the progression is playing.
+  Dragging, ready-made chords, links and the ring use no twins.
+- **The whole chord, or the whole progression, changes its spelling together,** and keeps its shape.
+- **Where there's a choice,** it's the spelling with the fewest sharps or flats, counted over every
+  note of every chord that moves. In a tie it's the sharper one.
+- **If no twins will do, nothing moves.** The held chord's arrow is disabled, and an arrow key or one
+  of the strip's arrows says why.
+- **After a move to twins,** the page says briefly that it has changed the spelling, which doesn't
+  shift the tiles. For the progression it's one move, which is saved and undone like any other.
+
+These must always hold:
+
+- A press that moves anything raises or lowers every pitch by exactly that arrow's step.
+- A move that has room without twins uses none, and lands on the next stars that way.
 
 ## Its rules
 
