@@ -1,5 +1,5 @@
-import test_tabs { css, open_tab }
-import ./helpers { FakeSpeaker, click_tile, heard, lit, point_at_tile, touch_tile }
+import test_tabs { BrowserTab, css, open_tab, wait }
+import ./helpers { FakeSpeaker, click_tile, heard, lit, point_at_tile, respelled, touch_tile }
 import ./speaker { Speaker }
 
 with test_tabs, Speaker = FakeSpeaker {}
@@ -36,6 +36,7 @@ test "the arrows move a chord as far as the edge, and a new shape keeps its root
   expect lit(tab) == "C♯ E♯ G♯"
   tab.click("Down a half step")
   expect lit(tab) == "B♯ D♯♯ F♯♯"
+  tab.click("53 notes")
   expect tab.is_disabled("Down a half step") and tab.is_disabled("Barbershop")
   tab.click("Up a half step")
   tab.click("Down a whole step")
@@ -118,4 +119,92 @@ test "each ready-made chord is laid on the lowest note" {
     expect lit(tab) == names
       and tab.texts(css(".chord-bar .segmented [aria-pressed=true]")) == [shape]
   }
+}
+
+fn holding(chord: Str) -> BrowserTab {
+  tab = open_tab("/")
+  tab.click("Hold")
+  for name in chord.words() { click_tile(tab, name) }
+  tab
+}
+
+// What the list of sounding notes reads.
+fn listed(tab: BrowserTab) -> Text { tab.texts(css(".swatch")).join(" ") }
+
+test "a note carries on to its twin by the button or the key, and only that brings a brief word" {
+  tab = holding("C4")
+  is_by_key = each(false, true)
+  for (name, hertz) in [("D♭4", "277.2"), ("E♭♭4", "293.7"), ("F♭♭4", "311.1"), ("E4", "329.6")] {
+    if is_by_key { tab.press("down") } else { tab.click("Up a half step") }
+    expect listed(tab) == name and heard() == hertz
+    expect tab.is_visible(respelled) == (name == "E4")
+  }
+
+  wait(4s)
+  expect not tab.is_visible(respelled)
+}
+
+test "going down, a note takes the sharp and not the flat" {
+  tab = holding("C4")
+  for name in ["B3", "A♯3", "G♯♯3", "G♯3"] {
+    tab.click("Down a half step")
+    expect listed(tab) == name
+  }
+
+  expect heard() == "207.7"
+}
+
+test "a major chord goes up through all twelve keys, and is a major chord in each" {
+  tab = open_tab("/")
+  tab.click("Major")
+  for _ in 0..3 { tab.click("Up a half step") }
+  expect listed(tab) == "F♭♭4 A♭♭4 C♭♭5"
+  tab.click("Up a half step")
+  expect listed(tab) == "E4 G♯4 B4" and heard() == "329.6 415.3 493.9"
+  for _ in 0..8 {
+    tab.click("Up a half step")
+    expect tab.attribute("Major", "aria-pressed") == "true"
+  }
+
+  expect heard() == "523.3 659.3 784.0"
+}
+
+test "which star is a twin depends on the tuning that's in use, and not on one that was refused" {
+  tab = holding("F♭♭4")
+  (notes, name, hertz) = each((19, "F4", "350.3"), (31, "E♯4", "342.1"))
+  tab.click("{notes} notes")
+  if each(false, true) { tab.type("Notes in the octave", "13") }
+  tab.click("Up a half step")
+  expect listed(tab) == name and heard() == hertz
+}
+
+test "with no twin the arrow is disabled and its key says why, until a tuning has one" {
+  tab = holding("F♭♭4")
+  tab.click("53 notes")
+  expect tab.is_disabled("Up a half step")
+  tab.press("down")
+  expect listed(tab) == "F♭♭4" and heard() == "306.1" and not tab.is_visible(respelled)
+  expect tab.is_visible("That would take the chord off the keyboard.")
+  tab.click("12 notes")
+  expect tab.is_enabled("Up a half step")
+}
+
+test "a whole step goes to a twin too" {
+  tab = holding("E♯♯4")
+  tab.click("Up a whole step")
+  expect listed(tab) == "G♯4" and heard() == "415.3"
+}
+
+test "there's no twin above the top of the keyboard" {
+  expect holding("G5").is_disabled("Up a whole step")
+}
+
+test "neither a drag nor a ready-made chord goes to twins" {
+  tab = holding("F♭♭4 A♭♭4")
+  expect tab.is_disabled("Minor")
+  point_at_tile(tab, "A♭♭4")
+  tab.pointer_down()
+  point_at_tile(tab, "G♭♭4")
+  tab.pointer_up()
+  expect listed(tab) == "F♭♭4 A♭♭4" and tab.is_enabled("Down a whole step")
 }

@@ -2,6 +2,8 @@
 import ./chord { Chord, has_same_intervals }
 import ./interval { Interval }
 import ./tile { Tile }
+import ./tuning { Tuning }
+import ./twins
 
 pub type Finger = key(code: Text) | pointer(id: Int)
 
@@ -219,6 +221,14 @@ pub fn Hands.move(edit self, by: Interval) -> Bool {
   }
 
   true
+}
+
+// Moves the held chord by an arrow's step, to twins if need be. It returns the interval that the
+// chord went by, or none if it's stuck.
+pub fn Hands.nudge(edit self, step: Interval, tuning: Tuning) -> Interval? {
+  by = try twins.route(@held.tiles, step, tuning)
+  _ = @move(by)
+  by
 }
 
 // Like a pedal, this catches the notes that are down, and drops only those that aren't.

@@ -55,6 +55,8 @@ pub fn click_dot(tab: BrowserTab, notes: Int) {
 // The names of the tiles that are drawn as pressed, from left to right.
 pub fn lit(tab: BrowserTab) -> Text { tab.texts(css(".tile[aria-pressed=true] .name")).join(" ") }
 
+pub const respelled = "Changed the spelling to stay on the keyboard."
+
 // Keeps each of these chords, such as "C4 E4 G4", and leaves Hold on and nothing sounding.
 pub fn keep(tab: BrowserTab, chords: [Text]) {
   if tab.attribute("Hold", "aria-pressed") == "false" { tab.click("Hold") }

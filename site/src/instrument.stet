@@ -11,6 +11,7 @@ import ./scenes { Scene }
 import ./speaker { Speaker }
 import ./tile { Tile }
 import ./tuning { Notes }
+import ./twins
 import ./voices { Timbre }
 
 pub var dial = Dial()
@@ -119,13 +120,16 @@ pub fn play_progression() {
 }
 
 pub fn can_move(move: Move) -> Bool {
-  not @hands.held.tiles.is_empty() and @hands.held.moved(move.by) is not none
+  not @hands.held.tiles.is_empty() and twins.route(@hands.held.tiles, move.by, @tuning) is not none
 }
 
 pub fn nudge(move: Move) {
   take_over()
-  if not @hands.move(move.by) {
+  went_by = @hands.nudge(move.by, @tuning)
+  if went_by is none {
     toasts.show("That would take the chord off the keyboard.", duration: 2s)
+  } else if went_by != move.by {
+    toasts.show("Changed the spelling to stay on the keyboard.", duration: 3s)
   }
 }
 

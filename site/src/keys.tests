@@ -71,6 +71,7 @@ test "the arrows move a held chord, and say when it has reached the edge" {
   tab.press("left")
   tab.press("up")
   expect lit(tab) == "D♭ F A♭"
+  tab.click("53 notes")
   for _ in 0..3 { tab.press("down") }
   expect lit(tab) == "F♭♭ A♭♭ C♭♭"
   expect tab.is_visible("That would take the chord off the keyboard.")
