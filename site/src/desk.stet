@@ -2,8 +2,11 @@
 // played to.
 import extra/undo { History }
 import ./chord { Chord }
+import ./interval { Interval }
 import ./progression { Pace, Piece }
 import ./strip { Edit, Strip }
+import ./tuning { Tuning }
+import ./twins
 
 pub type Desk {
   pub readonly strip: Strip,
@@ -72,6 +75,14 @@ pub fn Desk.apply(edit self, change: Edit) {
   if @allows(change) and @strip.after(change) is some(after) and after != @strip {
     @history.record(replace(edit @strip, after))
   }
+}
+
+// Moves the progression by an arrow's step, to twins if need be. It returns the interval that every
+// chord went by, or none if they're stuck.
+pub fn Desk.nudge(edit self, step: Interval, tuning: Tuning) -> Interval? {
+  by = try twins.route(@strip.progression.notes(), step, tuning)
+  @apply(:move(by))
+  by
 }
 
 pub fn Desk.can_undo(self) -> Bool { not @is_playing() and @history.can_undo() }

@@ -129,7 +129,7 @@ pub fn nudge(move: Move) {
   if went_by is none {
     toasts.show("That would take the chord off the keyboard.", duration: 2s)
   } else if went_by != move.by {
-    toasts.show("Changed the spelling to stay on the keyboard.", duration: 3s)
+    toasts.show(twins.notice, duration: 3s)
   }
 }
 

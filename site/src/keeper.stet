@@ -5,6 +5,8 @@ import ./desk { Desk }
 import ./moves { Move }
 import ./progression { Pace, Piece }
 import ./strip { Edit }
+import ./tuning { Tuning }
+import ./twins
 
 live saved =
   storage.slot("progression", Piece {}, shows_notice: false, on.outside_change: take_up_saved())
@@ -44,9 +46,15 @@ fn save_after(change: fn(edit Desk)) {
 
 pub fn apply(change: Edit) { save_after(desk => desk.apply(change)) }
 
-pub fn nudge(move: Move) {
-  if @desk.allows(:move(move.by)) { return apply(:move(move.by)) }
-  toasts.show("That would take a note of the progression off the keyboard, so nothing moved.")
+pub fn nudge(move: Move, tuning: Tuning) {
+  save_after(desk => {
+    went_by = desk.nudge(move.by, tuning)
+    if went_by is none {
+      toasts.show("That would take a note of the progression off the keyboard, so nothing moved.")
+    } else if went_by != move.by {
+      toasts.show(twins.notice, duration: 3s)
+    }
+  })
 }
 
 pub fn undo() { save_after(desk => desk.undo()) }

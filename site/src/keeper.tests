@@ -1,5 +1,7 @@
 import test_tabs { BrowserTab, css, in_row, open_blank_tab, open_tab, wait }
-import ./helpers { FakeSpeaker, cadence, heard, keep, kept, kept_chord, lit, point_at_tile }
+import ./helpers {
+  FakeSpeaker, cadence, heard, keep, kept, kept_chord, lit, point_at_tile, respelled,
+}
 import ./speaker { Speaker }
 
 with test_tabs, Speaker = FakeSpeaker {}
@@ -122,6 +124,26 @@ test "while it plays it can be moved, which is heard at once, but not otherwise 
   tab.click("Stop")
   tab.click("Undo")
   expect kept(tab) == cadence
+}
+
+test "a move to twins keeps the beat, is taken back by one Undo, and is saved" {
+  tab = playing(["C4 G4", "C4 E4 G4"])
+  wait(0.5s)
+  for press in 1..=4 {
+    tab.click("Progression up a half step")
+    expect tab.is_visible(respelled) == (press == 4)
+  }
+
+  expect kept(tab) == ["E4 B4", "E4 G♯4 B4"]
+  wait(1s)
+  expect heard() == "329.6 493.9"
+  wait(1.5s)
+  expect heard() == "329.6 415.3 493.9"
+  for button in ["Stop", "Undo"] { tab.click(button) }
+  expect kept(tab) == ["F♭♭4 C♭♭5", "F♭♭4 A♭♭4 C♭♭5"]
+  tab.click("Progression up a half step")
+  tab.reload()
+  expect kept(tab) == ["E4 B4", "E4 G♯4 B4"]
 }
 
 test "a ready-made chord, a kept chord or an entry of the table stops it, and is held" {
@@ -273,4 +295,12 @@ test "a tab that missed another's save doesn't write over it" {
   tab.click(button)
   tab.reload()
   expect kept(tab).join(", ") == left
+}
+
+test "a tab that missed another's save looks for the twins of what was saved" {
+  tab = open_tab("/")
+  keep(tab, ["F♭♭4"])
+  tab.store(:local, "progression", saved_with([`{"wholes":1}`]), is_heard: false)
+  tab.click("Progression up a half step")
+  expect kept(tab) == ["E♭4"] and not tab.is_visible(respelled)
 }

@@ -2,6 +2,7 @@
 import json { Json }
 import ./chord { Chord }
 import ./interval { Interval }
+import ./tile { Tile }
 import ./tuning { Tuning }
 
 pub const most_chords = 16
@@ -34,6 +35,9 @@ pub fn Progression.of(take chords: List<Chord>) -> Progression? {
   if chords.size > most_chords or chords.any(chord => chord.tiles.is_empty()) { return none }
   Progression { chords }
 }
+
+// A note is here once for each chord that has it.
+pub fn Progression.notes(self) -> List<Tile> { @chords.flat_map(chord => chord.tiles) }
 
 // Every chord moves or none does.
 pub fn Progression.moved(self, by: Interval) -> Progression? {

@@ -129,7 +129,7 @@ view Tools() {
           move={move}
           label="Progression {move.title.lower_ascii()}"
           disabled={keeper.progression.chords.is_empty()}
-          on.press={keeper.nudge(move)}
+          on.press={keeper.nudge(move, instrument.tuning)}
         />
       }
     </div>

@@ -1,5 +1,5 @@
 import test_tabs { BrowserTab, css, open_tab, wait }
-import ./helpers { FakeSpeaker, cadence, heard, keep, kept, kept_chord, lit }
+import ./helpers { FakeSpeaker, cadence, heard, keep, kept, kept_chord, lit, respelled }
 import ./speaker { Speaker }
 
 with test_tabs, Speaker = FakeSpeaker {}
@@ -169,4 +169,33 @@ test "each of the strip's arrows goes its own way, and leaves the held chord and
     tab.click("Progression {way}")
     expect kept(tab).join(", ") == moved and chosen(tab) == kept(tab)[..1] and lit(tab) == "C4 E"
   }
+}
+
+test "when one chord runs out of names, the others go to twins with it" {
+  tab = open_tab("/")
+  keep(tab, cadence)
+  for _ in 0..2 { tab.click("Progression up a half step") }
+  expect kept(tab) == ["E♭♭4 G♭4 B♭♭4", "E♭♭4 A♭♭4 C♭5", "D♭4 F♭4 B♭♭4"]
+  tab.click("Progression up a half step")
+  expect kept(tab) == ["E♭4 G4 B♭4", "E♭4 A♭4 C5", "D4 F4 B♭4"] and tab.is_visible(respelled)
+}
+
+test "a note's sharps or flats count once for each chord that has it" {
+  tab = open_tab("/")
+  keep(tab, ["G♭♭4", "F♭♭4", "C♭4", "C♭4"])
+  tab.click("Progression up a half step")
+  expect kept(tab) == ["G♭4", "F♭4", "C4", "C4"]
+}
+
+test "the strip's twins are those of the tuning that's in use, and without one nothing moves" {
+  tab = open_tab("/")
+  keep(tab, ["F♭♭4"])
+  for button in ["53 notes", "Progression up a half step"] { tab.click(button) }
+  expect kept(tab) == ["F♭♭4"]
+    and tab.is_visible(off_the_keyboard)
+    and not tab.is_visible(respelled)
+  for button in ["31 notes", "Progression up a half step"] { tab.click(button) }
+  expect kept(tab) == ["E♯4"]
+  for _ in 0..2 { tab.click("Undo") }
+  expect kept(tab) == []
 }

@@ -74,6 +74,13 @@ test "nothing that's done to a shared progression touches what she has saved" {
   expect kept(tab) == ["A4"] and setting(tab) == "12, 2 s"
 }
 
+test "a shared progression goes to twins without touching what she has saved" {
+  tab = opened("/?chords=Fbb4.Cbb5&pace=2&notes=19")
+  saved = tab.stored(:local, "progression")
+  tab.click("Progression up a half step")
+  expect kept(tab) == ["F4 C5"] and is_shared(tab) and tab.stored(:local, "progression") == saved
+}
+
 test "Make it mine saves the progression and its pace" {
   tab = opened(cadence_link)
   tab.click("Make it mine")
