@@ -177,3 +177,7 @@ test "a link opens with its mark in view, which on a laptop takes no scrolling" 
   expect is_inside(tab.bounding_box(css(".shared")), screen)
   expect (tab.bounding_box(css(".page")).y == 0.0) == (screen == laptop)
 }
+
+test "the guide says what twins are" with test_tabs {
+  expect open_tab("/").texts(css(".guide b")).has("Twins are stars with the very same pitch,")
+}

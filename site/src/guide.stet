@@ -15,6 +15,10 @@ pub view Guide() {
       " press stars to build a chord. Press one again to drop it, or drag it to carry the whole shape."
     </p>
     <p>
+      <b>"Twins are stars with the very same pitch,"</b>
+      " and where the names run out, the arrows carry the whole chord or progression on to twins, if this tuning has some that keep its shape."
+    </p>
+    <p>
       <b>"Keep adds what’s sounding to a progression"</b>
       " of up to {most_chords} chords. Press a kept chord to hear it and choose it, and then replace it with what’s sounding, shift it earlier or later, or remove it."
       " The arrows under the strip move the whole progression, and Undo takes back one change at a time."
