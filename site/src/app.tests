@@ -1,7 +1,7 @@
 import test_tabs { BoundingBox, BrowserTab, css, in_row, open_blank_tab, open_tab, wait }
 import ./glazes { Glazing }
 import ./tuning { Tuning }
-import ./helpers { FakeSpeaker, heard, kept, kept_chord, named, part }
+import ./helpers { FakeSpeaker, heard, kept, kept_chord, named, part, respelled }
 import ./speaker { Speaker }
 
 // It has 16 chords, which are too wide for the strip.
@@ -180,4 +180,19 @@ test "a link opens with its mark in view, which on a laptop takes no scrolling" 
 
 test "the guide says what twins are" with test_tabs {
   expect open_tab("/").texts(css(".guide b")).has("Twins are stars with the very same pitch,")
+}
+
+test "the word about spelling is in view, and doesn't shift the tiles"
+    with test_tabs, Speaker = FakeSpeaker {} {
+  set_time_limit(120s)
+  screen = each(laptop, phone)
+  tab = open_tab("/")
+  tab.resize(screen.width.to_int_clamped(), screen.height.to_int_clamped())
+  tab.click("Major")
+  for _ in 0..3 { tab.click("Up a half step") }
+  before = tab.bounding_box(css("#field"))
+  tab.click("Up a half step")
+  wait(500ms)
+  expect tab.is_visible(respelled) and is_inside(tab.bounding_box(css(".toast")), screen)
+  expect tab.bounding_box(css("#field")) == before
 }

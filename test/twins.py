@@ -1,0 +1,70 @@
+#!/usr/bin/env python3
+"""Tries moves to twins in the built page: under their notice, and with the largest progression."""
+import os
+import sys
+import unittest
+
+sys.dont_write_bytecode = True
+from support.chromium import Chromium, Tab
+from support.notes import steps_of
+
+
+def setUpModule():
+    global browser
+    browser = Chromium(os.environ["SITE"])
+    unittest.addModuleCleanup(browser.close)
+
+
+class Twins(unittest.TestCase):
+    def setUp(self):
+        self.tab = Tab(browser, "")
+        self.addCleanup(self.tab.close)
+
+    def texts(self, selector):
+        found = f"[...document.querySelectorAll('{selector}')]"
+        return self.tab.run(f"{found}.map(it => it.textContent)")
+
+    def test_on_a_phone_her_next_press_goes_through_the_notice(self):
+        tab = self.tab
+        tab.resize(390, 844)
+
+        # This puts the arrows where the notice will be.
+        tab.resize(390, round(tab.middle_of("Up a half step")["y"]) + 40)
+        tab.click("Hold", "C4", *["Up a half step"] * 4)
+        tab.run("document.getAnimations().forEach(it => it.finish())")
+        notice = tab.run("document.querySelector('.toast').getBoundingClientRect().toJSON()")
+        arrow = tab.middle_of("Up a half step")
+        self.assertTrue(notice["left"] < arrow["x"] < notice["right"])
+        self.assertTrue(notice["top"] < arrow["y"] < notice["bottom"])
+        tab.click("Up a half step")
+        self.assertEqual(self.texts(".swatch"), ["F4"])
+
+    def keep_16_of(self, is_wanted):
+        self.tab.resize(1366, 1000)
+        names = self.tab.run("[...document.querySelectorAll('.tile')].map(it => it.ariaLabel)")
+        self.tab.click("Hold", *filter(is_wanted, names))
+        self.tab.click(*["Keep"] * 16)
+        self.assertEqual(len(self.texts(".kept")), 16)
+
+    def kept_notes(self):
+        return " ".join(self.texts(".kept")).split()
+
+    def test_16_huge_chords_go_to_twins_and_keep_their_intervals_in_another_tuning(self):
+        self.keep_16_of(lambda name: "♯" not in name and -12 < steps_of(name, 12) < 18)
+        before = self.kept_notes()
+        self.tab.click("Progression up a half step")
+        pairs = list(zip(before, self.kept_notes(), strict=True))
+
+        # C to C♯ is one step of 12, and five of 53.
+        for notes, rise in [(12, 1), (53, 5)]:
+            self.assertEqual({steps_of(b, notes) - steps_of(a, notes) for a, b in pairs}, {rise})
+
+    def test_16_chords_of_every_tile_are_stuck(self):
+        self.keep_16_of(lambda name: True)
+        before = self.kept_notes()
+        self.tab.click("Progression up a half step")
+        self.assertIn("nothing moved", self.texts(".toast")[0])
+        self.assertEqual(self.kept_notes(), before)
+
+
+unittest.main()
