@@ -73,6 +73,13 @@ pub spec fn has_same_intervals(a: Chord, b: Chord) -> Bool {
   }
 }
 
+// In this tuning, every pitch has risen or fallen by exactly the step.
+pub spec fn is_transposed(before: Chord, after: Chord, step: Interval, tuning: Tuning) -> Bool {
+  after.tiles.size == before.tiles.size and every i in 0..before.tiles.size {
+    after.tiles[i].steps(tuning) == before.tiles[i].steps(tuning) + step.steps(tuning)
+  }
+}
+
 // Of two notes with one pitch, the one with the earlier letter comes first.
 pub fn Chord.lowest_first(self, tuning: Tuning) -> List<Tile> {
   claim is_permutation(result, @tiles)

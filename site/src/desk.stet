@@ -1,9 +1,9 @@
 // The music desk, which has the progression that's on show, how it was edited and where it has been
 // played to.
 import extra/undo { History }
-import ./chord { Chord }
+import ./chord { Chord, is_transposed }
 import ./interval { Interval }
-import ./progression { Pace, Piece }
+import ./progression { Pace, Piece, keeps_every_interval }
 import ./strip { Edit, Strip }
 import ./tuning { Tuning }
 import ./twins
@@ -80,6 +80,20 @@ pub fn Desk.apply(edit self, change: Edit) {
 // Moves the progression by an arrow's step, to twins if need be. It returns the interval that every
 // chord went by, or none if they're stuck.
 pub fn Desk.nudge(edit self, step: Interval, tuning: Tuning) -> Interval? {
+  spec before = old @strip.progression
+  claim if result is none { identical(self, old self) }
+  claim if result is not none {
+    every i in 0..before.chords.size {
+      is_transposed(before.chords[i], @strip.progression.chords[i], step, tuning)
+    }
+  }
+
+  claim if before.moved(step) is some(after) { @strip.progression == after and result == step }
+  claim keeps_every_interval(before, @strip.progression)
+  claim result == twins.route(before.notes(), step, tuning)
+  claim if result is some(by) { before.moved(by) == some(@strip.progression) }
+  claim @current == old @current and @pace == old @pace and @spares_mine(old self)
+
   by = try twins.route(@strip.progression.notes(), step, tuning)
   @apply(:move(by))
   by

@@ -1,5 +1,5 @@
 // What the player is doing: which tiles are under her fingers, and which she has left held.
-import ./chord { Chord, has_same_intervals }
+import ./chord { Chord, has_same_intervals, is_transposed }
 import ./interval { Interval }
 import ./tile { Tile }
 import ./tuning { Tuning }
@@ -226,6 +226,17 @@ pub fn Hands.move(edit self, by: Interval) -> Bool {
 // Moves the held chord by an arrow's step, to twins if need be. It returns the interval that the
 // chord went by, or none if it's stuck.
 pub fn Hands.nudge(edit self, step: Interval, tuning: Tuning) -> Interval? {
+  claim if result is none {
+    identical(self, old self)
+  } else {
+    is_transposed(old @held, @held, step, tuning)
+  }
+
+  claim if (old @held).moved(step) is some(chord) { @held == chord and result == step }
+  claim has_same_intervals(old @held, @held)
+  claim result == twins.route((old @held).tiles, step, tuning)
+  claim if result is some(by) { (old @held).moved(by) == some(@held) }
+
   by = try twins.route(@held.tiles, step, tuning)
   _ = @move(by)
   by

@@ -37,7 +37,13 @@ pub fn Progression.of(take chords: List<Chord>) -> Progression? {
 }
 
 // A note is here once for each chord that has it.
-pub fn Progression.notes(self) -> List<Tile> { @chords.flat_map(chord => chord.tiles) }
+pub fn Progression.notes(self) -> List<Tile> {
+  claim every note: Tile {
+    result.has(note) == any chord in @chords { chord.tiles.has(note) }
+  }
+
+  @chords.flat_map(chord => chord.tiles)
+}
 
 // Every chord moves or none does.
 pub fn Progression.moved(self, by: Interval) -> Progression? {

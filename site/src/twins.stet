@@ -11,15 +11,82 @@ pub const notice = "Changed the spelling to stay on the keyboard."
 // interval for them all, since a note that went to its twin alone would bend their shape, and the
 // next tuning would let her hear that.
 pub fn route(notes: [Tile], step: Interval, tuning: Tuning) -> Interval? {
+  claim if fits(notes, step) { result == step }
+  claim if result is some(by) { will_do(notes, by, step, tuning) }
+
+  // They're stuck only if nothing will do.
+  claim every other: Interval {
+    if will_do(notes, other, step, tuning) { result is not none }
+  }
+
+  // Twins have the fewest sharps or flats that will do, and in a tie they're the sharpest.
+  claim if result is some(by) and not fits(notes, step) {
+    every other: Interval {
+      if will_do(notes, other, step, tuning) {
+        signs(notes, by) < signs(notes, other)
+          or (signs(notes, by) == signs(notes, other) and by.fifths() >= other.fifths())
+      }
+    }
+  }
+
   if has_room(notes, step) { return step }
-  tile.all
-    .map(to => notes[0].interval_to(to))
-    .filter(by => by.steps(tuning) == step.steps(tuning) and has_room(notes, by))
-    .min_by(by => (accidentals_after(notes, by), -by.fifths()))
+  ways = ways_to_go(notes, step, tuning)
+  prove every way in ways { accidentals_after(notes, way) == signs(notes, way) }
+  ways.min_by(by => (accidentals_after(notes, by), -by.fifths()))
+}
+
+// Wherever the first note lands decides where the others do.
+fn ways_to_go(notes: [Tile], step: Interval, tuning: Tuning) -> List<Interval> {
+  require not notes.is_empty()
+  claim every way: Interval { result.has(way) == will_do(notes, way, step, tuning) }
+
+  reachable = tile.all.map(to => notes[0].interval_to(to))
+  prove every to: Tile { tile.all.has(to) } by { tile.is_listed(to) }
+  prove every way: Interval {
+    if notes[0].moved(way) is some(to) {
+      tile.all.has(to) and notes[0].interval_to(to) == way and reachable.has(way)
+    }
+  }
+
+  prove every way: Interval {
+    every note in notes {
+      if note.moved(way) is some(to) { to.steps(tuning) == note.steps(tuning) + way.steps(tuning) }
+    }
+  } by {
+    steps_add_up(note, way, tuning)
+  }
+
+  reachable.filter(by => by.steps(tuning) == step.steps(tuning) and has_room(notes, by))
+}
+
+proof fn steps_add_up(note: Tile, by: Interval, tuning: Tuning) {
+  claim if note.moved(by) is some(to) { to.steps(tuning) == note.steps(tuning) + by.steps(tuning) }
 }
 
 fn has_room(notes: [Tile], by: Interval) -> Bool { notes.all(note => note.moved(by) is not none) }
 
 fn accidentals_after(notes: [Tile], by: Interval) -> Int {
+  claim if fits(notes, by) { result == signs(notes, by) }
+
   notes.sum(note => names.sharps(note.place.fifths() + by.fifths()).abs())
+}
+
+spec fn fits(notes: [Tile], by: Interval) -> Bool {
+  every note in notes { note.moved(by) is not none }
+}
+
+// Going by this interval puts each note on a tile with the very pitch that the step leads to.
+pub spec fn will_do(notes: [Tile], by: Interval, step: Interval, tuning: Tuning) -> Bool {
+  every note in notes {
+    note.moved(by) is some(to) and to.steps(tuning) == note.steps(tuning) + step.steps(tuning)
+  }
+}
+
+// How many sharps and flats the notes would have. In the chain of fifths, the naturals run from F
+// to B, and the names with one sign from F♭ to B♯.
+spec fn signs(notes: [Tile], by: Interval) -> Int {
+  notes.sum(note => {
+    place = note.place.fifths() + by.fifths()
+    if -1 <= place <= 5 { 0 } else if -8 <= place <= 12 { 1 } else { 2 }
+  })
 }
