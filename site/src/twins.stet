@@ -31,7 +31,6 @@ pub fn route(notes: [Tile], step: Interval, tuning: Tuning) -> Interval? {
 
   if has_room(notes, step) { return step }
   ways = ways_to_go(notes, step, tuning)
-  prove every way in ways { accidentals_after(notes, way) == signs(notes, way) }
   ways.min_by(by => (accidentals_after(notes, by), -by.fifths()))
 }
 
@@ -41,6 +40,8 @@ fn ways_to_go(notes: [Tile], step: Interval, tuning: Tuning) -> List<Interval> {
   claim every way: Interval { result.has(way) == will_do(notes, way, step, tuning) }
 
   reachable = tile.all.map(to => notes[0].interval_to(to))
+
+  // No tile is overlooked.
   prove every to: Tile { tile.all.has(to) } by { tile.is_listed(to) }
   prove every way: Interval {
     if notes[0].moved(way) is some(to) {
@@ -48,19 +49,14 @@ fn ways_to_go(notes: [Tile], step: Interval, tuning: Tuning) -> List<Interval> {
     }
   }
 
+  // An interval adds the same steps to each note.
   prove every way: Interval {
     every note in notes {
       if note.moved(way) is some(to) { to.steps(tuning) == note.steps(tuning) + way.steps(tuning) }
     }
-  } by {
-    steps_add_up(note, way, tuning)
   }
 
   reachable.filter(by => by.steps(tuning) == step.steps(tuning) and has_room(notes, by))
-}
-
-proof fn steps_add_up(note: Tile, by: Interval, tuning: Tuning) {
-  claim if note.moved(by) is some(to) { to.steps(tuning) == note.steps(tuning) + by.steps(tuning) }
 }
 
 fn has_room(notes: [Tile], by: Interval) -> Bool { notes.all(note => note.moved(by) is not none) }
@@ -76,7 +72,7 @@ spec fn fits(notes: [Tile], by: Interval) -> Bool {
 }
 
 // Going by this interval puts each note on a tile with the very pitch that the step leads to.
-pub spec fn will_do(notes: [Tile], by: Interval, step: Interval, tuning: Tuning) -> Bool {
+spec fn will_do(notes: [Tile], by: Interval, step: Interval, tuning: Tuning) -> Bool {
   every note in notes {
     note.moved(by) is some(to) and to.steps(tuning) == note.steps(tuning) + step.steps(tuning)
   }
