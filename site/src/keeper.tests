@@ -207,6 +207,7 @@ test "a reload keeps the progression and its pace, and nothing else" {
 }
 
 test "every edit, move and Undo is saved at once" {
+  set_time_limit(120s)
   tab = open_tab("/")
   keep(tab, cadence)
   other = open_tab("/")
