@@ -12,8 +12,9 @@ experimental, and it has been tried only in Chromium.
 **Should one note go to its twin alone?** The ticket on twins says to let "that note" go to one. But
 with 12 notes, F♭♭4 F4 would then go up a half step to E4 G♭4. That's another shape, and with 19 notes
 it's 4 steps wide where it was 2. A move must keep every interval in every tuning, so all the notes
-go to twins together, here E4 E♯♯4. The cost is that a shape with both far sharps and far flats can
-still stick, though each of its notes has a twin.
+go to twins together, here E4 E♯♯4. The cost is that a shape still sticks if the note that ran out
+has a twin, but there's no room for the rest around it. C3 alone goes down a half step to A♯♯2, and
+C3 E3 G3 can't.
 
 ## The owner's decisions
 
@@ -106,7 +107,7 @@ These are proved, for every number of notes from 5 to 72 and every tile:
 
 | Rule | Where, in site/src |
 |-|-|
-| Moving a held chord, by arrow or by drag, keeps every pair of its notes the same number of steps apart, in every tuning. An arrow moves every note by the same interval, unless one would leave the keyboard, and then none moves. | chord.stet, hands.stet |
+| Moving a held chord, by arrow or by drag, keeps every pair of its notes the same number of steps apart, in every tuning. An arrow moves every note by the same interval, even to twins, or else none moves. | chord.stet, hands.stet |
 | A lone finger that takes hold of a held chord carries it as far as the finger goes. The chord waits if there's no room, or if another finger is down. | hands.stet |
 | A ready-made chord has the same shape on every root, and that root is its lowest note in every tuning. It's refused only if part of it would be off the keyboard. | shapes.stet |
 | With Hold off, her own notes are just the tiles under a finger or a key, so lifting them all leaves none. A finger's note follows it, stopping while it's off the keyboard, and no finger's press, slide or release changes another's note. | hands.stet |
@@ -118,7 +119,9 @@ These are proved, for every number of notes from 5 to 72 and every tile:
 | A tuning is refused exactly when that fifth isn't strictly between 4/7 and 3/5 of the octave. In the others, whole steps, half steps and sharps all raise the pitch, and an octave is an octave. | tuning.stet, tile.stet |
 | A refused tuning leaves the tuning as it was, and any other is taken up. There's a reason just when one is refused, and what it ends by saying of E and F, or of C and C♯, is true. | dial.stet, tuning.stet |
 | A progression has 16 chords at most, and none is silent. Keeping, replacing, shifting, removing and clearing do just that, and leave every other chord on its tiles. Each is refused only if it has nothing to act on, or no room. | progression.stet, strip.stet |
-| Moving a progression keeps any two of its notes, in one chord or in two, the same number of steps apart in every tuning. Every note moves by the same interval, unless one would leave the keyboard, and then none moves. | progression.stet |
+| Moving a progression keeps any two of its notes, in one chord or in two, the same number of steps apart in every tuning. Every note moves by the same interval, even to twins, or else none moves. | progression.stet, desk.stet |
+| An arrow that moves a held chord or a progression changes every pitch by exactly its step, in the tuning that it's given. If there's room without twins, it uses none. If it's stuck, it changes nothing. | hands.stet, desk.stet |
+| An arrow is stuck only if no tiles have the right pitches in the same shape. Of the twins that do, it takes those with the fewest sharps or flats in all, and the sharpest in a tie. | twins.stet |
 | Playing goes through the chords in order from the first, and round again, and changes none of them. Meanwhile a move keeps its place, and any other edit, or Undo, is refused. | desk.stet |
 | The text that's saved reads back as the same tiles and pace. A link's three parameters read back as the same tiles, pace and tuning. | progression.stet, link.stet |
 | Opening a shared progression, and editing, moving, undoing, pacing or playing it, leaves her own as it was. Back to mine shows hers, and Make it mine makes hers the one on show. | desk.stet |
@@ -140,6 +143,10 @@ the page last reported it. So these are only tested:
 - That clicks, fingers, keys and buttons reach the right tile and the right rule, and that an
   interrupted gesture or leaving the tab lifts the fingers. One test plays at random beside a plain
   model of what should be heard, and another drags a chord on and off the keyboard's edge.
+- That the arrows are given the tuning that's in use, that the held chord's are disabled when it's
+  stuck, and that only a move to twins brings the word about spelling. So is counting a note's sharps
+  or flats once for each chord that has it. test/twins.py moves 16 huge chords to twins, and presses
+  an arrow through the notice on a phone.
 - That the strip's buttons reach the right edit, and that Undo takes back one at a time.
 - That a progression keeps time, sounds along with her notes, and is stopped by just what should stop
   it. A test keeps, loops and plays over it at random, beside the same plain model.
@@ -186,6 +193,7 @@ the page last reported it. So these are only tested:
   pressed again. So is a finger that comes down beside the keyboard and slides onto it.
 - Editing the strip changes nothing that's heard, and leaves a demonstration running. Keep and Undo
   are edits, so they're disabled while it plays. Undo never changes the pace.
+- A press goes through an arrow's notice, which on a phone can lie over the arrows.
 - The arrow keys still move only a held chord, and not the progression.
 - An entry of the table that's pressed while the progression plays is always held, even if those two
   notes were just what was sounding.
@@ -204,10 +212,10 @@ the page last reported it. So these are only tested:
 ## The code
 
 In site/src, the rules are in files with no state: tuning, dial, interval, tile, chord, hands, glazes,
-progression, strip, desk, link and their like. instrument.stet has the keyboard's state, keeper.stet
-has the progression's, synth.stet has the sound, and each view has a style sheet beside it. saved/
-records the layout of what's saved. `.ci/run` proves the claims and runs the tests, which need
-Chromium, and Python 3 for those in test/.
+progression, strip, desk, twins, link and their like. instrument.stet has the keyboard's state,
+keeper.stet has the progression's, synth.stet has the sound, and each view has a style sheet beside
+it. saved/ records the layout of what's saved. `.ci/run` proves the claims and runs the tests, which
+need Chromium, and Python 3 for those in test/.
 
 It uses Stet's look, icons, data table, shortcuts, toasts, tooltips and undo. The keys that play notes
 don't go through widgets/shortcuts, which knows nothing of a key being let go. Nor does Escape, which a
