@@ -108,27 +108,29 @@ These are proved, for every number of notes from 5 to 72 and every tile:
 | Rule | Where, in site/src |
 |-|-|
 | Moving a held chord, by arrow or by drag, keeps every pair of its notes the same number of steps apart, in every tuning. An arrow moves every note by the same interval, even to twins, or else none moves. | chord.stet, hands.stet |
-| A lone finger that takes hold of a held chord carries it as far as the finger goes. The chord waits if there's no room, or if another finger is down. | hands.stet |
+| A lone finger that takes hold of a held chord carries it as far as the finger goes. The chord waits if there's no room, or if another finger or a note's key is down. | hands.stet |
 | A ready-made chord has the same shape on every root, and that root is its lowest note in every tuning. It's refused only if part of it would be off the keyboard. | shapes.stet |
 | With Hold off, her own notes are just the tiles under a finger or a key, so lifting them all leaves none. A finger's note follows it, stopping while it's off the keyboard, and no finger's press, slide or release changes another's note. | hands.stet |
-| Turning Hold on keeps just what's sounding, and turning it off keeps just the tiles that are down. While it's on, a press adds its tile. A release drops a tile only if the finger came down on it when it was already held, and neither the finger nor the chord has moved since. An interrupted touch drops no held note. Silence leaves none of her notes sounding. Hold catches a progression's chord along with them. | hands.stet |
+| Turning Hold on keeps just what's sounding, including a progression's chord. Turning it off keeps just the tiles that are down. Silence leaves none of her notes sounding. | hands.stet |
+| With Hold on, pressing a tile adds it, and pressing a held tile drops it as the finger lifts. It isn't dropped if the finger left it or the chord moved meanwhile, or if the touch is interrupted. | hands.stet |
 | Lifting the computer's keys, as Command does, lifts them all, and leaves the mouse, the fingers and a held chord as they were. | hands.stet |
-| Each pitch in a chord gets exactly one voice whose level is above zero, however many names it has, and all of those voices have the same level. The sounding notes are sorted from the lowest. | voices.stet, chord.stet |
+| Each pitch in a chord is given just one voice that isn't silent, however many names it has, and those voices all have the same level. The sounding notes are sorted from the lowest. | voices.stet, chord.stet |
 | Two tiles are given the same colors if they're the same step within the octave, and otherwise have no color in common. | glazes.stet |
 | Each tuning's fifth is the nearest that it has to 3:2, and every tile's step follows from that fifth and the octave. This is proved in whole numbers, with no rounding. | tuning.stet, tile.stet |
 | A tuning is refused exactly when that fifth isn't strictly between 4/7 and 3/5 of the octave. In the others, whole steps, half steps and sharps all raise the pitch, and an octave is an octave. | tuning.stet, tile.stet |
-| A refused tuning leaves the tuning as it was, and any other is taken up. There's a reason just when one is refused, and what it ends by saying of E and F, or of C and C♯, is true. | dial.stet, tuning.stet |
-| A progression has 16 chords at most, and none is silent. Keeping, replacing, shifting, removing and clearing do just that, and leave every other chord on its tiles. Each is refused only if it has nothing to act on, or no room. | progression.stet, strip.stet |
+| A refused tuning leaves the tuning as it was, and any other is taken up. Each refusal has a reason, and its last words, such as "F would be lower than E", are true. | dial.stet, tuning.stet |
+| A progression has 16 chords at most, and none is silent. Keeping, replacing, shifting, removing and clearing do just that, and leave every other chord on its tiles. While it's stopped, each is refused only if it has nothing to act on, or no room. | progression.stet, strip.stet |
 | Moving a progression keeps any two of its notes, in one chord or in two, the same number of steps apart in every tuning. Every note moves by the same interval, even to twins, or else none moves. | progression.stet, desk.stet |
 | An arrow that moves a held chord or a progression changes every pitch by exactly its step, in the tuning that it's given. If there's room without twins, it uses none. If it's stuck, it changes nothing. | hands.stet, desk.stet |
-| An arrow is stuck only if no tiles have the right pitches in the same shape. Of the twins that do, it takes those with the fewest sharps or flats in all, and the sharpest in a tie. | twins.stet |
-| Playing goes through the chords in order from the first, and round again, and changes none of them. Meanwhile a move keeps its place, and any other edit, or Undo, is refused. | desk.stet |
+| An arrow is stuck only if the whole shape fits nowhere at the new pitches, so it can stick though each note has a twin. If several sets of twins fit, it takes the one with the fewest sharps or flats in all, and the sharpest in a tie. | twins.stet |
+| Playing goes through the chords in order from the first, and round again, and changes none of them. Moving it doesn't change which chord is playing, and other edits to the strip, and Undo, are refused until it stops. | desk.stet |
 | The text that's saved reads back as the same tiles and pace. A link's three parameters read back as the same tiles, pace and tuning. | progression.stet, link.stet |
-| Opening a shared progression, and editing, moving, undoing, pacing or playing it, leaves her own as it was. Back to mine shows hers, and Make it mine makes hers the one on show. | desk.stet |
+| Opening a shared progression, and editing, moving, undoing, pacing or playing it, leaves her own as it was. Back to mine shows hers again. Make it mine replaces hers with the shared one. | desk.stet |
 
 The proofs stop at those files. They don't cover what the views draw, how a click or a key becomes a
-call, or what the synthesizer does with its voices. In particular, they take a finger to be where
-the page last reported it. So these are only tested:
+call, what reaches the browser's storage, or what the synthesizer does with its voices. They take a
+finger to be where the page last reported it, and they count pitch in steps, not in hertz. So these
+are only tested:
 
 - That the page draws those colors and steps on the tiles, the wheel and the list, and asks for the
   right frequencies. That's tried for every tile in every tuning.
@@ -144,10 +146,11 @@ the page last reported it. So these are only tested:
   interrupted gesture or leaving the tab lifts the fingers. One test plays at random beside a plain
   model of what should be heard, and another drags a chord on and off the keyboard's edge.
 - That the arrows are given the tuning that's in use, that the held chord's are disabled when it's
-  stuck, and that only a move to twins brings the word about spelling. So is counting a note's sharps
-  or flats once for each chord that has it. test/twins.py moves 16 huge chords to twins, and presses
-  an arrow through the notice on a phone.
-- That the strip's buttons reach the right edit, and that Undo takes back one at a time.
+  stuck, and that only a move to twins brings the word about spelling. test/twins.py moves 16 huge
+  chords to twins, and presses an arrow through the notice on a phone.
+- That in choosing a progression's twins, a note counts once for each chord that has it.
+- That the strip's buttons reach the right edit, and that Undo takes back one at a time. That
+  includes bringing back her own chords after Make it mine.
 - That a progression keeps time, sounds along with her notes, and is stopped by just what should stop
   it. A test keeps, loops and plays over it at random, beside the same plain model.
 - That only her own progression is saved, and at once: with two tabs, with storage that's full,
