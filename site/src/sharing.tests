@@ -89,6 +89,30 @@ test "Make it mine saves the progression and its pace" {
   expect kept(tab) == cadence and setting(tab) == "12, 1 s" and not is_shared(tab)
 }
 
+const short_link = "/?chords=D4-E4&pace=1&notes=19"
+
+fn question(tab: BrowserTab) -> List<Text> { tab.texts(css("dialog h2")) }
+
+test "Make it mine asks before it replaces her chords, and a double click isn't a yes" {
+  set_time_limit(120s)
+  tab = open_tab("/")
+  for button in ["Major", "Keep", "Minor", "Keep"] { tab.click(button) }
+  tab.visit(short_link)
+  saved = tab.stored(:local, "progression")
+  tab.double_click("Make it mine")
+  expect tab.stored(:local, "progression") == saved
+  expect question(tab) == ["Replace your 2 chords?"]
+  tab.click("Cancel")
+  expect question(tab) == [] and kept(tab) == ["D4", "E4"] and is_shared(tab)
+  expect tab.address() == short_link
+  tab.visit("/")
+  expect kept(tab) == ["C4 E4 G4", "C4 E♭4 G4"]
+  tab.visit(short_link)
+  for button in ["Make it mine", "Replace mine"] { tab.click(button) }
+  tab.reload()
+  expect kept(tab) == ["D4", "E4"] and setting(tab) == "12, 1 s" and not is_shared(tab)
+}
+
 test "Undo takes back Make it mine, and brings back her newest chords from any tab" {
   tab = opened(cadence_link)
   tab.click("Progression up a whole step")
