@@ -3,7 +3,7 @@
 import extra/undo { History }
 import ./chord { Chord, is_transposed }
 import ./interval { Interval }
-import ./progression { Pace, Piece, keeps_every_interval }
+import ./progression { Pace, Piece, Progression, keeps_every_interval }
 import ./strip { Edit, Strip }
 import ./tuning { Tuning }
 import ./twins
@@ -149,8 +149,12 @@ pub fn Desk.back_to_mine(edit self) {
   self = Desk(@mine())
 }
 
-// This is one edit of her own progression, so Undo brings back the chords that she had.
-pub fn Desk.make_mine(edit self) {
+// This is one edit of her own progression, so Undo brings back the chords that she had. `given_up`
+// has the chords that she has agreed to lose, and is empty if she hasn't been asked.
+pub fn Desk.make_mine(edit self, given_up: Progression) {
+  // Any chords that she had are still hers, unless they're the very ones that she gave up.
+  spec own = (old @mine()).progression
+  claim own.chords.is_empty() or own == given_up or own.has_same_chords(@mine().progression)
   claim @mine() == old @piece() and not @is_shared() and @current == old @current
 
   former = @set_aside.take() else return

@@ -3,7 +3,7 @@ import storage
 import widgets/toasts
 import ./desk { Desk }
 import ./moves { Move }
-import ./progression { Pace, Piece }
+import ./progression { Pace, Piece, Progression }
 import ./strip { Edit }
 import ./tuning { Tuning }
 import ./twins
@@ -71,4 +71,4 @@ pub fn open_shared(piece: Piece) { @desk.open_shared(piece) }
 
 pub fn back_to_mine() { @desk.back_to_mine() }
 
-pub fn make_mine() { save_after(desk => desk.make_mine()) }
+pub fn make_mine() { save_after(desk => desk.make_mine(Progression())) }

@@ -45,6 +45,26 @@ pub fn Progression.notes(self) -> List<Tile> {
   @chords.flat_map(chord => chord.tiles)
 }
 
+// A chord is the same one in whatever order its notes are listed.
+pub fn Progression.has_same_chords(self, other: Progression) -> Bool {
+  claim result
+    == (@chords.size == other.chords.size and every i in 0..@chords.size {
+      every note: Tile {
+        @chords[i].tiles.has(note) == other.chords[i].tiles.has(note)
+      }
+    })
+
+  if @chords.size != other.chords.size { return false }
+  for i, chord in @chords {
+    (ours, theirs) = (chord.tiles, other.chords[i].tiles)
+    if not (ours.all(note => theirs.has(note)) and theirs.all(note => ours.has(note))) {
+      return false
+    }
+  }
+
+  true
+}
+
 // Every chord moves or none does.
 pub fn Progression.moved(self, by: Interval) -> Progression? {
   claim (result is none) == any chord in @chords {
