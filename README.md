@@ -69,6 +69,9 @@ The owner also accepts two limits:
 - **Copy link** gives an address for the progression, its pace and the tuning, which opens in silence
   and is marked as shared. Her own is untouched until she presses Make it mine, and Back to mine
   returns to it. A bad link is refused whole, with a reason.
+- **Make it mine asks first** if she has chords of her own that differ from those on show, and says
+  how many would be replaced. A double click isn't a yes. Cancel changes nothing, and Escape declines
+  and silences.
 - **At 1366 by 768** the tuning buttons, the tiles, the strip, Keep and Play are in view together. On
   a phone, the tiles and the list of sounding notes are. Keeping and playing never shift the tiles.
 
@@ -79,6 +82,8 @@ These must always hold:
 - Moving a progression keeps every interval, within its chords and between them, in exact steps in
   every tuning.
 - Opening a link never costs her her own progression.
+- A shared progression never replaces different chords of her own unless she has been asked, and has
+  agreed.
 
 ## Twins
 
@@ -125,7 +130,8 @@ These are proved, for every number of notes from 5 to 72 and every tile:
 | An arrow is stuck only if the whole shape fits nowhere at the new pitches, so it can stick though each note has a twin. If several sets of twins fit, it takes the one with the fewest sharps or flats in all, and the sharpest in a tie. | twins.stet |
 | Playing goes through the chords in order from the first, and round again, and changes none of them. Moving it doesn't change which chord is playing, and other edits to the strip, and Undo, are refused until it stops. | desk.stet |
 | The text that's saved reads back as the same tiles and pace. A link's three parameters read back as the same tiles, pace and tuning. | progression.stet, link.stet |
-| Opening a shared progression, and editing, moving, undoing, pacing or playing it, leaves her own as it was. Back to mine shows hers again. Make it mine replaces hers with the shared one. | desk.stet |
+| Opening a shared progression, and editing, moving, undoing, pacing or playing it, leaves her own as it was. Back to mine shows hers again. | desk.stet |
+| Make it mine replaces hers with the shared one if she has no chords, has the same ones, or has given up the very ones that she has. Otherwise it changes nothing. | desk.stet, progression.stet |
 
 The proofs stop at those files. They don't cover what the views draw, how a click or a key becomes a
 call, what reaches the browser's storage, or what the synthesizer does with its voices. They take a
@@ -151,6 +157,8 @@ are only tested:
 - That in choosing a progression's twins, a note counts once for each chord that has it.
 - That the strip's buttons reach the right edit, and that Undo takes back one at a time. That
   includes bringing back her own chords after Make it mine.
+- That only a yes to Make it mine's question gives up her chords, and that it counts them rightly.
+  test/asking.py double-clicks and double-taps just where the yes appears.
 - That a progression keeps time, sounds along with her notes, and is stopped by just what should stop
   it. A test keeps, loops and plays over it at random, beside the same plain model.
 - That only her own progression is saved, and at once: with two tabs, with storage that's full,
@@ -203,6 +211,8 @@ are only tested:
 - Edits to a shared progression aren't saved, so a reload opens the link as it was. Make it mine is
   one edit of her own progression, so Undo brings back the chords that she had. Back to mine stops
   the playing, and leaves the tuning.
+- Make it mine doesn't ask about a pace alone, or the order of a chord's notes, but another spelling is
+  another chord. If another tab changes her chords while it's asking, a yes brings a new question.
 - Her tabs have one progression. When one changes it, the others show that, stop playing and forget
   what they could undo. A tab that's showing a shared one carries on.
 - A link reads like `/?chords=C4.E4.G4-Cs4.Eb4&pace=2&notes=31`. If the browser won't copy it, the
@@ -220,8 +230,9 @@ keeper.stet has the progression's, synth.stet has the sound, and each view has a
 it. saved/ records the layout of what's saved. `.ci/run` proves the claims and runs the tests, which
 need Chromium, and Python 3 for those in test/.
 
-It uses Stet's look, icons, data table, shortcuts, toasts, tooltips and undo. The keys that play notes
-don't go through widgets/shortcuts, which knows nothing of a key being let go. Nor does Escape, which a
+It uses Stet's look, icons, data table, dialog, shortcuts, toasts, tooltips and undo. The question has
+buttons of its own, and not those of `dialog.confirm`, so that a spare finger can press them. The keys
+that play notes don't go through widgets/shortcuts, which knows nothing of a key being let go. Nor does Escape, which a
 tooltip would take first. The ring doesn't use widgets/list_keys, which moves along one axis. On a
 phone the keyboard pans by a slider and not by extra/zoomable, whose drags and pinches are the
 gestures that play it. The strip isn't an extra/sortable, since a press there plays the chord, a

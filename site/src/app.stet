@@ -10,6 +10,7 @@ import ./keys
 import ./progression_bar { ProgressionBar }
 import ./readout { Readout }
 import ./settings { Settings }
+import ./sharing { Question }
 import ./speaker { Speaker }
 import ./stop
 import ./synth { Synth }
@@ -58,6 +59,7 @@ view Page() {
       <Guide/>
       <Comparison/>
     </div>
+    <Question/>
     <toasts.ToastList/>
     <tooltips.Tooltips/>
   </main>

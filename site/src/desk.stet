@@ -155,11 +155,20 @@ pub fn Desk.make_mine(edit self, given_up: Progression) {
   // Any chords that she had are still hers, unless they're the very ones that she gave up.
   spec own = (old @mine()).progression
   claim own.chords.is_empty() or own == given_up or own.has_same_chords(@mine().progression)
-  claim @mine() == old @piece() and not @is_shared() and @current == old @current
 
-  former = @set_aside.take() else return
+  // It's refused only if she has yet to be asked about those, and then nothing changes.
+  claim if own.chords.is_empty() or own == given_up or own.has_same_chords(old @strip.progression) {
+    @mine() == old @piece() and not @is_shared() and @current == old @current
+  } else {
+    identical(self, old self)
+  }
+
+  former = copy (@set_aside else return).progression
+  is_at_stake = not former.chords.is_empty() and not former.has_same_chords(@strip.progression)
+  if is_at_stake and former != given_up { return }
+  @set_aside = none
   @history.clear()
-  if former.progression != @strip.progression { @history.record(Strip(former.progression)) }
+  if former != @strip.progression { @history.record(Strip(former)) }
 }
 
 // Another tab has saved this as her own. Its work can't be undone here, where that would erase it.

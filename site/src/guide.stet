@@ -29,7 +29,7 @@ pub view Guide() {
     </p>
     <p>
       <b>"Your progression is saved in this browser."</b>
-      " Copy link shares it, with its pace and the tuning. One that’s shared with you takes the place of yours only if you press Make it mine."
+      " Copy link shares it, with its pace and the tuning. One that’s shared with you takes the place of yours only if you press Make it mine, which asks before it replaces your chords."
     </p>
     <p>
       <b>"The slider’s dots are each tuning’s closest fifth."</b>

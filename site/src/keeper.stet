@@ -71,4 +71,4 @@ pub fn open_shared(piece: Piece) { @desk.open_shared(piece) }
 
 pub fn back_to_mine() { @desk.back_to_mine() }
 
-pub fn make_mine() { save_after(desk => desk.make_mine(Progression())) }
+pub fn make_mine(given_up: Progression) { save_after(desk => desk.make_mine(given_up)) }

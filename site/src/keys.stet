@@ -3,6 +3,7 @@ import browser
 import widgets/shortcuts { Command }
 import ./instrument
 import ./moves { Move }
+import ./sharing
 import ./typing
 
 pub type Order = hold | silence | fewer | more | nudge(Move)
@@ -28,6 +29,7 @@ task silence_on_escape {
   window.on_keydown(event => {
     if event.key != "Escape" { return }
     event.prevent_default()
+    sharing.decline()
     carry_out(escape.id)
   }, capture: true)
 }

@@ -1,10 +1,12 @@
 // Copying a link to the progression, and opening one.
 import browser
 import router
+import widgets/dialog
 import widgets/toasts
 import ./instrument
 import ./keeper
 import ./link { Query, Shared }
+import ./progression { Progression }
 import ./stop { Stop }
 
 live address =
@@ -12,6 +14,9 @@ live address =
 
 // The latest address that the browser wouldn't copy.
 var uncopied: Text? = none
+
+// Her own chords, while she's being asked whether to replace them.
+var at_stake: Progression? = none
 
 // Another link is another query, which loads the page afresh.
 task open_link {
@@ -32,6 +37,15 @@ task open_link {
 
 // Otherwise a reload would open the link again.
 fn leave_link() { router.replace("/") }
+
+// If another tab has changed her chords since she was asked, this asks again.
+fn make_mine(given_up: Progression) {
+  keeper.make_mine(given_up)
+  @at_stake = if keeper.desk.is_shared() { keeper.desk.mine().progression } else { none }
+  if @at_stake is none { leave_link() }
+}
+
+pub fn decline() { @at_stake = none }
 
 action copy_link() {
   skip if running
@@ -63,15 +77,7 @@ pub view UncopiedLink() {
 pub view SharedNotice() {
   <div class="shared">
     <p><b>"Shared with you."</b> " It isn’t saved, and your own is untouched."</p>
-    <Stop
-      class="small"
-      on.press={
-        keeper.make_mine()
-        leave_link()
-      }
-    >
-      "Make it mine"
-    </Stop>
+    <Stop class="small" on.press={make_mine(Progression())}>"Make it mine"</Stop>
     <Stop
       class="small"
       on.press={
@@ -82,4 +88,18 @@ pub view SharedNotice() {
       "Back to mine"
     </Stop>
   </div>
+}
+
+pub view Question() {
+  if @at_stake is some(own) {
+    title = "Replace your {own.chords.size.with_noun("chord", "chords")}?"
+    <dialog.AlertDialog key={own} class="confirm" aria-label={title} on.close={decline()}>
+      <h2>{title}</h2>
+      <p>"The shared progression will be saved in place of your own."</p>
+      <div class="confirm-buttons">
+        <Stop is_answer autofocus on.press={decline()}>"Cancel"</Stop>
+        <Stop is_answer class="danger" on.press={make_mine(own)}>"Replace mine"</Stop>
+      </div>
+    </dialog.AlertDialog>
+  }
 }

@@ -1,5 +1,5 @@
 import test_tabs { BrowserTab, css, open_tab, wait }
-import ./helpers { FakeSpeaker, cadence, heard, keep, kept, kept_chord }
+import ./helpers { FakeSpeaker, cadence, heard, keep, kept, kept_chord, touch_tile }
 import ./speaker { Speaker }
 
 with test_tabs, Speaker = FakeSpeaker {}
@@ -83,7 +83,7 @@ test "a shared progression goes to twins without touching what she has saved" {
 
 test "Make it mine saves the progression and its pace" {
   tab = opened(cadence_link)
-  tab.click("Make it mine")
+  for button in ["Make it mine", "Replace mine"] { tab.click(button) }
   expect kept(tab) == cadence and not is_shared(tab)
   tab.reload()
   expect kept(tab) == cadence and setting(tab) == "12, 1 s" and not is_shared(tab)
@@ -113,13 +113,92 @@ test "Make it mine asks before it replaces her chords, and a double click isn't 
   expect kept(tab) == ["D4", "E4"] and setting(tab) == "12, 1 s" and not is_shared(tab)
 }
 
+test "nothing is asked if she has no chords, or the same ones at any pace and in any order of notes" {
+  tab = open_tab("/")
+  for link in [short_link[..], short_link, "/?chords=D4-E4&pace=4&notes=12"] {
+    tab.visit(link)
+    tab.click("Make it mine")
+    expect question(tab) == [] and not is_shared(tab)
+    tab.reload()
+    expect kept(tab) == ["D4", "E4"]
+  }
+
+  for button in ["Clear", "Major", "Keep"] { tab.click(button) }
+  tab.visit("/?chords=G4.C4.E4&pace=1&notes=12")
+  tab.click("Make it mine")
+  expect question(tab) == [] and not is_shared(tab)
+}
+
+test "she's asked about another spelling, a longer progression, and one that she has cleared" {
+  tab = opened("/")
+  for chords in ["Gss4", "A4.C5", "A4-A4", "A4"] {
+    tab.visit("/?chords={chords}&pace=2&notes=12")
+    if chords == "A4" { tab.click("Clear") }
+    tab.click("Make it mine")
+    expect question(tab) == ["Replace your 1 chord?"]
+  }
+}
+
+test "Cancel leaves it playing, and Escape declines and silences" {
+  tab = opened(short_link)
+  for button in ["Play", "Make it mine", "Cancel"] { tab.click(button) }
+  expect heard() == "291.9" and tab.is_visible("Stop")
+  tab.click("Make it mine")
+  tab.press("escape")
+  expect question(tab) == [] and heard() == "" and is_shared(tab)
+  tab.visit("/")
+  expect kept(tab) == ["A4"]
+}
+
+test "a second Enter isn't a yes, and she keeps her place" {
+  tab = opened(short_link)
+  tab.press_in("Make it mine", "enter")
+  expect tab.is_focused("Cancel")
+  tab.press("enter")
+  expect question(tab) == [] and is_shared(tab) and tab.is_focused("Make it mine")
+}
+
+test "a yes is for the chords that she was asked about, and not for what another tab has saved" {
+  tab = opened(short_link)
+  other = open_tab("/")
+  tab.click("Make it mine")
+  keep(other, ["B4"])
+  if each(false, true) {
+    newest = other.stored(:local, "progression")
+    other.click("Clear")
+    tab.store(:local, "progression", newest, is_heard: false)
+  }
+
+  tab.click("Replace mine")
+  expect question(tab) == ["Replace your 2 chords?"] and is_shared(tab)
+  tab.click("Replace mine")
+  expect kept(other) == ["D4", "E4"] and not is_shared(tab)
+}
+
+test "a note that's let go while she's being asked stops, and a spare finger can answer" {
+  tab = opened(short_link)
+  tab.key_down("w")
+  touch_tile(tab, "A4", 1)
+  for button in ["Make it mine", "Cancel", "Make it mine"] {
+    tab.finger_down(button, 10.0, 10.0, finger: 2)
+    tab.finger_up(finger: 2)
+    expect question(tab).size == if button == "Cancel" { 0 } else { 1 }
+    wait(1s)
+  }
+
+  expect heard() == "261.6 436.0"
+  tab.key_up("w")
+  tab.finger_up(finger: 1)
+  expect heard() == ""
+}
+
 test "Undo takes back Make it mine, and brings back her newest chords from any tab" {
   tab = opened(cadence_link)
   tab.click("Progression up a whole step")
   other = open_tab("/")
   keep(other, ["B4"])
   expect kept(tab)[0] == "D4 F♯4 A4" and is_shared(tab)
-  tab.click("Make it mine")
+  for button in ["Make it mine", "Replace mine"] { tab.click(button) }
   expect kept(other) == kept(tab) and kept(tab)[0] == "D4 F♯4 A4"
   tab.click("Undo")
   expect kept(tab) == ["A4", "B4"] and kept(other) == kept(tab) and tab.is_disabled("Undo")

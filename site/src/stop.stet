@@ -3,25 +3,42 @@
 // A click that comes within this many milliseconds of a tap is that same tap.
 const same_tap = 350.0
 
+// Two taps that begin within this many milliseconds are a double one.
+const double_tap = 500.0
+
 // The fingers that are anywhere on the page, and whether two have been since it last had none.
 var fingers = Set<Int>()
 var is_crowded = false
+
+// When the latest of them came down.
+var touched_at = 0.0
 
 pub fn finger_down(event: PointerEvent) {
   if not event.touch { return }
   @is_crowded = not @fingers.is_empty()
   @fingers.add(event.id)
+  @touched_at = event.time_stamp
 }
 
 pub fn finger_up(event: PointerEvent) { _ = @fingers.swap_remove(event.id) }
 
 // Most browsers send no click for a finger while others are down, so this listens for it to lift.
-pub view Stop(on.press, children: view(), disabled: Bool = false, ...button) {
+pub view Stop(
+  on.press,
+  children: view(),
+  disabled: Bool = false,
+  is_answer: Bool = false,
+  ...button,
+) {
   var tapped_at: F64? = none
+  var asked_at = @touched_at
 
   fn lift(event: PointerEvent) {
     is_inside = 0.0 <= event.x <= event.width and 0.0 <= event.y <= event.height
     if disabled or not (event.touch and @is_crowded and is_inside) { return }
+
+    // An answer can appear under a double tap. Stet drops the second click, but this isn't one.
+    if is_answer and @touched_at - @asked_at < double_tap { return }
     @tapped_at = event.time_stamp
     on.press()
   }
