@@ -1,6 +1,7 @@
-import test_tabs { BrowserTab, css, open_tab }
+import test_tabs { BrowserTab, css, open_tab, wait }
 import ./helpers {
-  FakeSpeaker, click_tile, heard, lit, part, pitches_by_name, point_at_tile, touch_tile,
+  FakeSpeaker, click_tile, heard, kept_chord, lit, open_phone, part, pitches_by_name, point_at_tile,
+  touch_tile,
 }
 import ./names
 import ./speaker { Speaker }
@@ -147,4 +148,70 @@ test "on a narrow screen, the keyboard slides to keep the ring in sight" {
     ring = tab.bounding_box(css(".cursor"))
     expect 0.0 < ring.x + ring.width / 2.0 < 390.0
   }
+}
+
+const low_high = "Slide along the keyboard"
+
+// The sounding stars that are wholly on the screen, from left to right.
+fn in_sight(tab: BrowserTab) -> Text {
+  screen = tab.bounding_box(css(".window"))
+  sounding = tab.texts(css(".swatch"))
+  sounding
+    .filter(name => {
+      star = tab.bounding_box(part(name, "deep"))
+      screen.x <= star.x and star.x + star.width <= screen.x + screen.width
+    })
+    .join(" ")
+}
+
+test "on a phone, One shape, any key shows its whole shape in every scene" {
+  set_time_limit(120s)
+  tab = open_phone("/", width: each(360, 390, 430))
+  tab.tap("One shape, any key")
+  for chord in ["C4 E4 G4", "F♯3 A♯3 C♯4", "G♭3 B♭3 D♭4"] {
+    expect in_sight(tab) == chord
+    wait(5s)
+  }
+}
+
+test "on a phone, the keyboard follows a chord that the arrows carry down" {
+  set_time_limit(120s)
+  tab = open_phone("/")
+  tab.tap("Major")
+  expect tab.value(low_high) == "62"
+  for chord in [
+    "B♭3 D4 F4", "A♭3 C4 E♭4", "G♭3 B♭3 D♭4", "F♭3 A♭3 C♭4", "E♭♭3 G♭3 B♭♭3", "D♭♭3 F♭3 A♭♭3",
+  ] {
+    tab.tap("Down a whole step")
+    expect in_sight(tab) == chord
+  }
+}
+
+test "on a phone, the keyboard slides for a kept chord, but not for the loop or under a finger" {
+  set_time_limit(120s)
+  tab = open_phone("/?chords=C3.E3.G3-C5.E5.G5-C3.G5&pace=1&notes=12")
+  tab.tap("Play")
+  for _ in 0..4 {
+    expect tab.value(low_high) == "62"
+    wait(1s)
+  }
+
+  tab.tap("Stop")
+  tab.tap(kept_chord(2))
+  expect in_sight(tab) == "C5 E5 G5"
+  tab.tap(kept_chord(3))
+  expect in_sight(tab) == "C3"
+  touch_tile(tab, "E3", 1)
+  before = tab.bounding_box(css("#field"))
+
+  // The first press makes the page ignore the finger's note, but the finger is still there.
+  for _ in 0..2 {
+    tab.finger_down(kept_chord(2), 10.0, 10.0, finger: 2)
+    tab.finger_up(finger: 2)
+    expect tab.texts(css(".swatch")) == ["C5", "E5", "G5"]
+    expect tab.bounding_box(css("#field")) == before
+  }
+
+  tab.finger_up(finger: 1)
+  expect tab.bounding_box(css("#field")) == before
 }

@@ -1,4 +1,4 @@
-import test_tabs { BrowserTab, css }
+import test_tabs { BrowserTab, css, open_blank_tab }
 import ./geometry
 import ./speaker { Speaker }
 import ./voices { Timbre, Voice }
@@ -26,6 +26,14 @@ pub fn heard() -> Text {
   audible = call.args.voices.filter(voice => voice.level > 0.0)
   expect audible.all(voice => voice.level == audible[0].level)
   audible.map(voice => voice.hertz).sorted().map(hertz => hertz.to_fixed(1)).join(" ")
+}
+
+pub fn open_phone(address: Str, width: Int = 390, height: Int = 844) -> BrowserTab {
+  tab = open_blank_tab()
+  tab.add_touch_screen()
+  tab.resize(width, height)
+  tab.visit(address)
+  tab
 }
 
 // A target for one part of a tile's drawing.
