@@ -1,9 +1,13 @@
-import test_tabs { BrowserTab, css, open_tab, wait }
+import random
+import test_tabs { BrowserTab, css, in_row, open_tab, wait }
 import ./helpers {
   FakeSpeaker, click_tile, heard, kept_chord, lit, open_phone, part, pitches_by_name, point_at_tile,
   touch_tile,
 }
+import ./moves { Move }
 import ./names
+import ./scenes { Demo }
+import ./shapes { Shape }
 import ./speaker { Speaker }
 
 with test_tabs, Speaker = FakeSpeaker {}
@@ -214,4 +218,115 @@ test "on a phone, the keyboard slides for a kept chord, but not for the loop or 
 
   tab.finger_up(finger: 1)
   expect tab.bounding_box(css("#field")) == before
+}
+
+// What should happen to a phone's keyboard, if no finger is on it.
+type Effect = shows_the_chord | stays | slides
+
+table Deed  | effect: Effect {
+  demo      | :shows_the_chord
+  arrow     | :shows_the_chord
+  arrow_key | :shows_the_chord
+  shape     | :shows_the_chord
+  kept      | :shows_the_chord
+  entry     | :shows_the_chord
+  own_note  | :stays
+  finger    | :stays
+  retune    | :stays
+  keep      | :stays
+  play      | :stays
+  hold      | :stays
+  move_all  | :stays
+  slider    | :slides
+  ring      | :slides
+}
+
+// This doesn't scroll, or disturb a finger that's down. It returns whether the button was live.
+fn push(tab: BrowserTab, button: Str) -> Bool {
+  if tab.is_disabled(button) { return false }
+  tab.fire_event(button, "click")
+  true
+}
+
+// Returns false if it couldn't be done. `pick` chooses among the ways to do it.
+fn perform(tab: BrowserTab, deed: Deed, pick: Int, edit is_touching: Bool) -> Bool {
+  move = Move.all[pick % 4]
+  match deed {
+    :demo => return push(tab, Demo.all[pick % 4].title) and tab.count(css(".remark em")) == 1
+    :arrow => return push(tab, move.title)
+    :arrow_key => {
+      if tab.is_disabled(move.title) { return false }
+      tab.press(move.arrow_key)
+    }
+    :shape => return push(tab, Shape.all[pick % 5].title)
+    :kept => return push(tab, kept_chord(pick % 5 + 1))
+    :entry => return push(tab, in_row("31", "E +0.8")) and heard() != ""
+    :own_note => tab.press(["q", "p", "z"][pick % 3])
+    :finger => {
+      if is_touching {
+        tab.finger_move(css(".window"), 100.0, 150.0)
+        tab.finger_up()
+      } else {
+        tab.finger_down(css(".window"), 200.0, 180.0)
+      }
+
+      is_touching = not is_touching
+    }
+    :retune => return push(tab, "{[12, 19, 31][pick % 3]} notes")
+    :keep => return push(tab, "Keep")
+    :play => {
+      _ = push(tab, css(".play"))
+      wait(1.5s)
+    }
+    :hold => return push(tab, "Hold")
+    :move_all => return push(tab, "Progression {move.title.lower_ascii()}")
+    :slider => tab.type(low_high, "{pick}")
+    :ring => {
+      tab.press_in(css("#field"), move.arrow_key)
+      tab.fire_event(css("#field"), "mousedown")
+    }
+  }
+
+  true
+}
+
+// In pixels. A star's rim and the slider's notches take up a little of this.
+const near = 8.0
+
+// This goes by where the browser has drawn the stars, once the keyboard has slid from `was`.
+fn expect_chord_shown(tab: BrowserTab, was: F64) {
+  stars = tab.bounding_boxes(css(".raised .deep"))
+  now = tab.bounding_box(css("#field")).x
+  left_gap = stars.map(star => star.x).min() else panic("there's a chord")
+  right_gap = stars.map(star => 390.0 - star.x - star.width).min() else panic("there's a chord")
+
+  // An outermost star's tip is drawn a pixel beyond the keyboard's end.
+  expect left_gap > -1.0
+  if left_gap + right_gap < near {
+    expect left_gap < near
+  } else {
+    expect right_gap > -1.0
+    expect now == was or (if now > was { left_gap } else { right_gap }) < near
+  }
+}
+
+test "whatever she does on a phone, the keyboard slides just as far as her chord needs, and never under a finger" {
+  set_time_limit(180s)
+  tab = open_phone("/?chords=C3.E3.G3-C5.E5.G5-C3.G5-Ass2-D4.Fs5&pace=1&notes=12", height: 1400)
+  tab.set_reduced_motion(true)
+  var dice = random.new(each(1, 2)), is_touching = false
+  for _ in 0..120 {
+    deed = Deed.all[dice.below(Deed.all.size)]
+    was = tab.bounding_box(css("#field")).x
+    is_done = perform(tab, deed, dice.below(101), edit is_touching)
+    now = tab.bounding_box(css("#field")).x
+    if is_touching or not is_done or deed.effect == :stays {
+      expect now == was
+    } else if deed.effect == :shows_the_chord {
+      expect_chord_shown(tab, was)
+    }
+
+    // The slider says where the keyboard is.
+    expect (now + 3.9 * (tab.value(low_high).to_float() else panic("it's a number"))).abs() < 0.1
+  }
 }
