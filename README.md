@@ -51,6 +51,19 @@ The owner also accepts two limits:
 - **A line joins a chord's stars,** and leaves each name that it crosses, and its label, clear.
 - The buttons at the top play short demonstrations, and the table compares all the tunings.
 
+## On a phone
+
+- **Half of the keyboard shows,** and the Low–High slider chooses which part.
+- **The keyboard slides to show a chord** if a demonstration, a held chord's arrow or arrow key, a
+  ready-made chord, a kept chord or an entry of the table leaves one of its stars out of sight. It
+  goes just far enough, and shows the left end of a chord that's too wide. The slider follows.
+- **It doesn't slide** for her own notes, a drag, retuning, Keep or a progression that's playing.
+- **Nothing slides it while a finger is on it,** even Low–High, and it doesn't catch up afterward.
+
+These must always hold:
+
+- The tiles never slide under a finger that's on them.
+
 ## Progressions
 
 - **Keep** adds whatever is sounding to the end of the strip, as it's spelled, and changes nothing
@@ -132,6 +145,7 @@ These are proved, for every number of notes from 5 to 72 and every tile:
 | The text that's saved reads back as the same tiles and pace. A link's three parameters read back as the same tiles, pace and tuning. | progression.stet, link.stet |
 | Opening a shared progression, and editing, moving, undoing, pacing or playing it, leaves her own as it was. Back to mine shows hers again. | desk.stet |
 | Make it mine replaces hers with the shared one if she has no chords, has the same ones, or has given up the very ones that she has. Otherwise it changes nothing. | desk.stet, progression.stet |
+| A phone's keyboard doesn't slide while a finger is on it. Otherwise, asked to show a chord, it takes the shortest slide that shows every star, or if none does, puts the chord's left end at the screen's edge. Which slides show a given star is only tested. | pan.stet |
 
 The proofs stop at those files. They don't cover what the views draw, how a click or a key becomes a
 call, what reaches the browser's storage, or what the synthesizer does with its voices. They take a
@@ -165,6 +179,8 @@ are only tested:
   damaged or refused, and after each kind of edit to a shared one.
 - That a link's address carries its parameters, and that a bad one is refused whole with the right
   reason. test/keeping.py sends 16 chords of all 95 tiles through a link and through storage.
+- That just the right things slide a phone's keyboard, and that the stars are then on the screen. A
+  test does them at random, with and without a finger on the tiles, and measures what's drawn.
 - What's in view at 1366 by 768 and at 390 by 844, and that the strip follows the current chord.
 - That every tile can be played with keys alone, that a spare finger can press each button, and that
   the keys work on six kinds of keyboard (test/layouts.py).

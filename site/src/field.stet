@@ -17,9 +17,6 @@ const studs =
 const clear_of_writing = "M0,0H{geometry.width}V{geometry.height}H0Z"
   + tile.all.map(it => "M{geometry.listed(star.writing_box(it))}Z").join("")
 
-// How far a phone has slid along the keyboard.
-var pan_percent = 62
-
 // The tile that Enter plays while the keyboard has the focus.
 var cursor = tile.middle_c
 
@@ -30,6 +27,7 @@ fn tile_under(event: PointerEvent) -> Tile? {
 
 fn press(event: PointerEvent) {
   if event.button != 0 { return }
+  instrument.touch(:pointer(event.id))
   if tile_under(event) is some(pressed) { instrument.press(:pointer(event.id), pressed) }
 }
 
@@ -41,14 +39,14 @@ fn steer(event: KeyEvent) {
   event.prevent_default()
   event.stop_propagation()
   @cursor = @cursor.moved(move.by) else return
-  @pan_percent = (100.0 * geometry.center(@cursor).x / geometry.width).to_int_clamped(0, 100)
+  instrument.pan_to((100.0 * geometry.center(@cursor).x / geometry.width).to_int_clamped(0, 100))
 }
 
 fn id_of(it: Tile) -> HtmlName { "tile_{it.place.wholes}_{it.place.halves}" }
 
 // A phone shows part of the keyboard, and has a slider to choose which.
 pub view Field() {
-  <div class="field" style.--pan="{@pan_percent}">
+  <div class="field" style.--pan="{instrument.pan.percent}">
     <Tiles/>
     <label class="pan">
       "Low"
@@ -57,7 +55,8 @@ pub view Field() {
         aria-label="Slide along the keyboard"
         min="0"
         max="100"
-        value={edit @pan_percent}
+        value={instrument.pan.percent}
+        on.input={instrument.pan_to(value)}
       />
       "High"
     </label>

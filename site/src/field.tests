@@ -281,12 +281,11 @@ fn perform(tab: BrowserTab, deed: Deed, pick: Int, edit is_touching: Bool) -> Bo
     :hold => return push(tab, "Hold")
     :move_all => return push(tab, "Progression {move.title.lower_ascii()}")
     :slider => tab.type(low_high, "{pick}")
-    :ring => {
-      tab.press_in(css("#field"), move.arrow_key)
-      tab.fire_event(css("#field"), "mousedown")
-    }
+    :ring => tab.press_in(css("#field"), move.arrow_key)
   }
 
+  // This gives the arrow keys back to the chord.
+  if deed.effect == :slides { tab.fire_event(css("#field"), "mousedown") }
   true
 }
 

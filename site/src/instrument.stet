@@ -6,6 +6,7 @@ import ./moves { Move }
 import ./glazes { Glazing }
 import ./hands { Finger, Hands }
 import ./keeper
+import ./pan { Pan, Percent }
 import ./purity { Purity }
 import ./scenes { Scene }
 import ./speaker { Speaker }
@@ -16,6 +17,7 @@ import ./voices { Timbre }
 
 pub var dial = Dial()
 pub var hands = Hands()
+pub var pan = Pan()
 pub var timbre = Timbre.organ
 pub var volume_percent = 80
 
@@ -42,6 +44,7 @@ task lift_fingers_on_leaving {
   loop {
     await Window.wait_for(["blur"])
     @hands.cancel_all()
+    @pan.lift_all()
   }
 }
 
@@ -54,6 +57,7 @@ pub fn show(next: Scene) {
   keeper.stop()
   @dial.turn_to(next.notes)
   @hands.hold(next.chord)
+  @pan.show(next.chord)
   @scene = next
 }
 
@@ -74,6 +78,9 @@ pub fn tune_down() {
   if @tuning.previous() is some(coarser) { tune(coarser.notes) }
 }
 
+// A finger or the mouse has come down on the keyboard, though perhaps beside the stars.
+pub fn touch(finger: Finger) { @pan.touch(finger) }
+
 pub fn press(finger: Finger, tile: Tile) {
   take_over()
   @hands.press(finger, tile)
@@ -81,9 +88,17 @@ pub fn press(finger: Finger, tile: Tile) {
 
 pub fn slide(finger: Finger, to: Tile?) { @hands.slide(finger, to) }
 
-pub fn release(finger: Finger) { @hands.release(finger) }
+pub fn release(finger: Finger) {
+  @hands.release(finger)
+  @pan.lift(finger)
+}
 
-pub fn cancel(finger: Finger) { @hands.cancel(finger) }
+pub fn cancel(finger: Finger) {
+  @hands.cancel(finger)
+  @pan.lift(finger)
+}
+
+pub fn pan_to(percent: Percent) { @pan.slide_to(percent) }
 
 pub fn lift_keys() { @hands.cancel_keys() }
 
@@ -98,6 +113,7 @@ pub fn hold(chord: Chord) {
   take_over()
   keeper.stop()
   @hands.hold(chord)
+  @pan.show(chord)
 }
 
 pub fn silence() {
@@ -126,6 +142,7 @@ pub fn can_move(move: Move) -> Bool {
 pub fn nudge(move: Move) {
   take_over()
   went_by = @hands.nudge(move.by, @tuning)
+  if went_by is not none { @pan.show(@hands.held) }
   if went_by is none {
     toasts.show("That would take the chord off the keyboard.", duration: 2s)
   } else if went_by != move.by {
