@@ -1,7 +1,7 @@
 import test_tabs { BoundingBox, BrowserTab, css, in_row, open_blank_tab, open_tab, wait }
 import ./glazes { Glazing }
 import ./tuning { Tuning }
-import ./helpers { FakeSpeaker, heard, kept, kept_chord, named, part, respelled }
+import ./helpers { FakeSpeaker, heard, kept, kept_chord, named, open_phone, part, respelled }
 import ./speaker { Speaker }
 
 // It has 16 chords, which are too wide for the strip.
@@ -195,4 +195,45 @@ test "the word about spelling is in view, and doesn't shift the tiles"
   wait(500ms)
   expect tab.is_visible(respelled) and is_inside(tab.bounding_box(css(".toast")), screen)
   expect tab.bounding_box(css("#field")) == before
+}
+
+const chart = "Notes in the octave"
+const low_high = "Slide along the keyboard"
+
+// Scrolls a control to the middle of a phone's screen, and returns where it is then.
+fn centered(tab: BrowserTab, target: Str) -> BoundingBox {
+  tab.scroll_by(target, 0.0, 0.0)
+  tab.scroll_by(target, 0.0, tab.bounding_box(target).y - 420.0)
+  tab.bounding_box(target)
+}
+
+// What a demonstration says, the tuning, the three sliders' values and where the keyboard is.
+fn controls(tab: BrowserTab) -> Text {
+  values = [chart[..], low_high, "Volume"].map(slider => tab.value(slider))
+  left = tab.bounding_box(css("#field")).x.round()
+  (tab.texts(css(".remark em, .count strong")) + values).join(", ") + ", {left}"
+}
+
+test "on a phone, a swipe up from a slider only scrolls, and a tap still chooses"
+    with test_tabs, Speaker = FakeSpeaker {} {
+  set_time_limit(120s)
+  tab = open_phone("/")
+  tab.tap("Sharps leave flats")
+  before = controls(tab)
+  expect before == "12, With 12 notes, C♯ and D♭ are two names for one pitch., 12, 62, 80, -242"
+  for (slider, across) in [(chart[..], 0.5), ("Volume", 0.02), ("Volume", 0.98), (low_high, 0.1)] {
+    box = centered(tab, slider)
+    (x, y) = (box.width * across, box.height / 2.0)
+    tab.finger_down(slider, x, y)
+    expect controls(tab) == before
+    tab.finger_move(slider, x, y - 120.0)
+    expect controls(tab) == before
+    tab.finger_up()
+    expect controls(tab) == before and tab.bounding_box(slider).y < box.y - 80.0
+  }
+
+  wait(5s)
+  expect tab.texts(css(".count strong")) == ["31"]
+  tab.tap(chart)
+  expect ["37", "38", "39"].has(tab.value(chart)) and tab.count(css(".remark em")) == 0
 }
