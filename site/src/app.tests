@@ -1,3 +1,4 @@
+import random
 import test_tabs { BoundingBox, BrowserTab, css, in_row, open_blank_tab, open_tab, wait }
 import ./glazes { Glazing }
 import ./tuning { Tuning }
@@ -236,4 +237,32 @@ test "on a phone, a swipe up from a slider only scrolls, and a tap still chooses
   expect tab.texts(css(".count strong")) == ["31"]
   tab.tap(chart)
   expect ["37", "38", "39"].has(tab.value(chart)) and tab.count(css(".remark em")) == 0
+}
+
+// Every other swipe starts on a slider, and the rest start on a button. With a finger resting on
+// the keyboard the browser doesn't scroll, so the page has to tell a swipe by itself.
+test "no swipe up or down changes what she hears, from any control, at any slant or with any finger"
+    with test_tabs, Speaker = FakeSpeaker {} {
+  set_time_limit(180s)
+  tab = open_phone("/", height: 1700)
+  is_spare = each(false, true)
+  if is_spare { tab.finger_down(css(".window"), 200.0, 180.0, finger: 2) }
+  tab.fire_event("A third settles", "click")
+  (before, plays) = (controls(tab), Speaker.play.calls.size)
+  var dice = random.new(1)
+  for turn in 0..30 {
+    page = tab.bounding_box(css(".page"))
+    boxes = tab.bounding_boxes(css(if turn % 2 == 0 { "input" } else { "button:not(table *)" }))
+    box = boxes[dice.below(boxes.size)]
+    x = box.x + box.width * (0.05 + 0.9 * dice.float())
+    y = box.y - page.y + box.height / 2.0
+    (slant, rise) = (140.0 * dice.float() - 70.0, if dice.below(2) == 0 { 100.0 } else { -100.0 })
+    tab.finger_down(css(".page"), x, y)
+
+    // A finger wobbles as it lands.
+    tab.finger_move(css(".page"), x + 4.0, y)
+    tab.finger_move(css(".page"), x + slant, y + rise)
+    tab.finger_up()
+    expect controls(tab) == before and Speaker.play.calls.size == plays
+  }
 }

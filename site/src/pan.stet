@@ -14,7 +14,8 @@ const shown_width = geometry.width / 2.0
 // A star is wholly in sight from the first of these to the second. An outermost star's tip is a
 // little beyond the keyboard's end, so the end counts as showing it.
 fn least_for(star: Tile) -> Percent {
-  (100.0 * (geometry.center(star).x + reach - shown_width) / shown_width).ceil().to_int_clamped(0, 100)
+  (100.0 * (geometry.center(star).x + reach - shown_width) / shown_width).ceil()
+    .to_int_clamped(0, 100)
 }
 
 fn most_for(star: Tile) -> Percent {
@@ -38,7 +39,9 @@ pub fn Pan.touch(edit self, finger: Finger) {
 
 pub fn Pan.lift(edit self, finger: Finger) {
   claim @percent == old @percent
-  claim every other: Finger { @fingers.has(other) == (other != finger and (old @fingers).has(other)) }
+  claim every other: Finger {
+    @fingers.has(other) == (other != finger and (old @fingers).has(other))
+  }
 
   @fingers.retain(it => it != finger)
 }

@@ -107,6 +107,9 @@ class Tab:
         return f"""[...document.querySelectorAll(".tile, button, input")].find(it =>
           (it.ariaLabel ?? (it.labels?.[0] ?? it).textContent.trim()) == {json.dumps(name)})"""
 
+    def texts(self, selector):
+        return self.run(f"[...document.querySelectorAll('{selector}')].map(it => it.textContent)")
+
     def middle_of(self, name):
         return self.run(f"""{{
           const box = {self.find(name)}.getBoundingClientRect();

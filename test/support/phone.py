@@ -9,9 +9,6 @@ class Phone(Tab):
         self.resize(*size)
         self.fingers = {}
 
-    def texts(self, selector):
-        return self.run(f"[...document.querySelectorAll('{selector}')].map(it => it.textContent)")
-
     def box_of(self, name):
         return self.run(f"{self.find(name)}.getBoundingClientRect().toJSON()")
 
