@@ -59,10 +59,13 @@ The owner also accepts two limits:
   goes just far enough, and shows the left end of a chord that's too wide. The slider follows.
 - **It doesn't slide** for her own notes, a drag, retuning, Keep or a progression that's playing.
 - **Nothing slides it while a finger is on it,** even Low–High, and it doesn't catch up afterward.
+- **A swipe up or down from a slider only scrolls,** and leaves a demonstration running. A tap chooses
+  as the finger lifts, and a sideways drag as it goes.
 
 These must always hold:
 
 - The tiles never slide under a finger that's on them.
+- Scrolling the page never changes what she hears.
 
 ## Progressions
 
@@ -181,6 +184,8 @@ are only tested:
   reason. test/keeping.py sends 16 chords of all 95 tiles through a link and through storage.
 - That just the right things slide a phone's keyboard, and that the stars are then on the screen. A
   test does them at random, with and without a finger on the tiles, and measures what's drawn.
+- That scrolling changes nothing that's heard. A test swipes at random from the sliders and buttons,
+  and test/scrolling.py turns the wheel while the mouse holds a star.
 - What's in view at 1366 by 768 and at 390 by 844, and that the strip follows the current chord.
 - That every tile can be played with keys alone, that a spare finger can press each button, and that
   the keys work on six kinds of keyboard (test/layouts.py).

@@ -2,7 +2,9 @@ import random
 import test_tabs { BoundingBox, BrowserTab, css, in_row, open_blank_tab, open_tab, wait }
 import ./glazes { Glazing }
 import ./tuning { Tuning }
-import ./helpers { FakeSpeaker, heard, kept, kept_chord, named, open_phone, part, respelled }
+import ./helpers {
+  FakeSpeaker, heard, kept, kept_chord, named, open_phone, part, respelled, touch_tile,
+}
 import ./speaker { Speaker }
 
 // It has 16 chords, which are too wide for the strip.
@@ -251,12 +253,13 @@ test "no swipe up or down changes what she hears, from any control, at any slant
   (before, plays) = (controls(tab), Speaker.play.calls.size)
   var dice = random.new(1)
   for turn in 0..30 {
-    page = tab.bounding_box(css(".page"))
+    tab.scroll_by(css(".remarks"), 0.0, -1000.0)
     boxes = tab.bounding_boxes(css(if turn % 2 == 0 { "input" } else { "button:not(table *)" }))
     box = boxes[dice.below(boxes.size)]
     x = box.x + box.width * (0.05 + 0.9 * dice.float())
-    y = box.y - page.y + box.height / 2.0
-    (slant, rise) = (140.0 * dice.float() - 70.0, if dice.below(2) == 0 { 100.0 } else { -100.0 })
+    y = box.y + box.height / 2.0
+    slant = dice.float() * (if x < 195.0 { 60.0 } else { -60.0 })
+    rise = if y < 100.0 or dice.below(2) == 0 { 90.0 } else { -90.0 }
     tab.finger_down(css(".page"), x, y)
 
     // A finger wobbles as it lands.
@@ -265,4 +268,51 @@ test "no swipe up or down changes what she hears, from any control, at any slant
     tab.finger_up()
     expect controls(tab) == before and Speaker.play.calls.size == plays
   }
+}
+
+test "a tap or a sideways drag works each slider, with a lone finger or a spare one"
+    with test_tabs, Speaker = FakeSpeaker {} {
+  set_time_limit(120s)
+  tab = open_phone("/", height: 1700)
+  if each(false, true) { tab.finger_down(css(".remarks"), 20.0, 20.0, finger: 2) }
+  for (slider, middle, lowest) in [(chart[..], 38, "5"), (low_high, 50, "0"), ("Volume", 50, "0")] {
+    x = tab.bounding_box(slider).width / 2.0
+    tab.finger_down(slider, x, 12.0)
+    tab.finger_up()
+    expect ((tab.value(slider).to_int() else panic("it's a number")) - middle).abs() <= 1
+    tab.finger_down(slider, x, 12.0)
+    tab.finger_move(slider, 1.0, 22.0)
+    expect tab.value(slider) == lowest
+    tab.finger_up()
+  }
+
+  expect tab.bounding_box(css("#field")).x == 0.0 and Speaker.play.calls.last()?.args.volume == 0.0
+}
+
+test "a spare finger retunes from the chart, but Low–High waits for the tiles to be let go"
+    with test_tabs, Speaker = FakeSpeaker {} {
+  tab = open_phone("/")
+  touch_tile(tab, "E4", 2)
+  for slider in [chart[..], low_high] {
+    tab.finger_down(slider, 50.0, 12.0)
+    tab.finger_move(slider, 200.0, 12.0)
+    tab.finger_up()
+  }
+
+  expect controls(tab) == "72, 72, 62, 80, -242" and tab.texts(css(".swatch")) == ["E4"]
+}
+
+test "a tap on the dot that's chosen ends a demonstration, and the keys work after a swipe"
+    with test_tabs, Speaker = FakeSpeaker {} {
+  tab = open_phone("/")
+  tab.tap("Sharps leave flats")
+  dot = tab.bounding_box(css(".current i")).x + 4.0 - tab.bounding_box(chart).x
+  tab.finger_down(chart, dot + 2.0, 20.0)
+  tab.finger_up()
+  expect controls(tab) == "12, 12, 62, 80, -242"
+  tab.finger_down(chart, 90.0, 20.0)
+  tab.finger_move(chart, 90.0, -100.0)
+  tab.finger_up()
+  tab.press_in(chart, "right")
+  expect tab.value(chart) == "13"
 }

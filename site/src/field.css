@@ -42,5 +42,5 @@ svg:focus .cursor { display: inline; }
   .field svg { width: 200%; max-width: none; translate: calc(var(--pan) * -0.5%); }
 
   .pan { display: flex; align-items: center; gap: 0.6rem; color: var(--dim); font-size: 0.8rem; }
-  .pan input { flex: 1; accent-color: var(--gold); }
+  .pan :global(input) { flex: 1; accent-color: var(--gold); }
 }

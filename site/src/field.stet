@@ -5,6 +5,7 @@ import ./instrument
 import ./keys
 import ./moves { Move }
 import ./names
+import ./slider { Slider }
 import ./star { Star }
 import ./tile { Tile }
 
@@ -31,6 +32,11 @@ fn press(event: PointerEvent) {
   if tile_under(event) is some(pressed) { instrument.press(:pointer(event.id), pressed) }
 }
 
+// A pointer that hasn't moved is reported too, when the page scrolls under it.
+fn slide(event: PointerEvent) {
+  if event.dx != 0.0 or event.dy != 0.0 { instrument.slide(:pointer(event.id), tile_under(event)) }
+}
+
 // The arrows move the cursor here, and not the held chord. Enter is let go like any other key.
 fn steer(event: KeyEvent) {
   pressed = shortcuts.keys_of(event) else return
@@ -50,13 +56,12 @@ pub view Field() {
     <Tiles/>
     <label class="pan">
       "Low"
-      <input
-        type="range"
+      <Slider
         aria-label="Slide along the keyboard"
         min="0"
         max="100"
-        value={instrument.pan.percent}
-        on.input={instrument.pan_to(value)}
+        position={instrument.pan.percent}
+        on.choose={instrument.pan_to(value)}
       />
       "High"
     </label>
@@ -76,7 +81,7 @@ view Tiles() {
       // A click mustn't give it the focus, which would take the arrows from the chord.
       on.mousedown.prevent={keys.drop_focus()}
       on.pointerdown={press(event)}
-      on.pointermove={instrument.slide(:pointer(event.id), tile_under(event))}
+      on.pointermove={slide(event)}
       on.pointerup={instrument.release(:pointer(event.id))}
       on.pointercancel={instrument.cancel(:pointer(event.id))}
       on.contextmenu.prevent={}

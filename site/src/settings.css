@@ -11,7 +11,7 @@
   font-weight: 400;
 }
 
-input { width: 6.5rem; accent-color: var(--gold); }
+.setting :global(input) { width: 6.5rem; accent-color: var(--gold); }
 
 /* These are chosen once and left, so they're quieter than the controls for playing. */
 .settings .segmented { background: none; box-shadow: inset 0 0 0 1px var(--line); }

@@ -1,5 +1,6 @@
 // The choices of label, sound and volume.
 import ./instrument
+import ./slider { Slider }
 import ./stop { Stop }
 import ./voices { Timbre }
 
@@ -40,12 +41,11 @@ pub view Settings() {
     </div>
     <label class="setting">
       "Volume"
-      <input
-        type="range"
+      <Slider
         min="0"
         max="100"
-        value={instrument.volume_percent}
-        on.input={instrument.set_volume(value)}
+        position={instrument.volume_percent}
+        on.choose={instrument.set_volume(value)}
       />
     </label>
   </section>

@@ -38,7 +38,7 @@
 .slider:has(:focus-visible) { outline: 2px solid var(--gold); outline-offset: 3px; }
 
 /* The real slider lies unseen over the chart. Its thumb is one of the 68 columns wide. */
-.slider input {
+.slider :global(input) {
   --thumb: calc(100cqw / 68);
   position: absolute;
   inset: 0;
@@ -51,10 +51,10 @@
 }
 
 /* A finger can't pick out one column, and needs something to take hold of. */
-@media (pointer: coarse) { .slider input { --thumb: 10px; } }
+@media (pointer: coarse) { .slider :global(input) { --thumb: 10px; } }
 
-.slider input::-webkit-slider-thumb { width: var(--thumb); height: 4rem; appearance: none; }
-.slider input::-moz-range-thumb { width: var(--thumb); height: 4rem; }
+.slider :global(input)::-webkit-slider-thumb { width: var(--thumb); height: 4rem; appearance: none; }
+.slider :global(input)::-moz-range-thumb { width: var(--thumb); height: 4rem; }
 
 .chart { position: relative; display: flex; height: 2.7rem; }
 .band { position: absolute; inset-inline: 0; border-radius: 3px; background: #222a55; }

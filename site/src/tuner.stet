@@ -2,6 +2,7 @@
 import icons { Icon }
 import ./instrument
 import ./lore
+import ./slider { Slider }
 import ./stop { Stop }
 import ./tuning { Notes, Tuning, fewest_notes, most_notes }
 
@@ -41,7 +42,7 @@ pub view Tuner() {
         </Stop>
       }
     </div>
-    <Slider/>
+    <Chart/>
     <Remark/>
   </section>
 }
@@ -65,7 +66,7 @@ view Remark() {
 
 // A slider whose track is a chart of each tuning's fifth. Those in the band keep the layout in
 // order.
-view Slider() {
+view Chart() {
   <div class="slider">
     <div class="chart" aria-hidden="true">
       <div
@@ -78,15 +79,12 @@ view Slider() {
       </div>
       for notes in fewest_notes..=most_notes { <Column notes={notes}/> }
     </div>
-    <input
-      type="range"
+    <Slider
       aria-label="Notes in the octave"
       min={fewest_notes}
       max={most_notes}
-      value={Int(instrument.asked)}
-      on.input={if Notes.of(value) is some(notes) { instrument.tune(notes) }}
-      // A press on the dot that's already chosen sends no input.
-      on.pointerdown={if event.button == 0 { instrument.take_over() }}
+      position={instrument.asked}
+      on.choose={if Notes.of(value) is some(notes) { instrument.tune(notes) }}
     />
   </div>
 }
