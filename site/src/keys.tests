@@ -1,5 +1,5 @@
 import test_tabs { css, in_row, open_tab, role, wait }
-import ./helpers { FakeSpeaker, heard, lit, point_at_tile }
+import ./helpers { FakeSpeaker, heard, kept, lit, point_at_tile }
 import ./speaker { Speaker }
 
 with test_tabs, Speaker = FakeSpeaker {}
@@ -149,4 +149,29 @@ test "one Escape silences, wherever the pointer or the focus is and whatever els
       expect heard() == ""
     }
   }
+}
+
+test "an arrow that reaches the edge keeps her place, and more presses leave the chord held" {
+  tab = open_tab("/")
+  tab.click("Major")
+  tab.focus("Up a whole step")
+  for press in 1..=8 {
+    tab.press("space")
+    if press >= 6 { expect tab.texts(css(".swatch")) == ["B♯4", "D♯♯5", "F♯♯5"] }
+  }
+
+  expect tab.is_disabled("Up a whole step") and tab.is_focused("Up a whole step")
+  tab.press("tab")
+  expect tab.is_focused("Silence")
+}
+
+test "Keep keeps her place between one chord and the next" {
+  tab = open_tab("/")
+  tab.key_down("w")
+  tab.press_in("Keep", "enter")
+  tab.key_up("w")
+  expect tab.is_disabled("Keep")
+  tab.key_down("e")
+  tab.press("enter")
+  expect kept(tab) == ["C4", "D4"]
 }
