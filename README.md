@@ -49,6 +49,9 @@ The owner also accepts two limits:
   C4 to D5 is a major ninth, near 9:4.
 - **The three natural Cs read C3, C4 and C5,** under any label, and C4 is middle C.
 - **A line joins a chord's stars,** and leaves each name that it crosses, and its label, clear.
+- **A button that goes dead keeps her place** if she's working it by keys. Space and Enter then do
+  nothing until it's live again, and Tab goes on from there. So it is when Make it mine or Back to
+  mine goes away. After a click, the space bar is Hold.
 - The buttons at the top play short demonstrations, and the table compares all the tunings.
 
 ## On a phone
@@ -189,6 +192,7 @@ are only tested:
 - What's in view at 1366 by 768 and at 390 by 844, and that the strip follows the current chord.
 - That every tile can be played with keys alone, that a spare finger can press each button, and that
   the keys work on six kinds of keyboard (test/layouts.py).
+- That she keeps her place on a dead button. A test goes by Tab through those above the settings.
 - That playing never shifts the tiles or the table, and that a click on the slider chooses its dot.
   These are tried at a few widths.
 - The rest of a refusal's words, and that the page shows them. All 19 refusals are read back.

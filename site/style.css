@@ -47,7 +47,7 @@ html, body { background: var(--night); }
 }
 
 .page .segmented button { color: var(--ivory); }
-.page .segmented button:disabled { color: var(--dim); }
+.page .segmented button[aria-disabled] { color: var(--dim); }
 .page .segmented button[aria-pressed="true"],
 .page button[aria-pressed="true"] {
   border-color: var(--gold);

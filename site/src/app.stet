@@ -10,7 +10,6 @@ import ./keys
 import ./progression_bar { ProgressionBar }
 import ./readout { Readout }
 import ./settings { Settings }
-import ./sharing { Question }
 import ./speaker { Speaker }
 import ./stop
 import ./synth { Synth }
@@ -59,7 +58,6 @@ view Page() {
       <Guide/>
       <Comparison/>
     </div>
-    <Question/>
     <toasts.ToastList/>
     <tooltips.Tooltips/>
   </main>

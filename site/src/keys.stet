@@ -22,6 +22,9 @@ const arrows: List<Command<Order>> =
 
 pub const commands: List<Command<Order>> = [pedal, escape] + brackets + arrows
 
+// The strip's notices take the focus from a button of theirs that goes away.
+const button_or_its_place = ":is(button, .notices)"
+
 var listener = shortcuts.Listener()
 
 // A tooltip keeps Escape from the page's handlers, so this hears it first, on its way in.
@@ -62,7 +65,7 @@ pub fn key_up(event: KeyEvent) { instrument.release(:key(event.code)) }
 // A button that's clicked would keep the focus, and take the space bar away from Hold. One that's
 // pressed by a key does keep it.
 pub fn reclaim_space_bar() {
-  if has_focus("button") { drop_focus() }
+  if has_focus(button_or_its_place) { drop_focus() }
 }
 
 pub fn drop_focus() {
@@ -73,12 +76,12 @@ pub fn drop_focus() {
 // when there's no chord to move.
 fn commands_that_apply() -> List<Command<Order>> {
   var found = copy brackets
-  if not has_focus("button") { found.push(pedal) }
+  if not has_focus(button_or_its_place) { found.push(pedal) }
   if not has_focus("input") and not instrument.hands.held.tiles.is_empty() { found.extend(arrows) }
   found
 }
 
-fn has_focus(tag: Str) -> Bool { not Window.find("{tag}:focus", "id").is_empty() }
+fn has_focus(selector: Str) -> Bool { not Window.find("{selector}:focus", "id").is_empty() }
 
 fn carry_out(order: Order) {
   match order {

@@ -210,7 +210,7 @@ test "whichever button she works by keys, she keeps her place, and a dead one do
   }
 
   expect dead.join(", ")
-    == "Fewer notes, Down a whole step, Up a whole step, Silence, Earlier, Later, Clear"
+    == "Fewer notes, Down a whole step, Up a whole step, Silence, Earlier, Later, Remove, Clear"
 }
 
 test "a button that goes away under her keys keeps her place too" {
@@ -251,4 +251,14 @@ test "after a click the space bar is Hold, even if the button is dead or goes de
     tab.press("space")
     expect tab.attribute("Hold", "aria-pressed") == "false"
   }
+}
+
+test "the space bar is Hold after a click answers a question that a key asked" {
+  tab = open_tab("/")
+  for button in ["Minor", "Keep"] { tab.click(button) }
+  tab.visit("/?chords=D4&pace=2&notes=12")
+  tab.press_in("Make it mine", "enter")
+  tab.click(each("Cancel", "Replace mine"))
+  tab.press("space")
+  expect tab.attribute("Hold", "aria-pressed") == "true"
 }

@@ -13,7 +13,7 @@
 /* It's as wide for Stop as for Play, so that the strip stays still. */
 .play { width: 5.4rem; }
 .play :global(svg) { width: 0.8rem; height: 0.8rem; fill: currentColor; }
-.play:enabled { color: var(--gold); }
+.play:not([aria-disabled]) { color: var(--gold); }
 .play.playing { background: var(--ivory); color: var(--ink); }
 
 /* It's always this high, and scrolls sideways, so that nothing jumps as chords are kept. */
@@ -47,6 +47,7 @@ li { margin: 0; }
 .tool > span { margin-right: 0.25rem; color: var(--dim); font-size: 0.82rem; }
 
 .notices { display: flex; flex-wrap: wrap; align-items: center; gap: 0.25rem 0.75rem; }
+.notices:focus-visible { outline: 2px solid var(--gold); border-radius: 6px; }
 .notices p { margin: 0; color: var(--dim); font-size: 0.8rem; }
 .notices .trouble { color: var(--alarm); }
 .notices b { color: var(--gold); font-weight: 600; }

@@ -9,7 +9,7 @@ import ./keeper
 import ./moves { Move }
 import ./names
 import ./progression { Pace, most_chords }
-import ./sharing { CopyLink, SharedNotice, UncopiedLink }
+import ./sharing { CopyLink, Question, SharedNotice, UncopiedLink }
 import ./stop { Stop }
 import ./strip { Edit }
 
@@ -156,7 +156,12 @@ view EditButton(change: Edit, children: view(), ...button) {
 }
 
 view Notices() {
-  <div class="notices">
+  // This takes the focus from a button in it that goes away, which keeps her place.
+  <div
+    class="notices"
+    tabindex="-1"
+    on.keydown.space={if event.target_is_self { event.prevent_default() }}
+  >
     <p class="tally" role="status">
       if keeper.progression.chords.size == most_chords {
         <b>"The strip is full, with {most_chords} chords."</b>
@@ -165,6 +170,7 @@ view Notices() {
       }
     </p>
     if keeper.desk.is_shared() { <SharedNotice/> }
+    <Question/>
     <UncopiedLink/>
     if keeper.has_failed_to_save {
       <p class="trouble" role="alert">

@@ -5,6 +5,7 @@ import widgets/dialog
 import widgets/toasts
 import ./instrument
 import ./keeper
+import ./keys
 import ./link { Query, Shared }
 import ./progression { Progression }
 import ./stop { Stop }
@@ -46,6 +47,14 @@ fn make_mine(given_up: Progression) {
 }
 
 pub fn decline() { @at_stake = none }
+
+// The question gives the focus back as it closes, but after a click the space bar is Hold.
+action reclaim_space_bar() {
+  restart if running
+
+  _ = await Window.next_frame()
+  if @at_stake is none { keys.reclaim_space_bar() }
+}
 
 action copy_link() {
   skip if running
@@ -96,7 +105,7 @@ pub view Question() {
     <dialog.AlertDialog key={own} class="confirm" aria-label={title} on.close={decline()}>
       <h2>{title}</h2>
       <p>"The shared progression will be saved in place of your own."</p>
-      <div class="confirm-buttons">
+      <div class="confirm-buttons" on.mouseup={reclaim_space_bar()}>
         <Stop is_answer autofocus on.press={decline()}>"Cancel"</Stop>
         <Stop is_answer class="danger" on.press={make_mine(own)}>"Replace mine"</Stop>
       </div>

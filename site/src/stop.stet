@@ -45,10 +45,17 @@ pub view Stop(
 
   fn click(event: PointerEvent) {
     if @tapped_at.take() is some(time) and event.time_stamp - time < same_tap { return }
-    on.press()
+    if not disabled { on.press() }
   }
 
-  <button disabled={disabled} on.pointerup={lift(event)} on.click={click(event)} ...>
+  // The `disabled` attribute would take the focus away, and her next Space would then be Hold.
+  <button
+    aria-disabled={if disabled { true }}
+    tabindex={if disabled { -1 }}
+    on.pointerup={lift(event)}
+    on.click={click(event)}
+    ...
+  >
     children()
   </button>
 }
