@@ -316,3 +316,23 @@ test "a tap on the dot that's chosen ends a demonstration, and the keys work aft
   tab.press_in(chart, "right")
   expect tab.value(chart) == "13"
 }
+
+test "on a small phone, the word about spelling leaves the arrows at its foot in sight, to be pressed"
+    with test_tabs, Speaker = FakeSpeaker {} {
+  set_time_limit(120s)
+  (width, height) = each((375, 667), (360, 740))
+  screen = BoundingBox { x: 0.0, y: 0.0, width: F64(width), height: F64(height) }
+  tab = open_phone("/", width: width, height: height)
+  tab.fire_event("Major", "click")
+  row = tab.bounding_box(css(".moves"))
+  tab.scroll_by(css(".remarks"), 0.0, row.y + row.height + 30.0 - screen.height)
+  for _ in 0..4 { tab.tap("Up a half step") }
+  wait(500ms)
+  expect tab.texts(css(".swatch")) == ["E4", "G♯4", "B4"] and tab.is_visible(respelled)
+  notice = tab.bounding_box(css(".toast"))
+  arrows = tab.bounding_boxes(css(".moves button"))
+  expect is_inside(notice, screen) and arrows.size == 4
+  expect arrows.all(arrow => is_inside(arrow, screen) and not arrow.overlaps(notice))
+  tab.tap("Up a whole step")
+  expect tab.texts(css(".swatch")) == ["F♯4", "A♯4", "C♯5"]
+}
