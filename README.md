@@ -117,8 +117,9 @@ miss isn't one, and nor is the same step in another octave.
   note of every chord that moves. In a tie it's the sharper one.
 - **If no twins will do, nothing moves.** The held chord's arrow is disabled, and an arrow key or one
   of the strip's arrows says why.
-- **After a move to twins,** the page says briefly that it has changed the spelling, which doesn't
-  shift the tiles. For the progression it's one move, which is saved and undone like any other.
+- **After a move to twins,** the page says briefly that it has changed the spelling. For the
+  progression it's one move, which is saved and undone like any other.
+- **An arrow's notice** is in sight, and doesn't hide the arrows, take a press or shift the tiles.
 
 These must always hold:
 
@@ -173,7 +174,8 @@ are only tested:
   model of what should be heard, and another drags a chord on and off the keyboard's edge.
 - That the arrows are given the tuning that's in use, that the held chord's are disabled when it's
   stuck, and that only a move to twins brings the word about spelling. test/twins.py moves 16 huge
-  chords to twins, and presses an arrow through the notice on a phone.
+  chords to twins.
+- That an arrow's notice keeps clear. test/notices.py scrolls the arrows past each one on five screens.
 - That in choosing a progression's twins, a note counts once for each chord that has it.
 - That the strip's buttons reach the right edit, and that Undo takes back one at a time. That
   includes bringing back her own chords after Make it mine.
@@ -229,7 +231,8 @@ are only tested:
   pressed again. So is a finger that comes down beside the keyboard and slides onto it.
 - Editing the strip changes nothing that's heard, and leaves a demonstration running. Keep and Undo
   are edits, so they're disabled while it plays. Undo never changes the pace.
-- A press goes through an arrow's notice, which on a phone can lie over the arrows.
+- An arrow's notice is at the foot of the screen, or just above any arrows that are there. It has no
+  ×, a press goes through it, and a new one replaces it.
 - The arrow keys still move only a held chord, and not the progression.
 - An entry of the table that's pressed while the progression plays is always held, even if those two
   notes were just what was sounding.
@@ -256,7 +259,9 @@ it. saved/ records the layout of what's saved. `.ci/run` proves the claims and r
 need Chromium, and Python 3 for those in test/.
 
 It uses Stet's look, icons, data table, dialog, shortcuts, toasts, tooltips and undo. The question has
-buttons of its own, and not those of `dialog.confirm`, so that a spare finger can press them. The keys
+buttons of its own, and not those of `dialog.confirm`, so that a spare finger can press them. An
+arrow's notice isn't a toast, since those stack up in one place and each has a ×. Nor is it a
+widgets/floating panel, which keeps beside one element, where this has two rows of arrows to avoid. The keys
 that play notes don't go through widgets/shortcuts, which knows nothing of a key being let go. Nor does Escape, which a
 tooltip would take first. The ring doesn't use widgets/list_keys, which moves along one axis. On a
 phone the keyboard pans by a slider and not by extra/zoomable, whose drags and pinches are the

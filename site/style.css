@@ -78,10 +78,6 @@ html, body { background: var(--night); }
   margin-top: 2rem;
 }
 
-/* On a phone an arrow's notice can lie over the arrows, so her next press goes through it. */
-.page .toasts, .page .toast[data-kind="info"] { pointer-events: none; }
-.page .toast, .page .toast button { pointer-events: auto; }
-
 .page h2 { font-family: var(--font-heading); font-size: 1.35rem; letter-spacing: 0; }
 
 @media (width > 80rem) and (height < 56rem) {

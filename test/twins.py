@@ -1,5 +1,5 @@
 #!/usr/bin/env python3
-"""Tries moves to twins in the built page: under their notice, and with the largest progression."""
+"""Tries moves to twins in the built page, with the largest progression."""
 import os
 import sys
 import unittest
@@ -23,21 +23,6 @@ class Twins(unittest.TestCase):
     def texts(self, selector):
         found = f"[...document.querySelectorAll('{selector}')]"
         return self.tab.run(f"{found}.map(it => it.textContent)")
-
-    def test_on_a_phone_her_next_press_goes_through_the_notice(self):
-        tab = self.tab
-        tab.resize(390, 844)
-
-        # This puts the arrows where the notice will be.
-        tab.resize(390, round(tab.middle_of("Up a half step")["y"]) + 40)
-        tab.click("Hold", "C4", *["Up a half step"] * 4)
-        tab.run("document.getAnimations().forEach(it => it.finish())")
-        notice = tab.run("document.querySelector('.toast').getBoundingClientRect().toJSON()")
-        arrow = tab.middle_of("Up a half step")
-        self.assertTrue(notice["left"] < arrow["x"] < notice["right"])
-        self.assertTrue(notice["top"] < arrow["y"] < notice["bottom"])
-        tab.click("Up a half step")
-        self.assertEqual(self.texts(".swatch"), ["F4"])
 
     def keep_16_of(self, is_wanted):
         self.tab.resize(1366, 1000)

@@ -7,6 +7,7 @@ import ./demos { Demos }
 import ./field { Field }
 import ./guide { Guide }
 import ./keys
+import ./notice { Notice }
 import ./progression_bar { ProgressionBar }
 import ./readout { Readout }
 import ./settings { Settings }
@@ -58,6 +59,7 @@ view Page() {
       <Guide/>
       <Comparison/>
     </div>
+    <Notice/>
     <toasts.ToastList/>
     <tooltips.Tooltips/>
   </main>

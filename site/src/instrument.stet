@@ -1,8 +1,8 @@
 // The state of the instrument, and the things that a player can do to it.
-import widgets/toasts
 import ./chord { Chord }
 import ./dial { Dial }
 import ./moves { Move }
+import ./notice
 import ./glazes { Glazing }
 import ./hands { Finger, Hands }
 import ./keeper
@@ -144,9 +144,9 @@ pub fn nudge(move: Move) {
   went_by = @hands.nudge(move.by, @tuning)
   if went_by is not none { @pan.show(@hands.held) }
   if went_by is none {
-    toasts.show("That would take the chord off the keyboard.", duration: 2s)
+    notice.show("That would take the chord off the keyboard.", 2s)
   } else if went_by != move.by {
-    toasts.show(twins.notice, duration: 3s)
+    notice.show(twins.notice, 3s)
   }
 }
 

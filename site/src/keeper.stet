@@ -1,8 +1,8 @@
 // The state of the progression, and the things that a player can do to it.
 import storage
-import widgets/toasts
 import ./desk { Desk }
 import ./moves { Move }
+import ./notice
 import ./progression { Pace, Piece, Progression }
 import ./strip { Edit }
 import ./tuning { Tuning }
@@ -50,9 +50,12 @@ pub fn nudge(move: Move, tuning: Tuning) {
   save_after(desk => {
     went_by = desk.nudge(move.by, tuning)
     if went_by is none {
-      toasts.show("That would take a note of the progression off the keyboard, so nothing moved.")
+      notice.show(
+        "That would take a note of the progression off the keyboard, so nothing moved.",
+        5s,
+      )
     } else if went_by != move.by {
-      toasts.show(twins.notice, duration: 3s)
+      notice.show(twins.notice, 3s)
     }
   })
 }
