@@ -9,12 +9,10 @@ experimental, and it has been tried only in Chromium.
 
 ## A question for the owner
 
-**Should one note go to its twin alone?** The ticket on twins says to let "that note" go to one. But
-with 12 notes, F♭♭4 F4 would then go up a half step to E4 G♭4. That's another shape, and with 19 notes
-it's 4 steps wide where it was 2. A move must keep every interval in every tuning, so all the notes
-go to twins together, here E4 E♯♯4. The cost is that a shape still sticks if the note that ran out
-has a twin, but there's no room for the rest around it. C3 alone goes down a half step to A♯♯2, and
-C3 E3 G3 can't.
+**May a spare finger work Low–High while another is on the tiles?** The ticket says that a slider
+works as before "also with a spare finger", and that the tiles must never slide under a finger. For
+Low–High both can't be so, and sliding would change the resting finger's note. So it does nothing
+until the tiles are let go. The other two sliders work meanwhile.
 
 ## The owner's decisions
 
@@ -30,8 +28,15 @@ C3 E3 G3 can't.
 - **The choices that were made for progressions stand,** and so does the layout for a phone on its
   side, which is a tablet's.
 
-The owner also accepts two limits:
+The owner also accepts these limits:
 
+- A whole chord or progression goes to twins together, and one that can't fit whole stays put, even in
+  the middle of the keyboard. With 31 notes, Barbershop on C4 goes up three half steps, and down just
+  one.
+- There's no Redo, and any change in another tab ends Undo.
+- Back to mine drops edits to a shared progression.
+- A sounding star is drawn larger than its target.
+- In some tunings, names overlap on the wheel.
 - The table's sort headings need a lone finger.
 - A touch on a narrow slider may land one dot off.
 
@@ -233,6 +238,8 @@ are only tested:
   are edits, so they're disabled while it plays. Undo never changes the pace.
 - An arrow's notice is at the foot of the screen, or just above any arrows that are there. It has no
   ×, a press goes through it, and a new one replaces it.
+- A finger on a slider is a tap until it has gone 16 pixels, and then a drag if that was more across
+  than up or down. A mouse that's pressed on the keyboard counts as a finger on it.
 - The arrow keys still move only a held chord, and not the progression.
 - An entry of the table that's pressed while the progression plays is always held, even if those two
   notes were just what was sounding.
@@ -253,7 +260,7 @@ are only tested:
 ## The code
 
 In site/src, the rules are in files with no state: tuning, dial, interval, tile, chord, hands, glazes,
-progression, strip, desk, twins, link and their like. instrument.stet has the keyboard's state,
+progression, strip, desk, twins, link, pan and their like. instrument.stet has the keyboard's state,
 keeper.stet has the progression's, synth.stet has the sound, and each view has a style sheet beside
 it. saved/ records the layout of what's saved. `.ci/run` proves the claims and runs the tests, which
 need Chromium, and Python 3 for those in test/.
@@ -261,9 +268,9 @@ need Chromium, and Python 3 for those in test/.
 It uses Stet's look, icons, data table, dialog, shortcuts, toasts, tooltips and undo. The question has
 buttons of its own, and not those of `dialog.confirm`, so that a spare finger can press them. An
 arrow's notice isn't a toast, since those stack up in one place and each has a ×. Nor is it a
-widgets/floating panel, which keeps beside one element, where this has two rows of arrows to avoid. The keys
-that play notes don't go through widgets/shortcuts, which knows nothing of a key being let go. Nor does Escape, which a
-tooltip would take first. The ring doesn't use widgets/list_keys, which moves along one axis. On a
-phone the keyboard pans by a slider and not by extra/zoomable, whose drags and pinches are the
-gestures that play it. The strip isn't an extra/sortable, since a press there plays the chord, a
-resting finger would lift it, and it's the chosen chord that she shifts.
+widgets/floating panel, which keeps beside one element, where this has two rows of arrows to avoid.
+The keys that play notes don't go through widgets/shortcuts, which knows nothing of a key being let
+go. Nor does Escape, which a tooltip would take first. The ring doesn't use widgets/list_keys, which
+moves along one axis. On a phone the keyboard pans by a slider and not by extra/zoomable, whose drags
+and pinches are the gestures that play it. The strip isn't an extra/sortable, since a press there
+plays the chord, a resting finger would lift it, and it's the chosen chord that she shifts.

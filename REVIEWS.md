@@ -1,5 +1,7 @@
 # Reviews
 
+The owner has decided all twelve of the cases below. README.md gives each as a rule or as a limit.
+
 ## 2027-01-09, after twins (95e348b)
 
 **No bug was found.** All of this was tried on the built page, in Chromium:

@@ -189,6 +189,14 @@ test "with no twin the arrow is disabled and its key says why, until a tuning ha
   expect tab.is_enabled("Up a half step")
 }
 
+test "with 31 notes, Barbershop sticks in the middle of the keyboard, as the README says" {
+  (arrow, presses) = each(("Up a half step", 3), ("Down a half step", 1))
+  tab = open_tab("/")
+  for button in ["31 notes", "Barbershop"] { tab.click(button) }
+  for _ in 0..presses { tab.click(arrow) }
+  expect tab.is_disabled(arrow)
+}
+
 test "a whole step goes to a twin too" {
   tab = holding("E♯♯4")
   tab.click("Up a whole step")
