@@ -20,19 +20,15 @@ class Twins(unittest.TestCase):
         self.tab = Tab(browser, "")
         self.addCleanup(self.tab.close)
 
-    def texts(self, selector):
-        found = f"[...document.querySelectorAll('{selector}')]"
-        return self.tab.run(f"{found}.map(it => it.textContent)")
-
     def keep_16_of(self, is_wanted):
         self.tab.resize(1366, 1000)
         names = self.tab.run("[...document.querySelectorAll('.tile')].map(it => it.ariaLabel)")
         self.tab.click("Hold", *filter(is_wanted, names))
         self.tab.click(*["Keep"] * 16)
-        self.assertEqual(len(self.texts(".kept")), 16)
+        self.assertEqual(len(self.tab.texts(".kept")), 16)
 
     def kept_notes(self):
-        return " ".join(self.texts(".kept")).split()
+        return " ".join(self.tab.texts(".kept")).split()
 
     def test_16_huge_chords_go_to_twins_and_keep_their_intervals_in_another_tuning(self):
         self.keep_16_of(lambda name: "♯" not in name and -12 < steps_of(name, 12) < 18)
@@ -48,7 +44,7 @@ class Twins(unittest.TestCase):
         self.keep_16_of(lambda name: True)
         before = self.kept_notes()
         self.tab.click("Progression up a half step")
-        self.assertIn("nothing moved", self.texts(".toast")[0])
+        self.assertIn("nothing moved", self.tab.texts(".toast")[0])
         self.assertEqual(self.kept_notes(), before)
 
 
