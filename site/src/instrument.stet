@@ -142,12 +142,9 @@ pub fn can_move(move: Move) -> Bool {
 pub fn nudge(move: Move) {
   take_over()
   went_by = @hands.nudge(move.by, @tuning)
-  if went_by is not none { @pan.show(@hands.held) }
-  if went_by is none {
-    notice.show("That would take the chord off the keyboard.", 2s)
-  } else if went_by != move.by {
-    notice.show(twins.notice, 3s)
-  }
+    else return notice.show("That would take the chord off the keyboard.", 2s)
+  @pan.show(@hands.held)
+  if went_by != move.by { notice.show(twins.notice, 3s) }
 }
 
 pub fn set_timbre(chosen: Timbre) { @timbre = chosen }

@@ -1,6 +1,5 @@
 // A slider that a finger can scroll the page from. The browser's own moves as soon as a finger
 // lands, so this holds that value back until it knows what the finger is doing.
-import browser
 
 // In pixels. A browser has decided whether to scroll by the time that a finger has gone this far.
 const slop = 16.0

@@ -23,6 +23,7 @@ pub fn finger_down(event: PointerEvent) {
 pub fn finger_up(event: PointerEvent) { _ = @fingers.swap_remove(event.id) }
 
 // Most browsers send no click for a finger while others are down, so this listens for it to lift.
+// `is_answer` is for a button that appears with a question.
 pub view Stop(
   on.press,
   children: view(),
