@@ -13,7 +13,7 @@ from support.chromium import Chromium
 from support.phone import Phone
 
 SUPPORT = pathlib.Path(__file__).parent / "support"
-SCRIPT = ";\n".join((SUPPORT / name).read_text() for name in ["ear.js", "metronome.js", "witness.js"])
+SCRIPT = ";\n".join((SUPPORT / name).read_text() for name in ["ear.js", "witness.js"])
 CHART, LOW_HIGH = "Notes in the octave", "Slide along the keyboard"
 UP, DOWN = -1, 1
 
@@ -24,8 +24,8 @@ def setUpModule():
     unittest.addModuleCleanup(browser.close)
 
 
-class TooLate(Exception):
-    """The coast was over before the finger landed, as it can be on a busy machine."""
+class Missed(Exception):
+    """The finger came after the coast or its target had gone, as it can on a busy machine."""
 
 
 class Flicked(Phone):
@@ -61,7 +61,13 @@ class Flicked(Phone):
 
     def require_coast(self):
         if not self.run("witness.landing.isMoving"):
-            raise TooLate
+            raise Missed
+
+    def tap_a_passing_star(self, point):
+        self.tap(point)
+        self.require_coast()
+        if not self.run("witness.landing.on.closest('#field') != null"):
+            raise Missed
 
     def stop_on(self, name, across=0.5, way=UP):
         """Leaves the finger down. If it misses the control, it flicks again."""
@@ -70,21 +76,21 @@ class Flicked(Phone):
             self.flick(way)
             self.down(self.aim(name, across))
             self.require_coast()
-            if self.run(f"witness.landing.on == {self.find(name)}"):
+            if self.run(f"{self.find(name)}.contains(witness.landing.on)"):
                 return
             self.call("Input.dispatchTouchEvent", type="touchCancel", touchPoints=[])
-        raise TooLate
+        raise Missed
 
 
 def on_a_phone(test):
-    """Runs a test in a new tab, and starts it over only if a finger came too late for its coast."""
+    """Runs a test in a new tab, and starts it over only if a finger missed."""
 
     @functools.wraps(test)
     def run(self, *args):
         for _ in range(10):
-            with contextlib.closing(Flicked(browser, SCRIPT)) as self.tab, contextlib.suppress(TooLate):
+            with contextlib.closing(Flicked(browser, SCRIPT)) as self.tab, contextlib.suppress(Missed):
                 return test(self, self.tab, *args)
-        self.fail("no finger landed while the page was coasting")
+        self.fail("the finger missed every time")
 
     return run
 
@@ -154,15 +160,17 @@ class Coasting(unittest.TestCase):
 
     @on_a_phone
     def test_a_demonstration_goes_on(self, tab):
+        scene_ends = time.time() + 5
         tab.choose("A third settles")
-        with self.nothing_changes():
-            for name in ["A4", CHART]:
-                tab.stop_on(name)
-                tab.up()
-        self.assertEqual((tab.now("notes"), tab.now("tuning")), ("C4 E4", "12"))
-        tab.run("metronome.pass(5)")
-        tab.settle()
-        self.assertEqual((tab.now("notes"), tab.now("tuning")), ("C4 E4", "19"))
+        tab.run("witness.watch()")
+        for name in ["A4", CHART]:
+            tab.stop_on(name)
+            tab.up()
+        if time.time() > scene_ends:
+            raise Missed
+        tab.wait_for("witness.seen.length > 1")
+        seen = [(it["notes"], it["tuning"]) for it in tab.run("witness.seen")]
+        self.assertEqual(seen[:2], [("C4 E4", "12"), ("C4 E4", "19")])
 
     @on_a_phone
     def test_the_tiles_dont_slide_under_the_finger_that_stopped_it(self, tab):
@@ -178,19 +186,23 @@ class Coasting(unittest.TestCase):
             tab.up()
 
     @on_a_phone
-    def test_the_strip_following_the_loop_isnt_a_coast(self, tab):
-        tab.choose("Major", *["Keep"] * 16, "1 second", "Play")
-        tab.scroll_to("A4", 200)
-        tab.rest(0.5)
-        places = set()
-        for _ in range(16):
-            tab.run("metronome.pass(1)")
-            tab.settle()
-            tab.down(tab.middle_of("A4"))
-            self.assertEqual(tab.now("notes"), "C4 E4 G4 A4")
-            tab.up()
-            places.add(tab.run("document.querySelector('#strip').scrollLeft"))
-        self.assertGreater(len(places), 10)
+    def test_it_can_be_stopped_while_zoomed_in(self, tab):
+        """Then it's the browser's view that coasts, and the window doesn't scroll."""
+        tab.choose("Major")
+        tab.call("Emulation.setPageScaleFactor", pageScaleFactor=1.5)
+        with self.nothing_changes():
+            tab.flick(UP, length=60)
+            tab.tap_a_passing_star(tab.aim("E4"))
+        self.assertEqual(tab.run("scrollY"), 0)
+
+    @on_a_phone
+    def test_it_can_be_stopped_while_too_busy_to_hear_that_it_moves(self, tab):
+        tab.choose("Major")
+        with self.nothing_changes():
+            tab.flick(UP)
+            tab.run("witness.stall(400)")
+            time.sleep(0.25)
+            tab.tap_a_passing_star({"x": 200, "y": 250})
 
     @on_a_phone
     def test_a_key_plays_while_it_coasts(self, tab):

@@ -8,9 +8,7 @@
   }
 
   for (const press of ["pointerdown", "keydown"]) {
-    addEventListener(press, ({ target }) => {
-      witness.landing = { isMoving, on: target.closest(".tile, input") }
-    }, true)
+    addEventListener(press, event => { witness.landing = { isMoving, on: event.target } }, true)
   }
 
   const texts = selector => [...document.querySelectorAll(selector)].map(it => it.textContent)
@@ -31,6 +29,12 @@
       new MutationObserver(() => {
         if (JSON.stringify(this.now()) != JSON.stringify(seen.at(-1))) seen.push(this.now())
       }).observe(document.body, { subtree: true, childList: true, attributes: true, characterData: true })
+    },
+
+    // Keeps the page from hearing anything, as a slow phone's redrawing would.
+    stall(milliseconds) {
+      const end = Date.now() + milliseconds
+      setTimeout(() => { while (Date.now() < end); })
     },
 
     // Waits for the page's next move, and says where a finger should land to meet a control that's
