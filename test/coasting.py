@@ -73,10 +73,13 @@ class Flicked(Phone):
         """Leaves the finger down. If it misses the control, it flicks again."""
         for _ in range(20):
             self.scroll_to(name, 350 - way * 120)
+            self.rest(0.3)  # Chromium adds up the speeds of flicks that come in a row.
             self.flick(way)
             self.down(self.aim(name, across))
             self.require_coast()
-            if self.run(f"{self.find(name)}.contains(witness.landing.on)"):
+            self.rest(0)
+            is_in_sight = self.box_of(name)["top"] > 0
+            if is_in_sight and self.run(f"{self.find(name)}.contains(witness.landing.on)"):
                 return
             self.call("Input.dispatchTouchEvent", type="touchCancel", touchPoints=[])
         raise Missed

@@ -203,10 +203,11 @@ test "the word about spelling is in view, and doesn't shift the tiles"
 const chart = "Notes in the octave"
 const low_high = "Slide along the keyboard"
 
-// Scrolls a control to the middle of a phone's screen, and returns where it is then.
+// Scrolls a control to the middle of a phone's screen, lets the page rest, and returns where it is.
 fn centered(tab: BrowserTab, target: Str) -> BoundingBox {
   tab.scroll_by(target, 0.0, 0.0)
   tab.scroll_by(target, 0.0, tab.bounding_box(target).y - 420.0)
+  wait(250ms)
   tab.bounding_box(target)
 }
 
@@ -237,6 +238,7 @@ test "on a phone, a swipe up from a slider only scrolls, and a tap still chooses
 
   wait(5s)
   expect tab.texts(css(".count strong")) == ["31"]
+  _ = centered(tab, chart)
   tab.tap(chart)
   expect ["37", "38", "39"].has(tab.value(chart)) and tab.count(css(".remark em")) == 0
 }
@@ -249,11 +251,13 @@ test "no swipe up or down changes what she hears, from any control, at any slant
   tab = open_phone("/", height: 1700)
   is_spare = each(false, true)
   if is_spare { tab.finger_down(css(".window"), 200.0, 180.0, finger: 2) }
-  tab.fire_event("A third settles", "click")
-  (before, plays) = (controls(tab), Speaker.play.calls.size)
   var dice = random.new(1)
   for turn in 0..30 {
+    // The page rests, so that the finger isn't stopping it, and the scene starts over to last.
     tab.scroll_by(css(".remarks"), 0.0, -1000.0)
+    wait(250ms)
+    for button in ["Major", "A third settles"] { tab.fire_event(button, "click") }
+    (before, plays) = (controls(tab), Speaker.play.calls.size)
     boxes = tab.bounding_boxes(css(if turn % 2 == 0 { "input" } else { "button:not(table *)" }))
     box = boxes[dice.below(boxes.size)]
     x = box.x + box.width * (0.05 + 0.9 * dice.float())

@@ -205,6 +205,10 @@ test "on a phone, the keyboard slides for a kept chord, but not for the loop or 
   expect in_sight(tab) == "C5 E5 G5"
   tab.tap(kept_chord(3))
   expect in_sight(tab) == "C3"
+
+  // This scrolls back to the tiles, and lets the page rest.
+  point_at_tile(tab, "E3")
+  wait(250ms)
   touch_tile(tab, "E3", 1)
   before = tab.bounding_box(css("#field"))
 

@@ -55,6 +55,9 @@ test "whatever was last clicked or tapped, space turns Hold on or off" {
     "More notes", "Notes in the octave", "Hold", "Major", "Reed", "Volume", "Fifth 3:2",
     "A third settles", css(".tile[aria-label='A4']"),
   ] {
+    // This scrolls to it, and lets the page rest.
+    tab.hover(target)
+    wait(250ms)
     if is_tap { tab.tap(target) } else { tab.click(target) }
     before = tab.attribute("Hold", "aria-pressed")
     tab.press("space")

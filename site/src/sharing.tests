@@ -177,6 +177,7 @@ test "a yes is for the chords that she was asked about, and not for what another
 
 test "a note that's let go while she's being asked stops, and a spare finger can answer" {
   tab = opened(short_link)
+  wait(250ms)  // The page has scrolled to the link's mark.
   tab.key_down("w")
   touch_tile(tab, "A4", 1)
   for button in ["Make it mine", "Cancel", "Make it mine"] {
