@@ -7,13 +7,6 @@ experimental, and it has been tried only in Chromium.
     stet run --watch    # serves it at http://127.0.0.1:8080
     stet release        # writes the site to site/dist
 
-## A question for the owner
-
-**May a spare finger work Low–High while another is on the tiles?** The ticket says that a slider
-works as before "also with a spare finger", and that the tiles must never slide under a finger. For
-Low–High both can't be so, and sliding would change the resting finger's note. So it does nothing
-until the tiles are let go. The other two sliders work meanwhile.
-
 ## The owner's decisions
 
 - **Pressing a star, a chord or a tuning ends a demonstration,** even if that's what it was playing.
@@ -27,6 +20,7 @@ until the tiles are let go. The other two sliders work meanwhile.
   Each tile has its step written on it, unless she picks another label.
 - **The choices that were made for progressions stand,** and so does the layout for a phone on its
   side, which is a tablet's.
+- **Low–High does nothing while a finger is on the tiles.** The other two sliders work meanwhile.
 
 The owner also accepts these limits:
 
@@ -69,11 +63,19 @@ The owner also accepts these limits:
 - **Nothing slides it while a finger is on it,** even Low–High, and it doesn't catch up afterward.
 - **A swipe up or down from a slider only scrolls,** and leaves a demonstration running. A tap chooses
   as the finger lifts, and a sideways drag as it goes.
+- **A finger that lands while the page is coasting only stops it.** Until it lifts it plays no star,
+  moves no slider, presses no button and leaves a demonstration running. It can still scroll, except
+  from the tiles, and it counts as a finger on them. The mouse and the keys always work.
+- **The page counts as coasting for 0.15 seconds after it last moved,** whatever moved it, and even if
+  it's zoomed in. So a finger or a pen that lands that soon after a coast's end is ignored too. A phone
+  that's busy just then hears of the last move late, and the time runs from there. The strip, the
+  list, the table and the sliding keyboard don't count. A lone tap on a button is the browser's to judge.
 
 These must always hold:
 
 - The tiles never slide under a finger that's on them.
-- Scrolling the page never changes what she hears.
+- Scrolling the page, or stopping it, never changes what she hears.
+- Once the page has been still for a moment, no touch on a star is lost.
 
 ## Progressions
 
@@ -196,6 +198,9 @@ are only tested:
   test does them at random, with and without a finger on the tiles, and measures what's drawn.
 - That scrolling changes nothing that's heard. A test swipes at random from the sliders and buttons,
   and test/scrolling.py turns the wheel while the mouse holds a star.
+- That stopping the page changes nothing that's heard, and that a touch a quarter of a second later
+  works. A test lands fingers at random just as the page moves. test/coasting.py flicks it in Chromium
+  with emulated touch, and stops it on stars and sliders. No real phone or pen has been tried.
 - What's in view at 1366 by 768 and at 390 by 844, and that the strip follows the current chord.
 - That every tile can be played with keys alone, that a spare finger can press each button, and that
   the keys work on six kinds of keyboard (test/layouts.py).
@@ -261,9 +266,9 @@ are only tested:
 
 In site/src, the rules are in files with no state: tuning, dial, interval, tile, chord, hands, glazes,
 progression, strip, desk, twins, link, pan and their like. instrument.stet has the keyboard's state,
-keeper.stet has the progression's, synth.stet has the sound, and each view has a style sheet beside
-it. saved/ records the layout of what's saved. `.ci/run` proves the claims and runs the tests, which
-need Chromium, and Python 3 for those in test/.
+keeper.stet has the progression's, synth.stet has the sound, coast.stet knows when the page last
+moved, and each view has a style sheet beside it. saved/ records the layout of what's saved. `.ci/run`
+proves the claims and runs the tests, which need Chromium, and Python 3 for those in test/.
 
 It uses Stet's look, icons, data table, dialog, shortcuts, toasts, tooltips and undo. The question has
 buttons of its own, and not those of `dialog.confirm`, so that a spare finger can press them. An
