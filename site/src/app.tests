@@ -3,7 +3,8 @@ import test_tabs { BoundingBox, BrowserTab, css, in_row, open_blank_tab, open_ta
 import ./glazes { Glazing }
 import ./tuning { Tuning }
 import ./helpers {
-  FakeSpeaker, heard, kept, kept_chord, named, open_phone, part, respelled, touch_tile,
+  FakeSpeaker, chart, heard, kept, kept_chord, let_page_rest, listed, low_high, named, open_phone,
+  part, respelled, touch_tile, tuning_shown,
 }
 import ./speaker { Speaker }
 
@@ -16,9 +17,9 @@ test "the page fits a phone, where a slider reaches the rest of the keyboard"
   tab.resize(390, 844)
   expect not tab.overflows_horizontally(css("html"))
   tab.click("Hold")
-  tab.type("Slide along the keyboard", "0")
+  tab.type(low_high, "0")
   tab.tap(css(".tile[aria-label='C3']"))
-  tab.type("Slide along the keyboard", "100")
+  tab.type(low_high, "100")
   tab.tap(css(".tile[aria-label='G5']"))
   expect heard() == "130.8 784.0"
 }
@@ -42,7 +43,7 @@ test "at any width, no tuning, chord or demonstration shifts the tiles or the ta
   parts = css(".tuner, #field, .comparison")
   before = tab.bounding_boxes(parts)
   for notes in [13, 15, 16, 22, 24, 28, 31, 41, 53, 70] {
-    tab.type("Notes in the octave", "{notes}")
+    tab.type(chart, "{notes}")
     expect tab.bounding_boxes(parts) == before
   }
 
@@ -59,7 +60,7 @@ test "a refusal doesn't shift the tiles on a small phone" with test_tabs {
   tab = open_tab("/")
   tab.resize(305, 900)
   before = tab.bounding_box(css("#field"))
-  tab.type("Notes in the octave", "16")
+  tab.type(chart, "16")
   expect tab.bounding_box(css("#field")) == before
 }
 
@@ -200,14 +201,11 @@ test "the word about spelling is in view, and doesn't shift the tiles"
   expect tab.bounding_box(css("#field")) == before
 }
 
-const chart = "Notes in the octave"
-const low_high = "Slide along the keyboard"
-
 // Scrolls a control to the middle of a phone's screen, lets the page rest, and returns where it is.
 fn centered(tab: BrowserTab, target: Str) -> BoundingBox {
   tab.scroll_by(target, 0.0, 0.0)
   tab.scroll_by(target, 0.0, tab.bounding_box(target).y - 420.0)
-  wait(250ms)
+  let_page_rest()
   tab.bounding_box(target)
 }
 
@@ -215,7 +213,7 @@ fn centered(tab: BrowserTab, target: Str) -> BoundingBox {
 fn controls(tab: BrowserTab) -> Text {
   values = [chart[..], low_high, "Volume"].map(slider => tab.value(slider))
   left = tab.bounding_box(css("#field")).x.round()
-  (tab.texts(css(".remark em, .count strong")) + values).join(", ") + ", {left}"
+  ([tuning_shown(tab)] + tab.texts(css(".remark em")) + values).join(", ") + ", {left}"
 }
 
 test "on a phone, a swipe up from a slider only scrolls, and a tap still chooses"
@@ -237,7 +235,7 @@ test "on a phone, a swipe up from a slider only scrolls, and a tap still chooses
   }
 
   wait(5s)
-  expect tab.texts(css(".count strong")) == ["31"]
+  expect tuning_shown(tab) == "31"
   _ = centered(tab, chart)
   tab.tap(chart)
   expect ["37", "38", "39"].has(tab.value(chart)) and tab.count(css(".remark em")) == 0
@@ -253,9 +251,10 @@ test "no swipe up or down changes what she hears, from any control, at any slant
   if is_spare { tab.finger_down(css(".window"), 200.0, 180.0, finger: 2) }
   var dice = random.new(1)
   for turn in 0..30 {
-    // The page rests, so that the finger isn't stopping it, and the scene starts over to last.
     tab.scroll_by(css(".remarks"), 0.0, -1000.0)
-    wait(250ms)
+    let_page_rest()
+
+    // The scene starts over, so that it lasts for the swipe.
     for button in ["Major", "A third settles"] { tab.fire_event(button, "click") }
     (before, plays) = (controls(tab), Speaker.play.calls.size)
     boxes = tab.bounding_boxes(css(if turn % 2 == 0 { "input" } else { "button:not(table *)" }))
@@ -303,7 +302,7 @@ test "a spare finger retunes from the chart, but Low–High waits for the tiles 
     tab.finger_up()
   }
 
-  expect controls(tab) == "72, 72, 62, 80, -242" and tab.texts(css(".swatch")) == ["E4"]
+  expect controls(tab) == "72, 72, 62, 80, -242" and listed(tab) == "E4"
 }
 
 test "a tap on the dot that's chosen ends a demonstration, and the keys work after a swipe"
@@ -332,11 +331,11 @@ test "on a small phone, the word about spelling leaves the arrows at its foot in
   tab.scroll_by(css(".remarks"), 0.0, row.y + row.height + 30.0 - screen.height)
   for _ in 0..4 { tab.tap("Up a half step") }
   wait(500ms)
-  expect tab.texts(css(".swatch")) == ["E4", "G♯4", "B4"] and tab.is_visible(respelled)
+  expect listed(tab) == "E4 G♯4 B4" and tab.is_visible(respelled)
   notice = tab.bounding_box(css(".toast"))
   arrows = tab.bounding_boxes(css(".moves button"))
   expect is_inside(notice, screen) and arrows.size == 4
   expect arrows.all(arrow => is_inside(arrow, screen) and not arrow.overlaps(notice))
   tab.tap("Up a whole step")
-  expect tab.texts(css(".swatch")) == ["F♯4", "A♯4", "C♯5"]
+  expect listed(tab) == "F♯4 A♯4 C♯5"
 }

@@ -1,5 +1,7 @@
 import test_tabs { BrowserTab, css, open_tab, wait }
-import ./helpers { FakeSpeaker, click_tile, heard, lit, point_at_tile, respelled, touch_tile }
+import ./helpers {
+  FakeSpeaker, click_tile, heard, listed, lit, point_at_tile, respelled, touch_tile,
+}
 import ./speaker { Speaker }
 
 with test_tabs, Speaker = FakeSpeaker {}
@@ -121,18 +123,15 @@ test "each ready-made chord is laid on the lowest note" {
   }
 }
 
-fn holding(chord: Str) -> BrowserTab {
+fn open_holding(chord: Str) -> BrowserTab {
   tab = open_tab("/")
   tab.click("Hold")
   for name in chord.words() { click_tile(tab, name) }
   tab
 }
 
-// What the list of sounding notes reads.
-fn listed(tab: BrowserTab) -> Text { tab.texts(css(".swatch")).join(" ") }
-
 test "a note carries on to its twin by the button or the key, and only that brings a brief word" {
-  tab = holding("C4")
+  tab = open_holding("C4")
   is_by_key = each(false, true)
   for (name, hertz) in [("D♭4", "277.2"), ("E♭♭4", "293.7"), ("F♭♭4", "311.1"), ("E4", "329.6")] {
     if is_by_key { tab.press("down") } else { tab.click("Up a half step") }
@@ -145,7 +144,7 @@ test "a note carries on to its twin by the button or the key, and only that brin
 }
 
 test "going down, a note takes the sharp and not the flat" {
-  tab = holding("C4")
+  tab = open_holding("C4")
   for name in ["B3", "A♯3", "G♯♯3", "G♯3"] {
     tab.click("Down a half step")
     expect listed(tab) == name
@@ -170,7 +169,7 @@ test "a major chord goes up through all twelve keys, and is a major chord in eac
 }
 
 test "which star is a twin depends on the tuning that's in use, and not on one that was refused" {
-  tab = holding("F♭♭4")
+  tab = open_holding("F♭♭4")
   (notes, name, hertz) = each((19, "F4", "350.3"), (31, "E♯4", "342.1"))
   tab.click("{notes} notes")
   if each(false, true) { tab.type("Notes in the octave", "13") }
@@ -179,7 +178,7 @@ test "which star is a twin depends on the tuning that's in use, and not on one t
 }
 
 test "with no twin the arrow is disabled and its key says why, until a tuning has one" {
-  tab = holding("F♭♭4")
+  tab = open_holding("F♭♭4")
   tab.click("53 notes")
   expect tab.is_disabled("Up a half step")
   tab.press("down")
@@ -198,17 +197,17 @@ test "with 31 notes, Barbershop sticks in the middle of the keyboard, as the REA
 }
 
 test "a whole step goes to a twin too" {
-  tab = holding("E♯♯4")
+  tab = open_holding("E♯♯4")
   tab.click("Up a whole step")
   expect listed(tab) == "G♯4" and heard() == "415.3"
 }
 
 test "there's no twin above the top of the keyboard" {
-  expect holding("G5").is_disabled("Up a whole step")
+  expect open_holding("G5").is_disabled("Up a whole step")
 }
 
 test "neither a drag nor a ready-made chord goes to twins" {
-  tab = holding("F♭♭4 A♭♭4")
+  tab = open_holding("F♭♭4 A♭♭4")
   expect tab.is_disabled("Minor")
   point_at_tile(tab, "A♭♭4")
   tab.pointer_down()

@@ -2,14 +2,15 @@
 // test/coasting.py has real flicks.
 import random
 import test_tabs { BrowserTab, css, wait }
-import ./helpers { FakeSpeaker, heard, kept_chord, open_phone, point_at_tile, touch_tile }
+import ./helpers {
+  FakeSpeaker, chart, heard, kept_chord, let_page_rest, listed, low_high, open_phone, point_at_tile,
+  touch_tile, tuning_shown,
+}
 import ./speaker { Speaker }
 
 with test_tabs, Speaker = FakeSpeaker {}
 
 const whole_page = css(".page")
-const chart = "Notes in the octave"
-const low_high = "Slide along the keyboard"
 
 // In pixels from the top of the page.
 const below_the_tiles = 735.0
@@ -26,7 +27,7 @@ fn move_to(tab: BrowserTab, y: F64, is_down: Bool = true) {
 
 // All that she hears, what a demonstration says, and where the sliders and the keyboard are.
 fn state(tab: BrowserTab) -> Text {
-  shown = tab.texts(css(".remark em, .swatch, .kept, button[aria-pressed=true]"))
+  shown = [listed(tab)] + tab.texts(css(".remark em, .kept, button[aria-pressed=true]"))
   sliders = [chart[..], low_high, "Volume"].map(slider => tab.value(slider))
   "{Speaker.play.calls.size} {(shown + sliders).join(", ")} {tab.bounding_box(css("#field")).x}"
 }
@@ -73,7 +74,7 @@ test "a quarter of a second after the page stops, a new finger plays at once, be
   tab = open_phone("/")
   move_to(tab, 500.0, is_down: each(true, false))
   touch_tile(tab, "E4", 1)
-  wait(250ms)
+  wait(250ms)  // This is the very limit that's being tested, so it isn't `let_page_rest`.
   touch_tile(tab, "A4", 2)
   expect heard() == "440.0"
   tab.finger_down(chart, tab.bounding_box(chart).width - 1.0, 12.0, finger: 3)
@@ -82,7 +83,7 @@ test "a quarter of a second after the page stops, a new finger plays at once, be
   tab.finger_up(finger: 3)
   tab.finger_up(finger: 2)
   tab.finger_up(finger: 1)
-  expect tab.texts(css(".count strong, .swatch")) == ["72", "A4"]
+  expect tuning_shown(tab) == "72" and listed(tab) == "A4"
 }
 
 test "every touch sounds as the strip scrolls to follow the loop, and as the keyboard slides" {
@@ -124,7 +125,7 @@ test "a key or the mouse works a slider under a finger that's scrolling or stopp
   tab.focus(chart)
   move_to(tab, 500.0)
   is_stop = each(true, false)
-  if not is_stop { wait(250ms) }
+  if not is_stop { let_page_rest() }
   tab.finger_down(chart, 100.0, 12.0)
   if not is_stop { tab.finger_move(chart, 100.0, 42.0) }
   is_key = each(true, false)

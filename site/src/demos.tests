@@ -1,5 +1,8 @@
 import test_tabs { BrowserTab, css, in_row, open_tab, wait }
-import ./helpers { FakeSpeaker, click_dot, heard, lit, pitches_by_name, point_at_tile, touch_tile }
+import ./helpers {
+  FakeSpeaker, click_dot, heard, is_holding, lit, pitches_by_name, point_at_tile, touch_tile,
+  tuning_shown,
+}
 import ./names
 import ./scenes { Scene }
 import ./tile { Tile }
@@ -15,7 +18,7 @@ test "a demonstration plays its scenes, and then falls silent" {
   wait(11s)
   expect heard() == "261.6 327.2" and tab.has_text(css(".remark"), "within a cent")
   wait(5s)
-  expect heard() == "" and tab.attribute("Hold", "aria-pressed") == "false"
+  expect heard() == "" and not is_holding(tab)
   expect tab.attribute("A third settles", "aria-pressed") == "false"
 }
 
@@ -34,7 +37,7 @@ test "Silence ends a demonstration, and so does its own button" {
   tab.click("Sharps leave flats")
   tab.click(each("Silence", "Sharps leave flats"))
   wait(6s)
-  expect heard() == "" and tab.texts(css(".count strong")) == ["12"]
+  expect heard() == "" and tuning_shown(tab) == "12"
 }
 
 test "one demonstration replaces another" {
@@ -43,7 +46,7 @@ test "one demonstration replaces another" {
   wait(4s)
   tab.click("A seventh locks")
   wait(4s)
-  expect lit(tab) == "C4 E G B♭" and tab.texts(css(".count strong")) == ["12"]
+  expect lit(tab) == "C4 E G B♭" and tuning_shown(tab) == "12"
 }
 
 test "pressing the tuning that a demonstration is playing ends it, and stays there" {
@@ -54,7 +57,7 @@ test "pressing the tuning that a demonstration is playing ends it, and stays the
   expect tab.attribute("A third settles", "aria-pressed") == "false"
   expect tab.texts(css(".remark"))[0].starts_with("The piano’s tuning.")
   wait(30s)
-  expect tab.texts(css(".count strong")) == ["12"] and heard() == "261.6 329.6"
+  expect tuning_shown(tab) == "12" and heard() == "261.6 329.6"
 }
 
 test "pressing the chord that a demonstration is playing ends it, and keeps the chord" {
@@ -63,8 +66,8 @@ test "pressing the chord that a demonstration is playing ends it, and keeps the 
   wait(2s)
   tab.click("Major")
   wait(30s)
-  expect tab.texts(css(".count strong")) == ["19"] and heard() == "261.6 325.6 390.8"
-  expect tab.attribute("Hold", "aria-pressed") == "true"
+  expect tuning_shown(tab) == "19" and heard() == "261.6 325.6 390.8"
+  expect is_holding(tab)
 }
 
 test "a change of sound leaves a demonstration running" {
@@ -72,7 +75,7 @@ test "a change of sound leaves a demonstration running" {
   tab.click("A third settles")
   tab.click("Reed")
   wait(6s)
-  expect tab.texts(css(".count strong")) == ["19"]
+  expect tuning_shown(tab) == "19"
 }
 
 // Every way to press a star, a chord or a tuning, and to do anything else to the chord.
@@ -137,7 +140,7 @@ fn is_demonstrating(tab: BrowserTab) -> Bool {
   tab.count(css(".demos [aria-pressed=true], .remark em")) > 0
 }
 
-fn setting(tab: BrowserTab) -> (Text, List<Text>) { (heard(), tab.texts(css(".count strong"))) }
+fn pitches_and_tuning(tab: BrowserTab) -> (Text, Text) { (heard(), tuning_shown(tab)) }
 
 test "whatever she chooses, in any scene, the demonstration ends at once and changes nothing more" {
   set_time_limit(180s)
@@ -151,9 +154,9 @@ test "whatever she chooses, in any scene, the demonstration ends at once and cha
       expect is_demonstrating(tab)
       choose(tab, choice, shown)
       expect not is_demonstrating(tab)
-      chosen = setting(tab)
+      chosen = pitches_and_tuning(tab)
       wait(30s)
-      expect setting(tab) == chosen
+      expect pitches_and_tuning(tab) == chosen
       lift(tab, choice, shown)
     }
   }

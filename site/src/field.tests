@@ -1,8 +1,8 @@
 import random
 import test_tabs { BrowserTab, css, in_row, open_tab, wait }
 import ./helpers {
-  FakeSpeaker, click_tile, heard, kept_chord, lit, open_phone, part, pitches_by_name, point_at_tile,
-  touch_tile,
+  FakeSpeaker, click_tile, heard, kept_chord, let_page_rest, listed, lit, low_high, open_phone,
+  part, pitches_by_name, point_at_tile, touch_tile,
 }
 import ./moves { Move }
 import ./names
@@ -154,13 +154,12 @@ test "on a narrow screen, the keyboard slides to keep the ring in sight" {
   }
 }
 
-const low_high = "Slide along the keyboard"
-
 // The sounding stars that are wholly on the screen, from left to right.
 fn in_sight(tab: BrowserTab) -> Text {
   screen = tab.bounding_box(css(".window"))
-  sounding = tab.texts(css(".swatch"))
-  sounding
+  sounding = listed(tab)
+  sounding.words()
+    .list()
     .filter(name => {
       star = tab.bounding_box(part(name, "deep"))
       screen.x <= star.x and star.x + star.width <= screen.x + screen.width
@@ -206,9 +205,9 @@ test "on a phone, the keyboard slides for a kept chord, but not for the loop or 
   tab.tap(kept_chord(3))
   expect in_sight(tab) == "C3"
 
-  // This scrolls back to the tiles, and lets the page rest.
+  // This scrolls back to the tiles.
   point_at_tile(tab, "E3")
-  wait(250ms)
+  let_page_rest()
   touch_tile(tab, "E3", 1)
   before = tab.bounding_box(css("#field"))
 
@@ -216,7 +215,7 @@ test "on a phone, the keyboard slides for a kept chord, but not for the loop or 
   for _ in 0..2 {
     tab.finger_down(kept_chord(2), 10.0, 10.0, finger: 2)
     tab.finger_up(finger: 2)
-    expect tab.texts(css(".swatch")) == ["C5", "E5", "G5"]
+    expect listed(tab) == "C5 E5 G5"
     expect tab.bounding_box(css("#field")) == before
   }
 

@@ -3,24 +3,24 @@ import ./helpers { chord_of, named, spelled }
 const thumb = Finger.pointer(1)
 const index_finger = Finger.pointer(2)
 
-fn holding(text: Str) -> Hands {
+fn hands_holding(text: Str) -> Hands {
   var hands = Hands()
   hands.hold(chord_of(text))
   hands
 }
 
-fn heard(hands: Hands) -> Text { spelled(hands.sounding()) }
+fn notes_of(hands: Hands) -> Text { spelled(hands.sounding()) }
 
 test "a tile sounds until the last finger leaves it" {
   var hands = Hands()
   hands.press(thumb, named("C4"))
   hands.press(index_finger, named("C4"))
   hands.release(thumb)
-  expect heard(hands) == "C4"
+  expect notes_of(hands) == "C4"
   hands.slide(index_finger, named("D4"))
-  expect heard(hands) == "D4"
+  expect notes_of(hands) == "D4"
   hands.release(index_finger)
-  expect heard(hands) == ""
+  expect notes_of(hands) == ""
 }
 
 test "Hold catches the notes that are down, and drops only those that aren't" {
@@ -29,47 +29,47 @@ test "Hold catches the notes that are down, and drops only those that aren't" {
   hands.set_holding(true)
   hands.release(thumb)
   hands.press(index_finger, named("E4"))
-  expect heard(hands) == "C4 E4"
+  expect notes_of(hands) == "C4 E4"
   hands.set_holding(false)
-  expect heard(hands) == "E4"
+  expect notes_of(hands) == "E4"
 }
 
 test "a tap lets go of a held tile, but an interrupted one doesn't" {
-  var hands = holding("C4 E4")
+  var hands = hands_holding("C4 E4")
   hands.press(thumb, named("E4"))
   hands.cancel(thumb)
-  expect heard(hands) == "C4 E4"
+  expect notes_of(hands) == "C4 E4"
   hands.press(thumb, named("E4"))
   hands.release(thumb)
-  expect heard(hands) == "C4"
+  expect notes_of(hands) == "C4"
 }
 
 test "a dragged chord waits at the edge, and then catches up with the finger" {
-  var hands = holding("C4 E4 G4")
+  var hands = hands_holding("C4 E4 G4")
   hands.press(thumb, named("C4"))
   hands.slide(thumb, named("D4"))
   hands.slide(thumb, named("E5"))
-  expect heard(hands) == "D4 F♯4 A4"
+  expect notes_of(hands) == "D4 F♯4 A4"
   hands.slide(thumb, named("C4"))
   hands.release(thumb)
-  expect heard(hands) == "C4 E4 G4"
+  expect notes_of(hands) == "C4 E4 G4"
 }
 
 test "neither two fingers nor one that has just added a note can drag the chord" {
-  var hands = holding("C4 E4")
+  var hands = hands_holding("C4 E4")
   hands.press(thumb, named("G4"))
   hands.slide(thumb, named("A4"))
   hands.press(index_finger, named("C4"))
   hands.slide(index_finger, named("D4"))
-  expect heard(hands) == "C4 E4 G4"
+  expect notes_of(hands) == "C4 E4 G4"
 }
 
 test "a grip takes no note out of a chord that has moved under it" {
-  var hands = holding("C4 D4")
+  var hands = hands_holding("C4 D4")
   hands.press(thumb, named("D4"))
   expect hands.move(Interval { wholes: 1 })
   hands.release(thumb)
-  expect heard(hands) == "D4 E4"
+  expect notes_of(hands) == "D4 E4"
 }
 
 type Few = Int where 0 <= it <= 3
@@ -92,5 +92,5 @@ test "whatever several fingers do, lifting them and the pedal leaves no note stu
 
   hands.set_holding(false)
   for id in 0..=3 { hands.release(:pointer(id)) }
-  expect heard(hands) == ""
+  expect notes_of(hands) == ""
 }

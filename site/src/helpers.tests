@@ -1,4 +1,4 @@
-import test_tabs { BrowserTab, css, open_blank_tab }
+import test_tabs { BrowserTab, css, open_blank_tab, wait }
 import ./geometry
 import ./speaker { Speaker }
 import ./voices { Timbre, Voice }
@@ -36,6 +36,13 @@ pub fn open_phone(address: Str, width: Int = 390, height: Int = 844) -> BrowserT
   tab
 }
 
+// After a scroll, this keeps the next finger from being taken for one that brakes the page.
+pub fn let_page_rest() { wait(250ms) }
+
+// These are targets for two of the sliders.
+pub const chart = "Notes in the octave"
+pub const low_high = "Slide along the keyboard"
+
 // A target for one part of a tile's drawing.
 pub fn part(name: Str, class: Str) -> Text { css(".tile[aria-label='{name}'] .{class}") }
 
@@ -63,11 +70,23 @@ pub fn click_dot(tab: BrowserTab, notes: Int) {
 // The names of the tiles that are drawn as pressed, from left to right.
 pub fn lit(tab: BrowserTab) -> Text { tab.texts(css(".tile[aria-pressed=true] .name")).join(" ") }
 
+// The notes in the list, from the lowest, such as "C4 E4 G4".
+pub fn listed(tab: BrowserTab) -> Text { tab.texts(css(".swatch")).join(" ") }
+
+// The number of notes that the page says an octave has, such as "19".
+pub fn tuning_shown(tab: BrowserTab) -> Text { tab.texts(css(".count strong")).join(" ") }
+
+pub fn is_holding(tab: BrowserTab) -> Bool {
+  state = tab.attribute("Hold", "aria-pressed")
+  expect state == "true" or state == "false"
+  state == "true"
+}
+
 pub const respelled = "Changed the spelling to stay on the keyboard."
 
 // Keeps each of these chords, such as "C4 E4 G4", and leaves Hold on and nothing sounding.
 pub fn keep(tab: BrowserTab, chords: [Text]) {
-  if tab.attribute("Hold", "aria-pressed") == "false" { tab.click("Hold") }
+  if not is_holding(tab) { tab.click("Hold") }
   tab.press("escape")
   for chord in chords {
     for name in chord.words() { click_tile(tab, name) }

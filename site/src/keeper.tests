@@ -1,6 +1,7 @@
 import test_tabs { BrowserTab, css, in_row, open_blank_tab, open_tab, wait }
 import ./helpers {
-  FakeSpeaker, cadence, heard, keep, kept, kept_chord, lit, point_at_tile, respelled,
+  FakeSpeaker, cadence, heard, is_holding, keep, kept, kept_chord, listed, lit, point_at_tile,
+  respelled,
 }
 import ./speaker { Speaker }
 
@@ -19,8 +20,6 @@ fn playing(chords: [Text]) -> BrowserTab {
 }
 
 fn current(tab: BrowserTab) -> List<Text> { tab.texts(css(".kept[aria-current=true]")) }
-
-fn is_holding(tab: BrowserTab) -> Bool { tab.attribute("Hold", "aria-pressed") == "true" }
 
 fn is_stopped(tab: BrowserTab) -> Bool { tab.is_visible("Play") and current(tab) == [] }
 
@@ -66,7 +65,7 @@ test "her note sounds through each change of chord, and Hold catches it with the
   expect heard() == subdominant
   wait(2s)
   expect heard() == "246.9 293.7 392.0 440.0" and lit(tab) == "B D G A"
-  expect tab.texts(css(".swatch")) == ["B3", "D4", "G4", "A4"] and tab.count(css(".needle")) == 4
+  expect listed(tab) == "B3 D4 G4 A4" and tab.count(css(".needle")) == 4
   tab.press("space")
   tab.pointer_up()
   wait(10s)

@@ -1,5 +1,8 @@
 import test_tabs { BrowserTab, css, in_row, open_tab, role, wait }
-import ./helpers { FakeSpeaker, heard, kept, kept_chord, lit, point_at_tile }
+import ./helpers {
+  FakeSpeaker, heard, is_holding, kept, kept_chord, let_page_rest, listed, lit, point_at_tile,
+  tuning_shown,
+}
 import ./speaker { Speaker }
 
 with test_tabs, Speaker = FakeSpeaker {}
@@ -12,7 +15,7 @@ test "keys play a chord, which can be retuned while they're down" {
   tab.press("]")
   expect heard() == "261.6 325.6 390.8"
   tab.press("[")
-  expect tab.texts(css(".count strong")) == ["17"]
+  expect tuning_shown(tab) == "17"
   for key in ["w", "r", "g"] { tab.key_up(key) }
   expect heard() == ""
 }
@@ -34,17 +37,17 @@ test "space is still Hold after a click, but presses a button that was reached b
   tab = open_tab("/")
   tab.click("19 notes")
   tab.press("space")
-  expect tab.attribute("Hold", "aria-pressed") == "true"
+  expect is_holding(tab)
   tab.press_in("31 notes", "space")
-  expect tab.attribute("Hold", "aria-pressed") == "true"
-  expect tab.texts(css(".count strong")) == ["31"]
+  expect is_holding(tab)
+  expect tuning_shown(tab) == "31"
 }
 
 test "space is still Hold after a tap on a touch screen" {
   tab = open_tab("/")
   tab.tap("19 notes")
   tab.press("space")
-  expect tab.attribute("Hold", "aria-pressed") == "true"
+  expect is_holding(tab)
 }
 
 test "whatever was last clicked or tapped, space turns Hold on or off" {
@@ -55,13 +58,13 @@ test "whatever was last clicked or tapped, space turns Hold on or off" {
     "More notes", "Notes in the octave", "Hold", "Major", "Reed", "Volume", "Fifth 3:2",
     "A third settles", css(".tile[aria-label='A4']"),
   ] {
-    // This scrolls to it, and lets the page rest.
+    // This scrolls to it.
     tab.hover(target)
-    wait(250ms)
+    let_page_rest()
     if is_tap { tab.tap(target) } else { tab.click(target) }
-    before = tab.attribute("Hold", "aria-pressed")
+    before = is_holding(tab)
     tab.press("space")
-    expect tab.attribute("Hold", "aria-pressed") != before
+    expect is_holding(tab) != before
     expect tab.count(css("button:focus")) == 0
   }
 }
@@ -160,7 +163,7 @@ test "an arrow that reaches the edge keeps her place, and more presses leave the
   tab.focus("Up a whole step")
   for press in 1..=8 {
     tab.press("space")
-    if press >= 6 { expect tab.texts(css(".swatch")) == ["B♯4", "D♯♯5", "F♯♯5"] }
+    if press >= 6 { expect listed(tab) == "B♯4 D♯♯5 F♯♯5" }
   }
 
   expect tab.is_disabled("Up a whole step") and tab.is_focused("Up a whole step")
@@ -179,8 +182,8 @@ test "Keep keeps her place between one chord and the next" {
   expect kept(tab) == ["C4", "D4"]
 }
 
-fn music(tab: BrowserTab) -> (Text, List<Text>) {
-  (heard(), tab.texts(css(".kept, .count strong, .hold[aria-pressed=true]")))
+fn music(tab: BrowserTab) -> (Text, List<Text>, Text, Bool) {
+  (heard(), kept(tab), tuning_shown(tab), is_holding(tab))
 }
 
 // This goes by Tab, so it reaches every button down to the settings, including any that's added.
@@ -243,7 +246,7 @@ test "after a click the space bar is Hold, even if the button is dead or goes de
   tab.click("Major")
   tab.click("Silence")
   tab.press("space")
-  expect tab.attribute("Hold", "aria-pressed") == "false"
+  expect not is_holding(tab)
   for target in ["Silence", "Keep", css(".tally")] {
     tab.click("Major")
     tab.press_in("Silence", "space")
@@ -252,7 +255,7 @@ test "after a click the space bar is Hold, even if the button is dead or goes de
     tab.pointer_down()
     tab.pointer_up()
     tab.press("space")
-    expect tab.attribute("Hold", "aria-pressed") == "false"
+    expect not is_holding(tab)
   }
 }
 
@@ -263,5 +266,5 @@ test "the space bar is Hold after a click answers a question that a key asked" {
   tab.press_in("Make it mine", "enter")
   tab.click(each("Cancel", "Replace mine"))
   tab.press("space")
-  expect tab.attribute("Hold", "aria-pressed") == "true"
+  expect is_holding(tab)
 }

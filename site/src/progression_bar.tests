@@ -1,5 +1,5 @@
 import test_tabs { BrowserTab, css, open_tab, wait }
-import ./helpers { FakeSpeaker, cadence, heard, keep, kept, kept_chord, lit, respelled }
+import ./helpers { FakeSpeaker, cadence, heard, is_holding, keep, kept, kept_chord, lit, respelled }
 import ./speaker { Speaker }
 
 with test_tabs, Speaker = FakeSpeaker {}
@@ -45,7 +45,7 @@ test "pressing a kept chord holds it, and it stays chosen while she plays someth
   tab.click("Hold")
   expect chosen(tab) == []
   tab.click(kept_chord(2))
-  expect heard() == "261.6 349.2 440.0" and tab.attribute("Hold", "aria-pressed") == "true"
+  expect heard() == "261.6 349.2 440.0" and is_holding(tab)
   tab.click("Up a whole step")
   expect lit(tab) == "D G B"
   for button in ["Minor", "19 notes", "Silence", "A third settles"] { tab.click(button) }

@@ -1,5 +1,7 @@
 import test_tabs { BrowserTab, css, open_tab, wait }
-import ./helpers { FakeSpeaker, cadence, heard, keep, kept, kept_chord, touch_tile }
+import ./helpers {
+  FakeSpeaker, cadence, heard, keep, kept, kept_chord, let_page_rest, touch_tile, tuning_shown,
+}
 import ./speaker { Speaker }
 
 with test_tabs, Speaker = FakeSpeaker {}
@@ -14,9 +16,8 @@ fn opened(at: Str) -> BrowserTab {
   tab
 }
 
-// The number of notes, and the pace.
-fn setting(tab: BrowserTab) -> Text {
-  tab.texts(css(".count strong, .paces [aria-pressed=true]")).join(", ")
+fn tuning_and_pace(tab: BrowserTab) -> Text {
+  ([tuning_shown(tab)] + tab.texts(css(".paces [aria-pressed=true]"))).join(", ")
 }
 
 fn is_shared(tab: BrowserTab) -> Bool { tab.is_visible("Shared with you.") }
@@ -35,7 +36,10 @@ test "Copy link gives the progression, its pace and the tuning that she hears" {
 
 test "a link opens in silence, and can be played and edited before going back to hers" {
   tab = opened(cadence_link)
-  expect kept(tab) == cadence and setting(tab) == "31, 1 s" and heard() == "" and is_shared(tab)
+  expect kept(tab) == cadence
+    and tuning_and_pace(tab) == "31, 1 s"
+    and heard() == ""
+    and is_shared(tab)
   expect tab.is_disabled("Undo")
   tab.click("Play")
   wait(1.5s)
@@ -43,7 +47,7 @@ test "a link opens in silence, and can be played and edited before going back to
   for target in ["Stop", kept_chord(1), "Remove"] { tab.click(target) }
   expect kept(tab) == cadence[1..]
   tab.click("Back to mine")
-  expect kept(tab) == ["A4"] and setting(tab) == "31, 2 s" and not is_shared(tab)
+  expect kept(tab) == ["A4"] and tuning_and_pace(tab) == "31, 2 s" and not is_shared(tab)
   expect tab.is_disabled("Undo")
   tab.reload()
   expect kept(tab) == ["A4"] and not is_shared(tab)
@@ -71,7 +75,7 @@ test "nothing that's done to a shared progression touches what she has saved" {
   tab.reload()
   expect kept(tab) == cadence and is_shared(tab)
   tab.visit("/")
-  expect kept(tab) == ["A4"] and setting(tab) == "12, 2 s"
+  expect kept(tab) == ["A4"] and tuning_and_pace(tab) == "12, 2 s"
 }
 
 test "a shared progression goes to twins without touching what she has saved" {
@@ -86,7 +90,7 @@ test "Make it mine saves the progression and its pace" {
   for button in ["Make it mine", "Replace mine"] { tab.click(button) }
   expect kept(tab) == cadence and not is_shared(tab)
   tab.reload()
-  expect kept(tab) == cadence and setting(tab) == "12, 1 s" and not is_shared(tab)
+  expect kept(tab) == cadence and tuning_and_pace(tab) == "12, 1 s" and not is_shared(tab)
 }
 
 const short_link = "/?chords=D4-E4&pace=1&notes=19"
@@ -110,7 +114,7 @@ test "Make it mine asks before it replaces her chords, and a double click isn't 
   tab.visit(short_link)
   for button in ["Make it mine", "Replace mine"] { tab.click(button) }
   tab.reload()
-  expect kept(tab) == ["D4", "E4"] and setting(tab) == "12, 1 s" and not is_shared(tab)
+  expect kept(tab) == ["D4", "E4"] and tuning_and_pace(tab) == "12, 1 s" and not is_shared(tab)
 }
 
 test "nothing is asked if she has no chords, or the same ones at any pace and in any order of notes" {
@@ -177,7 +181,7 @@ test "a yes is for the chords that she was asked about, and not for what another
 
 test "a note that's let go while she's being asked stops, and a spare finger can answer" {
   tab = opened(short_link)
-  wait(250ms)  // The page has scrolled to the link's mark.
+  let_page_rest()  // It has scrolled to the link's mark.
   tab.key_down("w")
   touch_tile(tab, "A4", 1)
   for button in ["Make it mine", "Cancel", "Make it mine"] {
@@ -222,7 +226,7 @@ test "a bad link is refused whole with its reason, and her own progression shows
     tab.visit(bad)
     wait(1m)
     expect tab.is_visible("That link was refused. {reason}")
-    expect kept(tab) == ["A4"] and setting(tab) == "12, 2 s" and not is_shared(tab)
+    expect kept(tab) == ["A4"] and tuning_and_pace(tab) == "12, 2 s" and not is_shared(tab)
   }
 }
 

@@ -3,7 +3,7 @@
 import colors { Color }
 import test_tabs { BrowserTab, css, open_tab }
 import ./glazes { Glaze, Glazing }
-import ./helpers { FakeSpeaker, click_tile, heard, pitches_by_name, steps_by_name }
+import ./helpers { FakeSpeaker, click_tile, heard, listed, pitches_by_name, steps_by_name }
 import ./speaker { Speaker }
 import ./tuning { Tuning }
 import ./lore
@@ -83,11 +83,11 @@ test "in every tuning, every tile keeps its colors while it sounds, and has its 
     expect heard() == pitches_by_name(all_names, within.notes)
 
     // The list is in order of pitch.
-    listed = tab.texts(css(".swatch"))
-    expect listed.sorted() == all_names.sorted()
-    expect listed == listed.sorted_by(name => steps_by_name(name, within.notes))
-    swatches = List.filled_by(listed.size, row => {
-      color = glazing.of_tile(names.tile_called(listed[row])).bright
+    rows = listed(tab).words().list().map(name => "{name}")
+    expect rows.sorted() == all_names.sorted()
+    expect rows == rows.sorted_by(name => steps_by_name(name, within.notes))
+    swatches = List.filled_by(rows.size, row => {
+      color = glazing.of_tile(names.tile_called(rows[row])).bright
       ".readout li:nth-child({row + 1}) .swatch{painted("background-color", color)}"
     })
 

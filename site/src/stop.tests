@@ -1,5 +1,5 @@
 import test_tabs { css, open_tab }
-import ./helpers { FakeSpeaker, heard, lit, touch_tile }
+import ./helpers { FakeSpeaker, heard, is_holding, lit, touch_tile }
 import ./speaker { Speaker }
 
 with test_tabs, Speaker = FakeSpeaker {}
@@ -18,7 +18,7 @@ test "a spare finger that slides off a button doesn't press it" {
   tab.finger_down("Hold", 10.0, 10.0, finger: 2)
   tab.finger_move("Hold", -80.0, 10.0, finger: 2)
   tab.finger_up(finger: 2)
-  expect tab.attribute("Hold", "aria-pressed") == "false"
+  expect not is_holding(tab)
 }
 
 // Presses every button above the table, and one row of it, while a finger rests on a star. It
@@ -61,7 +61,7 @@ test "a spare finger's tap counts once, even if the browser sends a click for it
   tab.finger_down("Hold", 10.0, 10.0, finger: 2)
   tab.finger_up(finger: 1)
   tab.finger_up(finger: 2)
-  expect tab.attribute("Hold", "aria-pressed") == "true"
+  expect is_holding(tab)
   tab.fire_event("Hold", "click")
-  expect tab.attribute("Hold", "aria-pressed") == "true"
+  expect is_holding(tab)
 }

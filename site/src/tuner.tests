@@ -1,10 +1,8 @@
 import test_tabs { BrowserTab, css, open_tab }
-import ./helpers { FakeSpeaker, click_dot, heard, part, touch_tile }
+import ./helpers { FakeSpeaker, click_dot, heard, part, touch_tile, tuning_shown }
 import ./speaker { Speaker }
 
 with test_tabs, Speaker = FakeSpeaker {}
-
-fn count(tab: BrowserTab) -> Text { tab.texts(css(".count strong")).join(" ") }
 
 fn remark(tab: BrowserTab) -> Text { tab.texts(css(".remark")).join(" ") }
 
@@ -28,7 +26,7 @@ test "a tuning that would scramble the layout is refused with its reason, and ch
   tab.type("Notes in the octave", "16")
   expect remark(tab)
     == "Refused. With 16 notes the closest fifth is 675 cents. That’s so narrow that sharps run backward, and C♯ would be lower than C. Staying with 19."
-  expect count(tab) == "19" and tab.texts(part("B4", "detail")) == ["17"]
+  expect tuning_shown(tab) == "19" and tab.texts(part("B4", "detail")) == ["17"]
   tab.click("19 notes")
   expect remark(tab).starts_with("Minor thirds") and tab.value("Notes in the octave") == "19"
 }
@@ -37,11 +35,11 @@ test "the steppers skip refused tunings, and stop at the ends" {
   tab = open_tab("/")
   expect tab.is_disabled("Fewer notes")
   tab.click("More notes")
-  expect count(tab) == "17"
+  expect tuning_shown(tab) == "17"
   tab.type("Notes in the octave", "72")
   expect tab.is_disabled("More notes")
   tab.click("Fewer notes")
-  expect count(tab) == "71"
+  expect tuning_shown(tab) == "71"
 }
 
 test "the page owns up to steps that no tile reaches" {
@@ -113,7 +111,7 @@ test "every refusal gives its own reason, and a held chord sounds on as it was" 
       tab.type("Notes in the octave", "{notes}")
       expect remark(tab)
         == "Refused. With {notes} notes the closest fifth is {fifth} cents. That’s so {harm}. Staying with 31."
-      expect count(tab) == "31" and heard() == "261.6 327.2 391.3"
+      expect tuning_shown(tab) == "31" and heard() == "261.6 327.2 391.3"
     }
   }
 }
