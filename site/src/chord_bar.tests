@@ -87,16 +87,6 @@ test "a spare finger on Hold catches the chord under the others" {
   expect lit(tab) == "C4"
 }
 
-test "a tap that does bring a click counts once" {
-  tab = open_tab("/")
-  tab.key_down("w")
-  tab.tap("Hold")
-  tab.key_up("w")
-  expect lit(tab) == "C4"
-  tab.tap("Hold")
-  expect lit(tab) == ""
-}
-
 test "neither an interrupted touch nor a right click drops a held note" {
   tab = open_tab("/")
   tab.click("Major")

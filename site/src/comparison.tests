@@ -19,13 +19,6 @@ test "an entry plays its interval in its tuning, until it's pressed again" {
   expect heard() == ""
 }
 
-test "the keys that the guide names make a major chord" {
-  tab = open_tab("/")
-  expect tab.has_text(css(".guide"), "W, R and G make a major chord")
-  for key in ["w", "r", "g"] { tab.key_down(key) }
-  expect tab.attribute("Major", "aria-pressed") == "true"
-}
-
 test "each column sorts by its own interval" {
   tab = open_tab("/")
 

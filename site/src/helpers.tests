@@ -1,4 +1,4 @@
-import test_tabs { BrowserTab, css, open_blank_tab, wait }
+import test_tabs { BoundingBox, BrowserTab, css, open_blank_tab, wait }
 import ./geometry
 import ./speaker { Speaker }
 import ./voices { Timbre, Voice }
@@ -34,6 +34,16 @@ pub fn open_phone(address: Str, width: Int = 390, height: Int = 844) -> BrowserT
   tab.resize(width, height)
   tab.visit(address)
   tab
+}
+
+pub const laptop = BoundingBox { x: 0.0, y: 0.0, width: 1366.0, height: 768.0 }
+pub const phone = BoundingBox { x: 0.0, y: 0.0, width: 390.0, height: 844.0 }
+
+pub fn is_inside(box: BoundingBox, frame: BoundingBox) -> Bool {
+  frame.x <= box.x
+    and box.x + box.width <= frame.x + frame.width
+    and frame.y <= box.y
+    and box.y + box.height <= frame.y + frame.height
 }
 
 // After a scroll, this keeps the next finger from being taken for one that brakes the page.

@@ -49,7 +49,8 @@ test "notes whose twins would bend their shape are stuck" {
   expect after("F♭♭4 B♯♯4", each(Move.all)) is none
 }
 
-// This goes by the ticket's words and the notes' names, and not by intervals.
+// A twin has the pitch that the note was going to, and the fewest signs, with sharps before flats.
+// This finds it by the notes' names alone, so that it shares no intervals with `route`.
 fn twin_by_name(name: Str, move: Move, notes: Int) -> Text? {
   step = match move {
     :whole_down => "B♭3"
