@@ -1,31 +1,23 @@
 #!/usr/bin/env python3
 """Presses Make it mine twice in the built page, just where the yes to its question appears."""
-import os
 import sys
 import time
 import unittest
 
 sys.dont_write_bytecode = True
-from support.chromium import Chromium
+from support.page_test import PageTest
 from support.phone import Phone
 
 
-def setUpModule():
-    global browser
-    browser = Chromium(os.environ["SITE"])
-    unittest.addModuleCleanup(browser.close)
-
-
-class DoublePress(unittest.TestCase):
+class DoublePress(PageTest):
     def setUp(self):
-        own = Phone(browser, size=(1366, 1000))
-        self.addCleanup(own.close)
-        own.click("Major", "Keep")
-        self.tab = tab = Phone(browser, address="/?chords=D4-E4&pace=1&notes=19")
-        self.addCleanup(tab.close)
+        laptop = self.open()
+        laptop.resize(1366, 1000)
+        laptop.click("Major", "Keep")
+        self.tab = tab = self.open(address="/?chords=D4-E4&pace=1&notes=19", kind=Phone)
         tab.scroll_to("Make it mine", 100)
         tab.click("Make it mine")
-        tab.screenshot()  # This lets the question finish appearing.
+        tab.finish_animations()
         yes = tab.box_of("Replace mine")
         tab.click("Cancel")
         tab.scroll_to("Make it mine", yes["top"] + 15)

@@ -2,26 +2,17 @@
 """Flicks the built page on a phone, and touches it while it coasts. No page test can coast."""
 import contextlib
 import functools
-import os
-import pathlib
 import sys
 import time
 import unittest
 
 sys.dont_write_bytecode = True
-from support.chromium import Chromium
+from support.page_test import PageTest, browser, script_from
 from support.phone import Phone
 
-SUPPORT = pathlib.Path(__file__).parent / "support"
-SCRIPT = ";\n".join((SUPPORT / name).read_text() for name in ["ear.js", "witness.js"])
+SCRIPT = script_from("ear.js", "witness.js")
 CHART, LOW_HIGH = "Notes in the octave", "Slide along the keyboard"
 UP, DOWN = -1, 1
-
-
-def setUpModule():
-    global browser
-    browser = Chromium(os.environ["SITE"])
-    unittest.addModuleCleanup(browser.close)
 
 
 class Missed(Exception):
@@ -34,11 +25,6 @@ class Flicked(Phone):
 
     def value(self, slider):
         return int(self.run(f"{self.find(slider)}.value"))
-
-    def choose(self, *buttons):
-        for button in buttons:
-            self.run(f"{self.find(button)}.click()")
-        self.settle()
 
     def rest(self, seconds):
         self.wait_for("!witness.isMoving()")
@@ -91,14 +77,14 @@ def on_a_phone(test):
     @functools.wraps(test)
     def run(self, *args):
         for _ in range(10):
-            with contextlib.closing(Flicked(browser, SCRIPT)) as self.tab, contextlib.suppress(Missed):
+            with contextlib.closing(Flicked(browser(), SCRIPT)) as self.tab, contextlib.suppress(Missed):
                 return test(self, self.tab, *args)
         self.fail("the finger missed every time")
 
     return run
 
 
-class Coasting(unittest.TestCase):
+class Coasting(PageTest):
     @contextlib.contextmanager
     def nothing_changes(self):
         self.tab.run("witness.watch()")
@@ -115,7 +101,7 @@ class Coasting(unittest.TestCase):
 
     @on_a_phone
     def stop_under_major(self, tab, name, way):
-        tab.choose("Major")
+        tab.push("Major")
         with self.nothing_changes():
             tab.stop_on(name, way=way)
             tab.up()
@@ -139,7 +125,7 @@ class Coasting(unittest.TestCase):
 
     def stop_and_then_tap(self, slider, across):
         """Returns the slider's value after each."""
-        self.tab.choose("Major")
+        self.tab.push("Major")
         with self.nothing_changes():
             self.tab.stop_on(slider, across)
             self.tab.up()
@@ -164,7 +150,7 @@ class Coasting(unittest.TestCase):
     @on_a_phone
     def test_a_demonstration_goes_on(self, tab):
         scene_ends = time.time() + 5
-        tab.choose("A third settles")
+        tab.push("A third settles")
         tab.run("witness.watch()")
         for name in ["A4", CHART]:
             tab.stop_on(name)
@@ -177,7 +163,7 @@ class Coasting(unittest.TestCase):
 
     @on_a_phone
     def test_the_tiles_dont_slide_under_the_finger_that_stopped_it(self, tab):
-        tab.choose("Major")
+        tab.push("Major")
         keyboard = tab.now("keyboard")
         tab.stop_on("A4")
         tab.rest(0.5)
@@ -191,7 +177,7 @@ class Coasting(unittest.TestCase):
     @on_a_phone
     def test_it_can_be_stopped_while_zoomed_in(self, tab):
         """Then it's the browser's view that coasts, and the window doesn't scroll."""
-        tab.choose("Major")
+        tab.push("Major")
         tab.call("Emulation.setPageScaleFactor", pageScaleFactor=1.5)
         with self.nothing_changes():
             tab.flick(UP, length=60)
@@ -200,7 +186,7 @@ class Coasting(unittest.TestCase):
 
     @on_a_phone
     def test_it_can_be_stopped_while_too_busy_to_hear_that_it_moves(self, tab):
-        tab.choose("Major")
+        tab.push("Major")
         with self.nothing_changes():
             tab.flick(UP)
             tab.run("witness.stall(400)")
@@ -209,7 +195,7 @@ class Coasting(unittest.TestCase):
 
     @on_a_phone
     def test_a_key_plays_while_it_coasts(self, tab):
-        tab.choose("Major")
+        tab.push("Major")
         tab.flick(UP)
         tab.key("keyDown", "h", "KeyH")
         tab.require_coast()

@@ -1,31 +1,23 @@
 #!/usr/bin/env python3
 """Tries the built page with the largest progression, and in browsers that won't save or copy."""
-import os
 import sys
 import unittest
 
 sys.dont_write_bytecode = True
-from support.chromium import Chromium, Tab
+from support.page_test import PageTest
 
 LINK = "/?chords=C4.E4.G4-Cs4.Eb4&pace=1&notes=31"
 
 
-def setUpModule():
-    global browser
-    browser = Chromium(os.environ["SITE"])
-    unittest.addModuleCleanup(browser.close)
-
-
-class Keeping(unittest.TestCase):
+class Keeping(PageTest):
     def open(self, script, address="/"):
-        tab = Tab(browser, script, address)
-        self.addCleanup(tab.close)
+        tab = super().open(script, address)
         tab.resize(1366, 1000)
         return tab
 
     def test_16_chords_of_every_tile_come_back_from_a_link_and_from_storage(self):
         tab = self.open("navigator.clipboard.writeText = async text => { window.copied = text }")
-        names = tab.run("[...document.querySelectorAll('.tile')].map(it => it.ariaLabel)")
+        names = tab.tile_names()
         tab.click("Hold", *names)
         tab.click(*["Keep"] * 16)
         strip = tab.texts(".kept")
@@ -46,7 +38,7 @@ class Keeping(unittest.TestCase):
 
     def test_16_chords_of_every_tile_are_asked_about_for_one_note_of_difference(self):
         tab = self.open("navigator.clipboard.writeText = async text => { window.copied = text }")
-        names = tab.run("[...document.querySelectorAll('.tile')].map(it => it.ariaLabel)")
+        names = tab.tile_names()
         tab.click("Hold", *names)
         tab.click(*["Keep"] * 16, "Copy link")
         tab.wait_for("window.copied")

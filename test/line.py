@@ -1,27 +1,18 @@
 #!/usr/bin/env python3
 """Checks in pictures of the built page that a chord's line shows, and leaves the names clear."""
 import json
-import os
-import pathlib
 import sys
 import unittest
 
 sys.dont_write_bytecode = True
-from support.chromium import Chromium, Tab
+from support.page_test import PageTest, script_from
 
-EYE = (pathlib.Path(__file__).parent / "support/eye.js").read_text()
-
-
-def setUpModule():
-    global browser
-    browser = Chromium(os.environ["SITE"])
-    unittest.addModuleCleanup(browser.close)
+EYE = script_from("eye.js")
 
 
-class Line(unittest.TestCase):
+class Line(PageTest):
     def setUp(self):
-        self.tab = Tab(browser, EYE)
-        self.addCleanup(self.tab.close)
+        self.tab = self.open(EYE)
         self.tab.resize(1600, 1100)
 
     def restyle(self, rules):

@@ -1,11 +1,10 @@
 #!/usr/bin/env python3
 """Brings up each of the arrows' notices in the built page, and scrolls the arrows past it."""
-import os
 import sys
 import unittest
 
 sys.dont_write_bytecode = True
-from support.chromium import Chromium
+from support.page_test import PageTest
 from support.phone import Phone
 
 SCREENS = [(320, 568), (375, 667), (390, 844), (667, 375), (1366, 768)]
@@ -39,22 +38,10 @@ FAULTS = """(() => {
 })()"""
 
 
-def setUpModule():
-    global browser
-    browser = Chromium(os.environ["SITE"])
-    unittest.addModuleCleanup(browser.close)
-
-
-class Notices(unittest.TestCase):
-    def open(self, address="/"):
-        self.tab = Phone(browser, NO_HURRY, address)
-        self.addCleanup(self.tab.close)
-        self.push("Major", "Keep")
-
-    def push(self, *names):
-        for name in names:
-            self.tab.run(f"{self.tab.find(name)}.click()")
-            self.tab.settle()
+class Notices(PageTest):
+    def keep_major(self, address="/"):
+        self.tab = self.open(NO_HURRY, address, kind=Phone)
+        self.tab.push("Major", "Keep")
 
     def assert_clear(self, words, last_press):
         tab = self.tab
@@ -63,7 +50,7 @@ class Notices(unittest.TestCase):
         last_press()
         self.assertEqual(tab.run(tiles), before)
         self.assertIn(words, " ".join(tab.texts(".toast")))
-        tab.screenshot()  # This lets it finish appearing.
+        tab.finish_animations()
         for width, height in SCREENS:
             tab.resize(width, height)
             for y in range(height + 100, -500, -45):
@@ -72,28 +59,28 @@ class Notices(unittest.TestCase):
                 self.assertEqual(tab.run(FAULTS), [], f"at {width} by {height}, with arrows at {y}")
 
     def test_the_held_chord_goes_to_twins(self):
-        self.open()
-        self.push(*["Up a half step"] * 3)
-        self.assert_clear("Changed the spelling", lambda: self.push("Up a half step"))
+        self.keep_major()
+        self.tab.push(*["Up a half step"] * 3)
+        self.assert_clear("Changed the spelling", lambda: self.tab.push("Up a half step"))
 
     def test_an_arrow_key_is_stuck_again_and_again(self):
         def press_right():
             for _ in range(4):
                 self.tab.key("keyDown", "ArrowRight", "ArrowRight")
 
-        self.open()
-        self.push(*["Up a whole step"] * 6)
+        self.keep_major()
+        self.tab.push(*["Up a whole step"] * 6)
         self.assert_clear("take the chord off", press_right)
 
     def test_the_progression_is_stuck(self):
-        self.open()
-        self.push("53 notes", *["Progression up a half step"] * 3)
-        self.assert_clear("nothing moved", lambda: self.push("Progression up a half step"))
+        self.keep_major()
+        self.tab.push("53 notes", *["Progression up a half step"] * 3)
+        self.assert_clear("nothing moved", lambda: self.tab.push("Progression up a half step"))
 
     def test_the_progression_goes_to_twins_while_a_links_refusal_shows(self):
-        self.open("/?chords=C4")
-        self.push(*["Progression up a half step"] * 3)
-        self.assert_clear("Changed the spelling", lambda: self.push("Progression up a half step"))
+        self.keep_major("/?chords=C4")
+        self.tab.push(*["Progression up a half step"] * 3)
+        self.assert_clear("Changed the spelling", lambda: self.tab.push("Progression up a half step"))
 
 
 unittest.main()

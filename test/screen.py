@@ -5,17 +5,15 @@ A page test can only see each element's own style, and not what the style sheets
 """
 import itertools
 import math
-import os
-import pathlib
 import random
 import sys
 import unittest
 
 sys.dont_write_bytecode = True
-from support.chromium import Chromium, Tab
 from support.notes import fifth_of, steps_of
+from support.page_test import PageTest, script_from
 
-EYE = (pathlib.Path(__file__).parent / "support/eye.js").read_text()
+EYE = script_from("eye.js")
 
 # These are distances in Oklab. The first is about the least that people notice.
 NOTICEABLE = 0.02
@@ -38,16 +36,9 @@ def oklab(color):
     )
 
 
-def setUpModule():
-    global browser
-    browser = Chromium(os.environ["SITE"])
-    unittest.addModuleCleanup(browser.close)
-
-
-class Screen(unittest.TestCase):
+class Screen(PageTest):
     def setUp(self):
-        self.tab = Tab(browser, EYE)
-        self.addCleanup(self.tab.close)
+        self.tab = self.open(EYE)
         self.tab.resize(1600, 1100)
 
     def colors(self):

@@ -1,23 +1,15 @@
 #!/usr/bin/env python3
 """Scrolls the built page under a mouse that's playing it."""
-import os
 import sys
 import unittest
 
 sys.dont_write_bytecode = True
-from support.chromium import Chromium, Tab
+from support.page_test import PageTest
 
 
-def setUpModule():
-    global browser
-    browser = Chromium(os.environ["SITE"])
-    unittest.addModuleCleanup(browser.close)
-
-
-class Wheel(unittest.TestCase):
+class Wheel(PageTest):
     def notes_after_scrolling(self, *buttons):
-        tab = Tab(browser, "")
-        self.addCleanup(tab.close)
+        tab = self.open()
         tab.click(*buttons)
         tab.press("E4")
         tab.mouse("mouseMoved", tab.pointer)

@@ -4,32 +4,23 @@
 A page test can only see what the Speaker port is given, and this goes on from there.
 """
 import itertools
-import os
-import pathlib
 import random
 import sys
 import unittest
 
 sys.dont_write_bytecode = True
-from support.chromium import Chromium, Tab
 from support.notes import steps_of
+from support.page_test import PageTest, script_from
 
-EAR = (pathlib.Path(__file__).parent / "support/ear.js").read_text()
-METRONOME = (pathlib.Path(__file__).parent / "support/metronome.js").read_text()
-
-
-def setUpModule():
-    global browser
-    browser = Chromium(os.environ["SITE"])
-    unittest.addModuleCleanup(browser.close)
+EAR = script_from("ear.js")
+METRONOME = script_from("metronome.js")
 
 
-class Listening(unittest.TestCase):
+class Listening(PageTest):
     script = EAR
 
     def setUp(self):
-        self.tab = Tab(browser, self.script)
-        self.addCleanup(self.tab.close)
+        self.tab = self.open(self.script)
 
     def peak(self, seconds):
         return self.tab.run(f"ear.peak({seconds})")
@@ -160,7 +151,7 @@ class Sound(Listening):
     def test_every_pitch_is_as_strong_as_the_rest_as_a_chord_grows_and_is_retuned(self):
         # These are plain sine waves, so that no note's harmonic falls on another note.
         self.tab.run("OscillatorNode.prototype.setPeriodicWave = () => {}")
-        names = self.tab.run("[...document.querySelectorAll('.tile')].map(it => it.ariaLabel)")
+        names = self.tab.tile_names()
         random.Random(1).shuffle(names)
         self.tab.slide("Volume", 50)
         self.tab.click("Hold")
@@ -192,7 +183,7 @@ class Sound(Listening):
         self.assertLess(self.peak(0.5), 2**-16)
 
     def test_every_tile_at_once_at_full_volume_does_not_clip(self):
-        names = self.tab.run("[...document.querySelectorAll('.tile')].map(it => it.ariaLabel)")
+        names = self.tab.tile_names()
         self.tab.slide("Volume", 100)
         self.tab.click("Hold", *names)
         self.assertEqual(self.tab.run("ear.running()"), 95)
@@ -258,14 +249,13 @@ class Progressions(Listening):
         self.assert_pitches(271.35, 281.43)
 
 
-class Waking(unittest.TestCase):
+class Waking(PageTest):
     """This has the browser's own AudioContext, which is silent until the browser allows it."""
 
     def test_the_sound_comes_on_when_the_first_finger_lifts(self):
-        tab = Tab(browser, """window.AudioContext = class extends AudioContext {
+        tab = self.open("""window.AudioContext = class extends AudioContext {
           constructor() { super(); window.opened = this }
         }""")
-        self.addCleanup(tab.close)
         tab.touch("touchStart", "C4")
         tab.touch("touchStart", "C4", "E4")
         self.assertEqual(tab.run("opened.state"), "suspended")

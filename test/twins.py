@@ -1,28 +1,20 @@
 #!/usr/bin/env python3
 """Tries moves to twins in the built page, with the largest progression."""
-import os
 import sys
 import unittest
 
 sys.dont_write_bytecode = True
-from support.chromium import Chromium, Tab
 from support.notes import steps_of
+from support.page_test import PageTest
 
 
-def setUpModule():
-    global browser
-    browser = Chromium(os.environ["SITE"])
-    unittest.addModuleCleanup(browser.close)
-
-
-class Twins(unittest.TestCase):
+class Twins(PageTest):
     def setUp(self):
-        self.tab = Tab(browser, "")
-        self.addCleanup(self.tab.close)
+        self.tab = self.open()
 
     def keep_16_of(self, is_wanted):
         self.tab.resize(1366, 1000)
-        names = self.tab.run("[...document.querySelectorAll('.tile')].map(it => it.ariaLabel)")
+        names = self.tab.tile_names()
         self.tab.click("Hold", *filter(is_wanted, names))
         self.tab.click(*["Keep"] * 16)
         self.assertEqual(len(self.tab.texts(".kept")), 16)

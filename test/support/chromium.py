@@ -110,6 +110,9 @@ class Tab:
     def texts(self, selector):
         return self.run(f"[...document.querySelectorAll('{selector}')].map(it => it.textContent)")
 
+    def tile_names(self):
+        return self.run("[...document.querySelectorAll('.tile')].map(it => it.ariaLabel)")
+
     def middle_of(self, name):
         return self.run(f"""{{
           const box = {self.find(name)}.getBoundingClientRect();
@@ -133,6 +136,12 @@ class Tab:
             self.mouse("mousePressed", point)
             self.mouse("mouseReleased", point)
         self.settle()
+
+    def push(self, *names):
+        """Presses buttons without a pointer, so they needn't be in sight."""
+        for name in names:
+            self.run(f"{self.find(name)}.click()")
+            self.settle()
 
     def touch(self, kind, *names):
         points = [{"id": id, **self.middle_of(name)} for id, name in enumerate(names)]
@@ -162,9 +171,12 @@ class Tab:
         )
         self.settle()
 
+    def finish_animations(self):
+        self.run("document.getAnimations().forEach(it => it.finish())")
+
     def screenshot(self):
         """A PNG in base64, of the window as it is once everything has stopped moving."""
-        self.run("document.getAnimations().forEach(it => it.finish())")
+        self.finish_animations()
         return self.call("Page.captureScreenshot", optimizeForSpeed=True)["data"]
 
     def close(self):

@@ -3,10 +3,10 @@ from .chromium import Tab
 
 
 class Phone(Tab):
-    def __init__(self, browser, script="", address="/", size=(390, 844)):
+    def __init__(self, browser, script, address="/"):
         super().__init__(browser, script, address)
         self.call("Emulation.setTouchEmulationEnabled", enabled=True, maxTouchPoints=5)
-        self.resize(*size)
+        self.resize(390, 844)
         self.fingers = {}
 
     def box_of(self, name):
