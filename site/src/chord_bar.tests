@@ -1,6 +1,6 @@
 import test_tabs { BrowserTab, css, open_tab, wait }
 import ./helpers {
-  FakeSpeaker, click_tile, heard, listed, lit, point_at_tile, respelled, touch_tile,
+  FakeSpeaker, chord_is_stuck, click_tile, heard, listed, lit, point_at_tile, respelled, touch_tile,
 }
 import ./speaker { Speaker }
 
@@ -173,7 +173,7 @@ test "with no twin the arrow is disabled and its key says why, until a tuning ha
   expect tab.is_disabled("Up a half step")
   tab.press("down")
   expect listed(tab) == "F♭♭4" and heard() == "306.1" and not tab.is_visible(respelled)
-  expect tab.is_visible("That would take the chord off the keyboard.")
+  expect tab.is_visible(chord_is_stuck)
   tab.click("12 notes")
   expect tab.is_enabled("Up a half step")
 }

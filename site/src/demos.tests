@@ -1,7 +1,7 @@
 import test_tabs { BrowserTab, css, in_row, open_tab, wait }
 import ./helpers {
-  FakeSpeaker, click_dot, heard, is_holding, lit, pitches_by_name, point_at_tile, touch_tile,
-  tuning_shown,
+  FakeSpeaker, click_dot, heard, is_holding, keep, kept, listed, lit, pitches_by_name,
+  point_at_tile, touch_tile, tuning_shown,
 }
 import ./names
 import ./scenes { Scene }
@@ -76,6 +76,29 @@ test "a change of sound leaves a demonstration running" {
   tab.click("Reed")
   wait(6s)
   expect tuning_shown(tab) == "19"
+}
+
+test "[ leaves a demonstration running at 12 notes, and ends it where it can retune" {
+  tab = open_tab("/")
+  tab.click("A third settles")
+  tab.press("[")
+  wait(6s)
+  expect tuning_shown(tab) == "19" and is_demonstrating(tab)
+  tab.press("[")
+  expect not is_demonstrating(tab)
+  wait(30s)
+  expect tuning_shown(tab) == "17" and listed(tab) == "C4 E4"
+}
+
+test "moving, undoing, pacing and clearing the progression leave a demonstration running" {
+  tab = open_tab("/")
+  keep(tab, ["C4 E4"])
+  for button in ["A third settles", "Progression up a whole step", "Undo", "4 seconds", "Clear"] {
+    tab.click(button)
+  }
+
+  wait(6s)
+  expect kept(tab) == [] and tuning_shown(tab) == "19" and is_demonstrating(tab)
 }
 
 // Every way to press a star, a chord or a tuning, and to do anything else to the chord.

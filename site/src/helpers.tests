@@ -92,7 +92,12 @@ pub fn is_holding(tab: BrowserTab) -> Bool {
   state == "true"
 }
 
+// These are what an arrow's notice can say.
 pub const respelled = "Changed the spelling to stay on the keyboard."
+pub const chord_is_stuck = "That would take the chord off the keyboard."
+
+pub const progression_is_stuck =
+  "That would take a note of the progression off the keyboard, so nothing moved."
 
 // Keeps each of these chords, such as "C4 E4 G4", and leaves Hold on and nothing sounding.
 pub fn keep(tab: BrowserTab, chords: [Text]) {
@@ -106,6 +111,8 @@ pub fn keep(tab: BrowserTab, chords: [Text]) {
 }
 
 pub const cadence: List<Text> = ["C4 E4 G4", "C4 F4 A4", "B3 D4 G4"]
+
+pub const short_link = "/?chords=D4-E4&pace=1&notes=19"
 
 // What the strip reads.
 pub fn kept(tab: BrowserTab) -> List<Text> { tab.texts(css(".kept")) }

@@ -1,5 +1,8 @@
 import test_tabs { css, in_row, open_tab, role, wait }
-import ./helpers { FakeSpeaker, heard, is_holding, let_page_rest, lit, point_at_tile, tuning_shown }
+import ./helpers {
+  FakeSpeaker, chord_is_stuck, heard, is_holding, kept, let_page_rest, listed, lit, point_at_tile,
+  short_link, tuning_shown,
+}
 import ./speaker { Speaker }
 
 with test_tabs, Speaker = FakeSpeaker {}
@@ -77,7 +80,15 @@ test "the arrows move a held chord, and say when it has reached the edge" {
   tab.click("53 notes")
   for _ in 0..3 { tab.press("down") }
   expect lit(tab) == "F♭♭ A♭♭ C♭♭"
-  expect tab.is_visible("That would take the chord off the keyboard.")
+  expect tab.is_visible(chord_is_stuck)
+}
+
+test "an arrow key neither moves nor stops a progression, and has nothing to say" {
+  tab = open_tab(short_link)
+  tab.click("Play")
+  tab.press("right")
+  wait(1.5s)
+  expect kept(tab) == ["D4", "E4"] and listed(tab) == "E4" and tab.count(css(".toast")) == 0
 }
 
 test "the arrows belong to the slider while it has the focus" {

@@ -1,5 +1,8 @@
-import test_tabs { BoundingBox, css, open_tab, wait }
-import ./helpers { FakeSpeaker, is_inside, laptop, listed, open_phone, phone, respelled }
+import test_tabs { BoundingBox, BrowserTab, css, open_tab, wait }
+import ./helpers {
+  FakeSpeaker, chord_is_stuck, is_inside, kept, kept_chord, laptop, listed, open_phone, phone,
+  progression_is_stuck, respelled,
+}
 import ./speaker { Speaker }
 
 with test_tabs, Speaker = FakeSpeaker {}
@@ -35,4 +38,35 @@ test "on a small phone, the word about spelling leaves the arrows at its foot in
   expect arrows.all(arrow => is_inside(arrow, screen) and not arrow.overlaps(notice))
   tab.tap("Up a whole step")
   expect listed(tab) == "F♯4 A♯4 C♯5"
+}
+
+fn notices(tab: BrowserTab) -> List<Text> { tab.texts(css(".toast")) }
+
+fn expect_notice_for(tab: BrowserTab, words: Text, duration: Duration) {
+  wait(duration - 100ms)
+  expect notices(tab) == [words]
+  wait(200ms)
+  expect notices(tab) == []
+}
+
+test "a new notice replaces the last, and the word about spelling goes after 3 seconds" {
+  set_time_limit(120s)
+  tab = open_tab("/")
+  for button in ["Major", "Keep", "53 notes"] { tab.click(button) }
+  for _ in 0..4 { tab.click("Progression up a half step") }
+  expect kept(tab) == ["F♭♭4 A♭♭4 C♭♭5"] and notices(tab) == [progression_is_stuck]
+  wait(1s)
+  for button in ["12 notes", "Progression up a half step"] { tab.click(button) }
+  expect kept(tab) == ["E4 G♯4 B4"]
+  expect_notice_for(tab, respelled, 3s)
+}
+
+test "a stuck chord's notice lasts 2 seconds, and a stuck progression's lasts 5" {
+  set_time_limit(120s)
+  tab = open_tab("/?chords=G5&pace=2&notes=12")
+  tab.click(kept_chord(1))
+  tab.press("right")
+  expect_notice_for(tab, chord_is_stuck, 2s)
+  tab.click("Progression up a whole step")
+  expect_notice_for(tab, progression_is_stuck, 5s)
 }

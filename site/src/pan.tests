@@ -91,6 +91,50 @@ test "on a phone, the keyboard slides for a kept chord, but not for the loop or 
   expect tab.bounding_box(css("#field")) == before
 }
 
+type Ending = mouse_up | interruption | leaving
+
+test "the keyboard slides again once the mouse is let go off it, or a touch is interrupted, or the tab is left" {
+  set_time_limit(120s)
+  tab = open_tab("/")
+  tab.resize(390, 1400)
+  ending = each(Ending.all)
+  if ending == :interruption {
+    touch_tile(tab, "E4", 1)
+  } else {
+    point_at_tile(tab, "E4")
+    tab.pointer_down()
+  }
+
+  expect listed(tab) == "E4"
+  match ending {
+    :mouse_up => {
+      tab.point_at(css(".remarks"), 20.0, 10.0)
+      tab.pointer_up()
+    }
+    :interruption => tab.cancel_touch()
+    :leaving => {
+      tab.hide()
+      tab.show()
+    }
+  }
+
+  for button in ["Major"] + List.filled(3, "Down a whole step") { expect push(tab, button) }
+  wait(1s)
+  expect in_sight(tab) == "G♭3 B♭3 D♭4"
+}
+
+test "a finger still keeps the tiles from sliding after Silence, or the end of a demonstration" {
+  set_time_limit(120s)
+  tab = open_phone("/", height: 1400)
+  touch_tile(tab, "E4", 1)
+  for button in each(["Major", "Silence"], ["A third settles", "A third settles"]) {
+    expect push(tab, button)
+  }
+
+  for button in ["Major"] + List.filled(3, "Down a whole step") { expect push(tab, button) }
+  expect listed(tab) == "G♭3 B♭3 D♭4" and tab.value(low_high) == "62"
+}
+
 // What should happen to a phone's keyboard, if no finger is on it.
 type Effect = shows_the_chord | stays | slides
 

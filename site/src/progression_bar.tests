@@ -1,5 +1,8 @@
 import test_tabs { BrowserTab, css, open_tab, wait }
-import ./helpers { FakeSpeaker, cadence, heard, is_holding, keep, kept, kept_chord, lit, respelled }
+import ./helpers {
+  FakeSpeaker, cadence, heard, is_holding, keep, kept, kept_chord, lit, progression_is_stuck,
+  respelled,
+}
 import ./speaker { Speaker }
 
 with test_tabs, Speaker = FakeSpeaker {}
@@ -137,9 +140,6 @@ test "replacing a chord with itself leaves nothing to undo, in whatever order it
   expect kept(tab) == []
 }
 
-const off_the_keyboard =
-  "That would take a note of the progression off the keyboard, so nothing moved."
-
 test "the whole progression moves, or none of it does and the page says why" {
   tab = open_tab("/")
   expect tab.is_disabled("Progression up a whole step")
@@ -147,10 +147,10 @@ test "the whole progression moves, or none of it does and the page says why" {
   tab.click("Progression up a whole step")
   expect kept(tab) == ["D4 F♯4 A4", "D4 G4 B4", "C♯4 E4 A4"]
   keep(tab, ["C5 E5 G5"])
-  expect not tab.is_visible(off_the_keyboard)
+  expect not tab.is_visible(progression_is_stuck)
   tab.click("Progression up a whole step")
   expect kept(tab) == ["D4 F♯4 A4", "D4 G4 B4", "C♯4 E4 A4", "C5 E5 G5"]
-  expect tab.is_visible(off_the_keyboard)
+  expect tab.is_visible(progression_is_stuck)
   tab.click("Undo")
   tab.click("Undo")
   expect kept(tab) == cadence
@@ -192,7 +192,7 @@ test "the strip's twins are those of the tuning that's in use, and without one n
   keep(tab, ["F♭♭4"])
   for button in ["53 notes", "Progression up a half step"] { tab.click(button) }
   expect kept(tab) == ["F♭♭4"]
-    and tab.is_visible(off_the_keyboard)
+    and tab.is_visible(progression_is_stuck)
     and not tab.is_visible(respelled)
   for button in ["31 notes", "Progression up a half step"] { tab.click(button) }
   expect kept(tab) == ["E♯4"]

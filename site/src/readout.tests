@@ -28,6 +28,16 @@ test "a chord's intervals are the same steps wherever it's moved" {
   ]
 }
 
+test "a chord that has gone to twins has a major chord's figures in another tuning" {
+  tab = open_tab("/")
+  for button in ["Major"] + List.filled(4, "Up a half step") + ["31 notes"] { tab.click(button) }
+  expect rows(tab) == [
+    "E4, lowest note, 327.2 Hz",
+    "G♯4, major third, 10 steps, 0.8¢ wide of 5:4",
+    "B4, perfect fifth, 18 steps, 5.2¢ narrow of 3:2",
+  ]
+}
+
 test "the lowest note is the lowest by ear, whichever was pressed first" {
   tab = open_tab("/")
   tab.key_down("s")

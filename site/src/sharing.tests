@@ -1,6 +1,7 @@
 import test_tabs { BrowserTab, css, open_tab, wait }
 import ./helpers {
-  FakeSpeaker, cadence, heard, keep, kept, kept_chord, let_page_rest, touch_tile, tuning_shown,
+  FakeSpeaker, cadence, heard, keep, kept, kept_chord, let_page_rest, pitches_by_name, short_link,
+  touch_tile, tuning_shown,
 }
 import ./speaker { Speaker }
 
@@ -92,8 +93,6 @@ test "Make it mine saves the progression and its pace" {
   tab.reload()
   expect kept(tab) == cadence and tuning_and_pace(tab) == "12, 1 s" and not is_shared(tab)
 }
-
-const short_link = "/?chords=D4-E4&pace=1&notes=19"
 
 fn question(tab: BrowserTab) -> List<Text> { tab.texts(css("dialog h2")) }
 
@@ -207,6 +206,29 @@ test "Undo takes back Make it mine, and brings back her newest chords from any t
   expect kept(other) == kept(tab) and kept(tab)[0] == "D4 F♯4 A4"
   tab.click("Undo")
   expect kept(tab) == ["A4", "B4"] and kept(other) == kept(tab) and tab.is_disabled("Undo")
+}
+
+test "Undo after Make it mine brings back her chords but not her pace, and that's saved" {
+  tab = open_tab("/")
+  for button in ["Major", "Keep"] { tab.click(button) }
+  tab.visit(short_link)
+  for button in ["Make it mine", "Replace mine", "Undo"] { tab.click(button) }
+  expect kept(tab) == ["C4 E4 G4"] and tuning_and_pace(tab) == "19, 1 s"
+  tab.reload()
+  expect kept(tab) == ["C4 E4 G4"] and tuning_and_pace(tab) == "12, 1 s"
+}
+
+test "a shared progression goes on looping as she makes it hers, and its address goes" {
+  tab = open_tab("/")
+  for button in ["Major", "Keep"] { tab.click(button) }
+  tab.visit(short_link)
+  for button in ["Play", "Make it mine", "Replace mine"] { tab.click(button) }
+  expect not is_shared(tab) and tab.address() == "/"
+  wait(0.5s)
+  for name in ["D4", "E4", "D4"] {
+    expect heard() == pitches_by_name([name], 19)
+    wait(1s)
+  }
 }
 
 test "a bad link is refused whole with its reason, and her own progression shows" {
