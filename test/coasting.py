@@ -55,7 +55,7 @@ class Flicked(Phone):
         if not self.run("witness.landing.on.closest('#field') != null"):
             raise Missed
 
-    def stop_on(self, name, across=0.5, way=UP):
+    def brake_on(self, name, across=0.5, way=UP):
         """Leaves the finger down. If it misses the control, it flicks again."""
         for _ in range(20):
             self.scroll_to(name, 350 - way * 120)
@@ -97,13 +97,13 @@ class Coasting(PageTest):
         for name in ["E4", "A4"]:
             for way in [UP, DOWN]:
                 with self.subTest(name=name, way=way):
-                    self.stop_under_major(name, way)
+                    self.brake_under_major(name, way)
 
     @on_a_phone
-    def stop_under_major(self, tab, name, way):
+    def brake_under_major(self, tab, name, way):
         tab.push("Major")
         with self.nothing_changes():
-            tab.stop_on(name, way=way)
+            tab.brake_on(name, way=way)
             tab.up()
             stopped_at = tab.run("scrollY")
             tab.rest(0.5)
@@ -114,7 +114,7 @@ class Coasting(PageTest):
     @on_a_phone
     def test_the_finger_that_stopped_it_slides_in_silence(self, tab):
         with self.nothing_changes():
-            tab.stop_on("A4")
+            tab.brake_on("A4")
             tab.rest(0.5)
             (here, there) = (tab.fingers[0], tab.middle_of("B4"))
             tab.move_by(there["x"] - here["x"], there["y"] - here["y"])
@@ -123,11 +123,11 @@ class Coasting(PageTest):
         tab.down(tab.middle_of("A4"))
         self.assertEqual([round(hertz, 1) for hertz in tab.run("ear.started()")], [440.0])
 
-    def stop_and_then_tap(self, slider, across):
+    def brake_and_then_tap(self, slider, across):
         """Returns the slider's value after each."""
         self.tab.push("Major")
         with self.nothing_changes():
-            self.tab.stop_on(slider, across)
+            self.tab.brake_on(slider, across)
             self.tab.up()
             self.tab.rest(0.5)
         stopped = self.tab.value(slider)
@@ -136,15 +136,15 @@ class Coasting(PageTest):
 
     @on_a_phone
     def test_a_stop_on_the_chart_keeps_the_tuning(self, _):
-        self.assertEqual(self.stop_and_then_tap(CHART, 0.495), (12, 38))
+        self.assertEqual(self.brake_and_then_tap(CHART, 0.495), (12, 38))
 
     @on_a_phone
     def test_a_stop_on_volume_keeps_it(self, _):
-        self.assertEqual(self.stop_and_then_tap("Volume", 0.98), (80, 100))
+        self.assertEqual(self.brake_and_then_tap("Volume", 0.98), (80, 100))
 
     @on_a_phone
     def test_a_stop_on_low_high_leaves_the_keyboard(self, tab):
-        self.assertEqual(self.stop_and_then_tap(LOW_HIGH, 0.02), (62, 0))
+        self.assertEqual(self.brake_and_then_tap(LOW_HIGH, 0.02), (62, 0))
         self.assertEqual(tab.now("keyboard"), 0)
 
     @on_a_phone
@@ -153,7 +153,7 @@ class Coasting(PageTest):
         tab.push("A third settles")
         tab.run("witness.watch()")
         for name in ["A4", CHART]:
-            tab.stop_on(name)
+            tab.brake_on(name)
             tab.up()
         if time.time() > scene_ends:
             raise Missed
@@ -165,7 +165,7 @@ class Coasting(PageTest):
     def test_the_tiles_dont_slide_under_the_finger_that_stopped_it(self, tab):
         tab.push("Major")
         keyboard = tab.now("keyboard")
-        tab.stop_on("A4")
+        tab.brake_on("A4")
         tab.rest(0.5)
         for _ in range(3):
             tab.down(tab.middle_of("Down a whole step"), finger=1)

@@ -5,6 +5,7 @@ import ./chord_bar { ChordBar }
 import ./comparison { Comparison }
 import ./demos { Demos }
 import ./field { Field }
+import ./fingers
 import ./guide { Guide }
 import ./keys
 import ./notice { Notice }
@@ -12,7 +13,6 @@ import ./progression_bar { ProgressionBar }
 import ./readout { Readout }
 import ./settings { Settings }
 import ./speaker { Speaker }
-import ./stop
 import ./synth { Synth }
 import ./tuner { Tuner }
 
@@ -21,10 +21,10 @@ with Speaker = Synth {}
 view Page() {
   <main
     class="dark page"
-    on.pointerdown={stop.finger_down(event)}
-    on.pointercancel={stop.finger_up(event)}
+    on.pointerdown={fingers.land(event)}
+    on.pointercancel={fingers.lift(event)}
     on.pointerup={
-      stop.finger_up(event)
+      fingers.lift(event)
       Speaker.wake()
     }
     // A tap sends this too, and focuses its button just before, which is after its pointerup.

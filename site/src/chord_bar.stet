@@ -1,19 +1,19 @@
 // The controls for holding, choosing and moving a chord.
 import icons { Icon }
-import ./stop { Stop }
+import ./button { Button }
 import ./instrument
 import ./moves { Move }
 import ./shapes { Shape }
 
 pub view ChordBar() {
   <section class="chord-bar" aria-label="Chords">
-    <Stop
+    <Button
       class="hold"
       aria-pressed={instrument.hands.is_holding}
       on.press={instrument.toggle_hold()}
     >
       "Hold"
-    </Stop>
+    </Button>
     <div class="segmented" role="group" aria-label="Ready-made chords">
       for shape in Shape.all { <ShapeButton shape={shape}/> }
     </div>
@@ -27,12 +27,14 @@ pub view ChordBar() {
         />
       }
     </div>
-    <Stop disabled={instrument.notes.is_empty()} on.press={instrument.silence()}>"Silence"</Stop>
+    <Button disabled={instrument.notes.is_empty()} on.press={instrument.silence()}>
+      "Silence"
+    </Button>
   </section>
 }
 
 pub view Arrow(move: Move, label: Str, disabled: Bool, on.press) {
-  <Stop
+  <Button
     class="icon arrow {move.name}"
     aria-label={label}
     data-tip={label}
@@ -40,18 +42,18 @@ pub view Arrow(move: Move, label: Str, disabled: Bool, on.press) {
     on.press={on.press()}
   >
     <Icon name={icons.arrow_right}/>
-  </Stop>
+  </Button>
 }
 
 view ShapeButton(shape: Shape) {
   live chord = shape.on(instrument.root)
   live is_sounding = @chord?.lowest_first(instrument.tuning) == some(instrument.notes)
 
-  <Stop
+  <Button
     aria-pressed={@is_sounding}
     disabled={@chord is none}
     on.press={if @chord is some(chord) { instrument.hold(chord) }}
   >
     {shape.title}
-  </Stop>
+  </Button>
 }

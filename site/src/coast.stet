@@ -1,4 +1,4 @@
-// Tells a finger that's stopping the page from one that means to press something.
+// A finger that lands on a coasting page brakes it, and doesn't mean to press anything.
 import browser
 
 // A page that has moved within this many milliseconds is taken to be coasting. That's longer than
@@ -16,6 +16,6 @@ task watch_the_page {
 }
 
 // This is for a pointerdown. A busy page may hear of a move only after the finger has landed.
-pub fn is_stopped_by(press: PointerEvent) -> Bool {
+pub fn is_braked_by(press: PointerEvent) -> Bool {
   (press.touch or press.pen) and @moved_at is some(time) and press.time_stamp - time < pause
 }

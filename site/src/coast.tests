@@ -124,10 +124,10 @@ test "a key or the mouse works a slider under a finger that's scrolling or stopp
   tab = open_phone("/")
   tab.focus(chart)
   move_to(tab, 500.0)
-  is_stop = each(true, false)
-  if not is_stop { let_page_rest() }
+  is_braking = each(true, false)
+  if not is_braking { let_page_rest() }
   tab.finger_down(chart, 100.0, 12.0)
-  if not is_stop { tab.finger_move(chart, 100.0, 42.0) }
+  if not is_braking { tab.finger_move(chart, 100.0, 42.0) }
   is_key = each(true, false)
   if is_key {
     tab.press("end")

@@ -6,7 +6,7 @@ import ./instrument
 import ./keeper
 import ./names
 import ./purity
-import ./stop { Stop }
+import ./button { Button }
 import ./survey { Goal }
 import ./tile
 import ./tuning { Tuning }
@@ -66,7 +66,7 @@ view Entry(goal: Goal, within: Tuning) {
     instrument.hold(@pair)
   }
 
-  <Stop
+  <Button
     class="small ghost entry"
     class.sweet={@best.miss.abs() < 2.5}
     aria-pressed={@is_sounding}
@@ -74,5 +74,5 @@ view Entry(goal: Goal, within: Tuning) {
   >
     <b>{names.of_note(@best.tile)}</b>
     " {purity.signed(@best.miss, 1)}"
-  </Stop>
+  </Button>
 }

@@ -2,7 +2,7 @@
 import icons { Icon }
 import ./instrument
 import ./scenes { Demo }
-import ./stop { Stop }
+import ./button { Button }
 
 const scene_length = 5s
 
@@ -26,14 +26,14 @@ pub view Demos() {
   <div class="demos" role="group" aria-label="Demonstrations">
     for demo in Demo.all {
       is_playing = @playing == demo
-      <Stop
+      <Button
         class="small"
         aria-pressed={is_playing}
         on.press={if is_playing { instrument.let_go() } else { play(demo) }}
       >
         <Icon name={if is_playing { icons.square } else { icons.play }}/>
         {demo.title}
-      </Stop>
+      </Button>
     }
   </div>
 }

@@ -30,7 +30,7 @@ fn tile_under(event: PointerEvent) -> Tile? {
 fn press(event: PointerEvent) {
   if event.button != 0 { return }
   instrument.touch(:pointer(event.id))
-  if coast.is_stopped_by(event) { return }
+  if coast.is_braked_by(event) { return }
   if tile_under(event) is some(pressed) { instrument.press(:pointer(event.id), pressed) }
 }
 

@@ -10,7 +10,7 @@ import ./moves { Move }
 import ./names
 import ./progression { Pace, most_chords }
 import ./sharing { CopyLink, Question, SharedNotice, UncopiedLink }
-import ./stop { Stop }
+import ./button { Button }
 import ./strip { Edit }
 
 // In pixels.
@@ -23,7 +23,7 @@ pub view ProgressionBar() {
   <section id="progression" aria-label="Progression">
     <div class="deck">
       <EditButton change={:keep(@sounding)}><Icon name={icons.plus}/>"Keep"</EditButton>
-      <Stop
+      <Button
         class="play"
         class.playing={keeper.is_playing}
         disabled={keeper.progression.chords.is_empty()}
@@ -31,7 +31,7 @@ pub view ProgressionBar() {
       >
         <Icon name={if keeper.is_playing { icons.square } else { icons.play }}/>
         if keeper.is_playing { "Stop" } else { "Play" }
-      </Stop>
+      </Button>
       <Chords/>
     </div>
     <Tools/>
@@ -95,14 +95,14 @@ view KeptChord(place: Int, chord: Chord) {
     keeper.choose(place)
   }
 
-  <Stop
+  <Button
     class="kept"
     aria-pressed={keeper.desk.strip.chosen == place}
     aria-current={if keeper.desk.current == place { "true" }}
     on.press={press()}
   >
     {chord.lowest_first(instrument.tuning).map(names.of_tile).join(" ")}
-  </Stop>
+  </Button>
 }
 
 view Tools() {
@@ -111,14 +111,14 @@ view Tools() {
       <span class="wide-only">"Pace"</span>
       <div class="segmented paces">
         for pace in Pace.all {
-          <Stop
+          <Button
             class="small"
             aria-label={pace.seconds.with_noun("second", "seconds")}
             aria-pressed={keeper.desk.pace == pace}
             on.press={keeper.set_pace(pace)}
           >
             "{pace.seconds} s"
-          </Stop>
+          </Button>
         }
       </div>
     </div>
@@ -140,9 +140,9 @@ view Tools() {
       <EditButton class="small" change={:remove}>"Remove"</EditButton>
     </div>
     <div class="segmented">
-      <Stop class="small" disabled={not keeper.desk.can_undo()} on.press={keeper.undo()}>
+      <Button class="small" disabled={not keeper.desk.can_undo()} on.press={keeper.undo()}>
         "Undo"
-      </Stop>
+      </Button>
       <EditButton class="small" change={:clear}>"Clear"</EditButton>
       <CopyLink/>
     </div>
@@ -150,9 +150,9 @@ view Tools() {
 }
 
 view EditButton(change: Edit, children: view(), ...button) {
-  <Stop disabled={not keeper.desk.allows(change)} on.press={keeper.apply(change)} ...>
+  <Button disabled={not keeper.desk.allows(change)} on.press={keeper.apply(change)} ...>
     children()
-  </Stop>
+  </Button>
 }
 
 view Notices() {

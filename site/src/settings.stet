@@ -1,7 +1,7 @@
 // The choices of label, sound and volume.
 import ./instrument
 import ./slider { Slider }
-import ./stop { Stop }
+import ./button { Button }
 import ./voices { Timbre }
 
 // What's written under each tile's name.
@@ -19,9 +19,9 @@ pub view Settings() {
       "Label"
       <div class="segmented">
         for choice in Label.all {
-          <Stop class="small" aria-pressed={@label == choice} on.press={@label = choice}>
+          <Button class="small" aria-pressed={@label == choice} on.press={@label = choice}>
             {choice.title}
-          </Stop>
+          </Button>
         }
       </div>
     </div>
@@ -29,13 +29,13 @@ pub view Settings() {
       "Sound"
       <div class="segmented">
         for choice in Timbre.all {
-          <Stop
+          <Button
             class="small"
             aria-pressed={instrument.timbre == choice}
             on.press={instrument.set_timbre(choice)}
           >
             {choice.title}
-          </Stop>
+          </Button>
         }
       </div>
     </div>

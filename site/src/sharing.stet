@@ -8,7 +8,7 @@ import ./keeper
 import ./keys
 import ./link { Query, Shared }
 import ./progression { Progression }
-import ./stop { Stop }
+import ./button { Button }
 
 live address =
   link.query_for(Shared { piece: keeper.desk.piece(), tuning: instrument.tuning }).address()
@@ -66,9 +66,9 @@ action copy_link() {
 }
 
 pub view CopyLink() {
-  <Stop class="small" disabled={keeper.progression.chords.is_empty()} on.press={copy_link()}>
+  <Button class="small" disabled={keeper.progression.chords.is_empty()} on.press={copy_link()}>
     "Copy link"
-  </Stop>
+  </Button>
 }
 
 // It goes as soon as it's out of date.
@@ -86,8 +86,8 @@ pub view UncopiedLink() {
 pub view SharedNotice() {
   <div class="shared">
     <p><b>"Shared with you."</b> " It isn’t saved, and your own is untouched."</p>
-    <Stop class="small" on.press={make_mine(Progression())}>"Make it mine"</Stop>
-    <Stop
+    <Button class="small" on.press={make_mine(Progression())}>"Make it mine"</Button>
+    <Button
       class="small"
       on.press={
         keeper.back_to_mine()
@@ -95,7 +95,7 @@ pub view SharedNotice() {
       }
     >
       "Back to mine"
-    </Stop>
+    </Button>
   </div>
 }
 
@@ -106,8 +106,8 @@ pub view Question() {
       <h2>{title}</h2>
       <p>"The shared progression will be saved in place of your own."</p>
       <div class="confirm-buttons" on.mouseup={reclaim_space_bar()}>
-        <Stop is_answer autofocus on.press={decline()}>"Cancel"</Stop>
-        <Stop is_answer class="danger" on.press={make_mine(own)}>"Replace mine"</Stop>
+        <Button is_answer autofocus on.press={decline()}>"Cancel"</Button>
+        <Button is_answer class="danger" on.press={make_mine(own)}>"Replace mine"</Button>
       </div>
     </dialog.AlertDialog>
   }

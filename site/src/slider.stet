@@ -5,7 +5,7 @@ import ./coast
 // In pixels. A browser has decided whether to scroll by the time that a finger has gone this far.
 const slop = 16.0
 
-// A finger that stops the page counts as swiping.
+// A finger that brakes the page counts as swiping.
 type Touch = unsure(x: F64, y: F64, wanted: Int) | swiping
 
 // A press chooses a value even if it's the one that the slider already has.
@@ -18,7 +18,7 @@ pub view Slider(position: Int, on.choose: Int, ...input) {
 
   fn press(event: PointerEvent) {
     @is_by_finger = event.touch or event.pen
-    if coast.is_stopped_by(event) {
+    if coast.is_braked_by(event) {
       @touch = :swiping
     } else if @is_by_finger {
       @touch = :unsure(event.client_x, event.client_y, position)

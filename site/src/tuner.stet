@@ -3,7 +3,7 @@ import icons { Icon }
 import ./instrument
 import ./lore
 import ./slider { Slider }
-import ./stop { Stop }
+import ./button { Button }
 import ./tuning { Notes, Tuning, fewest_notes, most_notes }
 
 // The chart of fifths runs between these sizes, in cents.
@@ -13,33 +13,33 @@ const widest_shown = 728.0
 pub view Tuner() {
   <section class="tuner" aria-label="Tuning">
     <div class="count">
-      <Stop
+      <Button
         class="icon"
         aria-label="Fewer notes"
         disabled={instrument.tuning.previous() is none}
         on.press={instrument.tune_down()}
       >
         <Icon name={icons.minus}/>
-      </Stop>
+      </Button>
       <p><strong>"{instrument.tuning.notes}"</strong> <span>"notes an octave"</span></p>
-      <Stop
+      <Button
         class="icon"
         aria-label="More notes"
         disabled={instrument.tuning.next() is none}
         on.press={instrument.tune_up()}
       >
         <Icon name={icons.plus}/>
-      </Stop>
+      </Button>
     </div>
     <div class="segmented landmarks" role="group" aria-label="Well-known tunings">
       for notes in lore.landmarks {
-        <Stop
+        <Button
           aria-label="{notes} notes"
           aria-pressed={instrument.tuning.notes == notes}
           on.press={instrument.tune(notes)}
         >
           "{notes}"
-        </Stop>
+        </Button>
       }
     </div>
     <Chart/>
