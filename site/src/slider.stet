@@ -1,67 +1,44 @@
 // A slider that a finger can scroll the page from. The browser's own moves as soon as a finger
-// lands, so this holds that value back until it knows what the finger is doing.
+// lands, so this reports its events to a Stroke, which holds back the values that weren't meant.
 import ./coast
+import ./stroke { Report, Stroke }
 
-// In pixels. A browser has decided whether to scroll by the time that a finger has gone this far.
-const slop = 16.0
-
-// A finger that brakes the page counts as swiping.
-type Touch = unsure(x: F64, y: F64, wanted: Int) | swiping
+fn is_finger(event: PointerEvent) -> Bool { event.touch or event.pen }
 
 // A press chooses a value even if it's the one that the slider already has.
 pub view Slider(position: Int, on.choose: Int, ...input) {
-  // It's none for a sideways drag.
-  var touch: Touch? = none
+  var stroke = Stroke()
 
-  // The mouse and the keys work even while a finger is on it. A value is from the latest to stir.
-  var is_by_finger = false
-
-  fn press(event: PointerEvent) {
-    @is_by_finger = event.touch or event.pen
-    if coast.is_braked_by(event) {
-      @touch = :swiping
-    } else if @is_by_finger {
-      @touch = :unsure(event.client_x, event.client_y, position)
-    } else if event.button == 0 {
-      on.choose(position)
-    }
+  fn tell(report: Report) {
+    if @stroke.follow(report) is some(chosen) { on.choose(chosen) }
   }
 
-  fn offer(wanted: Int) {
-    if not @is_by_finger { return on.choose(wanted) }
-    match @touch {
-      none => on.choose(wanted)
-      some(:unsure(x, y, _)) => @touch = :unsure(x, y, wanted)
-      some(:swiping) => {}
+  fn press(event: PointerEvent) {
+    if coast.is_braked_by(event) { return tell(:brakes) }
+    if is_finger(event) {
+      return tell(:lands(event.client_x, event.client_y, position))
     }
+
+    tell(:mouse_or_key)
+    if event.button == 0 { on.choose(position) }
   }
 
   fn move(event: PointerEvent) {
-    @is_by_finger = event.touch or event.pen
-    if not @is_by_finger { return }
-    some(:unsure(x, y, _)) = @touch else return
-    (across, along) = ((event.client_x - x).abs(), (event.client_y - y).abs())
-    if max(across, along) < slop { return }
-    if across > along { settle() } else { @touch = :swiping }
-  }
-
-  fn settle() {
-    if @touch.take() is some(:unsure(_, _, wanted)) { on.choose(wanted) }
+    tell(if is_finger(event) { :moves(event.client_x, event.client_y) } else { :mouse_or_key })
   }
 
   <input
     type="range"
     value={position}
-    on.input={offer(value)}
+    on.input={tell(:offers(value))}
     on.pointerdown={press(event)}
     on.pointermove={move(event)}
-    on.pointerup={if event.touch or event.pen { settle() }}
-    // The browser has begun to scroll, but goes on telling its slider of the finger until it lifts.
-    on.pointercancel={@touch = :swiping}
-    on.touchmove={@is_by_finger = true}
-    on.touchend={@touch = none}
-    on.touchcancel={@touch = none}
-    on.keydown={@is_by_finger = false}
+    on.pointerup={if is_finger(event) { tell(:lifts) }}
+    on.pointercancel={tell(:scrolls)}
+    on.touchmove={tell(:stirs)}
+    on.touchend={tell(:leaves)}
+    on.touchcancel={tell(:leaves)}
+    on.keydown={tell(:mouse_or_key)}
     ...
   />
 }
