@@ -1,4 +1,5 @@
-// The fingers that are anywhere on the page. Buttons need these, to tell a spare finger's tap.
+// The fingers that are anywhere on the page, which a button needs to tell a spare finger's tap.
+// Hands has those that are on the keyboard, and a Stroke follows the one that's on a slider.
 import ./coast
 
 type Purpose = pressing | braking

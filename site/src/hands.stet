@@ -25,7 +25,11 @@ data Touch { finger: Finger, tile: Tile?, gesture: Gesture }
 pub type Hands {
   pub readonly is_holding: Bool = false,
   pub readonly held: Chord = Chord(),
+  // The fingers and keys that are playing. Silence or a new chord forgets them while they're down.
   touches: List<Touch> = [],
+  // The fingers, and the mouse, that are on the keyboard, whether or not they're playing. Only
+  // lifting takes one away.
+  pub readonly landed: List<Finger> = [],
 }
   claim @is_holding or @held.tiles.is_empty()
   // A grip ends as soon as its finger leaves the tile.
@@ -75,13 +79,22 @@ spec fn Hands.leaves_the_rest(self, before: Hands, finger: Finger) -> Bool {
 
 // The same fingers are down, on the same tiles.
 spec fn Hands.has_fingers_of(self, before: Hands) -> Bool {
-  @touches.size == before.touches.size and every i in 0..@touches.size {
-    @touches[i].finger == before.touches[i].finger and @touches[i].tile == before.touches[i].tile
+  @landed == before.landed
+    and @touches.size == before.touches.size
+    and every i in 0..@touches.size {
+      @touches[i].finger == before.touches[i].finger and @touches[i].tile == before.touches[i].tile
+    }
+}
+
+// This finger has left the keyboard, and no other has.
+spec fn Hands.has_lifted_only(self, before: Hands, finger: Finger) -> Bool {
+  every other: Finger {
+    @landed.has(other) == (other != finger and before.landed.has(other))
   }
 }
 
 pub fn Hands.new() -> Hands {
-  claim not result.is_holding and not result.is_touching()
+  claim not result.is_holding and not result.is_touching() and result.landed.is_empty()
 
   Hands {}
 }
@@ -98,6 +111,13 @@ pub fn Hands.sounding(self) -> Chord {
   if @is_holding { @held } else { Chord.of(@touches.filter_map(touch => touch.tile)) }
 }
 
+// A finger has come down on the keyboard. It plays nothing unless it goes on to `press` a tile.
+pub fn Hands.land(edit self, finger: Finger) {
+  claim identical(self, Hands { ..old self, landed: old @landed + [finger] })
+
+  @landed.push(finger)
+}
+
 pub fn Hands.press(edit self, finger: Finger, tile: Tile) {
   claim every note: Tile {
     @sounds(note) == (note == tile or (old self).sounds_without(finger, note))
@@ -109,10 +129,10 @@ pub fn Hands.press(edit self, finger: Finger, tile: Tile) {
     gesture: if (old @held).tiles.has(tile) { :grip(tile) } else { :press },
   })
 
-  claim @leaves_the_rest(old self, finger)
+  claim @leaves_the_rest(old self, finger) and @landed == old @landed
 
   gesture: Gesture = if @held.tiles.has(tile) { :grip(tile) } else { :press }
-  @cancel(finger)
+  @touches.retain(touch => touch.finger != finger)
   @touches.push(Touch { finger, tile, gesture })
   if @is_holding { @held.add(tile) }
 }
@@ -120,7 +140,7 @@ pub fn Hands.press(edit self, finger: Finger, tile: Tile) {
 // `to` is none for a slide off the keyboard.
 pub fn Hands.slide(edit self, finger: Finger, to: Tile?) {
   claim has_same_intervals(old @held, @held)
-  claim @leaves_the_rest(old self, finger)
+  claim @leaves_the_rest(old self, finger) and @landed == old @landed
 
   // The other claims go by where a finger is recorded, so that has to be where it really is.
   claim if (old self).is_down(finger) { @is_on(finger, to) } else { identical(self, old self) }
@@ -169,9 +189,12 @@ pub fn Hands.release(edit self, finger: Finger) {
   }
 
   claim not @is_down(finger) and @leaves_the_rest(old self, finger)
+  claim @has_lifted_only(old self, finger)
 
-  touch = @touches.first_where(it => it.finger == finger) else return
-  if touch.gesture is :grip(tile) { @held.remove(tile) }
+  if @touches.first_where(it => it.finger == finger)?.gesture is some(:grip(tile)) {
+    @held.remove(tile)
+  }
+
   @cancel(finger)
 }
 
@@ -179,8 +202,10 @@ pub fn Hands.release(edit self, finger: Finger) {
 pub fn Hands.cancel(edit self, finger: Finger) {
   claim every note: Tile { @sounds(note) == (old self).sounds_without(finger, note) }
   claim not @is_down(finger) and @leaves_the_rest(old self, finger)
+  claim @has_lifted_only(old self, finger)
 
   @touches.retain(touch => touch.finger != finger)
+  @landed.retain(it => it != finger)
 }
 
 // Ends the touches of the computer's keys, and leaves those of a mouse or a finger.
@@ -189,15 +214,17 @@ pub fn Hands.cancel_keys(edit self) {
     @touches.has(touch) == ((old @touches).has(touch) and touch.finger is :pointer(_))
   }
 
-  claim @held == old @held and @is_holding == old @is_holding
+  claim @held == old @held and @is_holding == old @is_holding and @landed == old @landed
 
   @touches.retain(touch => touch.finger is not :key(_))
 }
 
 pub fn Hands.cancel_all(edit self) {
   claim @sounding() == old @held and not @is_touching() and @is_holding == old @is_holding
+  claim @landed.is_empty()
 
   @touches.clear()
+  @landed.clear()
 }
 
 // Returns false, and changes nothing, if part of the chord would leave the keyboard.
@@ -233,7 +260,7 @@ pub fn Hands.nudge(edit self, step: Interval, tuning: Tuning) -> Interval? {
   }
 
   claim if (old @held).moved(step) is some(chord) { @held == chord and result == step }
-  claim has_same_intervals(old @held, @held)
+  claim has_same_intervals(old @held, @held) and @landed == old @landed
   claim result == twins.route((old @held).tiles, step, tuning)
   claim if result is some(by) { (old @held).moved(by) == some(@held) }
 
@@ -273,12 +300,14 @@ pub fn Hands.hold_along_with(edit self, chord: Chord) {
 
 pub fn Hands.hold(edit self, chord: Chord) {
   claim @sounding() == chord and @is_holding and not @is_touching()
+  claim @landed == old @landed
 
-  self = Hands { is_holding: true, held: chord }
+  self = Hands { is_holding: true, held: chord, landed: @landed }
 }
 
 pub fn Hands.silence(edit self) {
   claim @sounding().tiles.is_empty() and @is_holding == old @is_holding and not @is_touching()
+  claim @landed == old @landed
 
-  self = Hands { is_holding: @is_holding }
+  self = Hands { is_holding: @is_holding, landed: @landed }
 }

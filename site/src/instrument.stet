@@ -44,7 +44,6 @@ task lift_fingers_on_leaving {
   loop {
     await Window.wait_for(["blur"])
     @hands.cancel_all()
-    @pan.lift_all()
   }
 }
 
@@ -57,7 +56,7 @@ pub fn show(next: Scene) {
   keeper.stop()
   @dial.turn_to(next.notes)
   @hands.hold(next.chord)
-  @pan.show(next.chord)
+  @pan.show(next.chord, @hands)
   @scene = next
 }
 
@@ -79,7 +78,7 @@ pub fn tune_down() {
 }
 
 // A finger or the mouse has come down on the keyboard, though perhaps beside the stars.
-pub fn touch(finger: Finger) { @pan.touch(finger) }
+pub fn touch(finger: Finger) { @hands.land(finger) }
 
 pub fn press(finger: Finger, tile: Tile) {
   take_over()
@@ -88,17 +87,11 @@ pub fn press(finger: Finger, tile: Tile) {
 
 pub fn slide(finger: Finger, to: Tile?) { @hands.slide(finger, to) }
 
-pub fn release(finger: Finger) {
-  @hands.release(finger)
-  @pan.lift(finger)
-}
+pub fn release(finger: Finger) { @hands.release(finger) }
 
-pub fn cancel(finger: Finger) {
-  @hands.cancel(finger)
-  @pan.lift(finger)
-}
+pub fn cancel(finger: Finger) { @hands.cancel(finger) }
 
-pub fn pan_to(percent: Percent) { @pan.slide_to(percent) }
+pub fn pan_to(percent: Percent) { @pan.slide_to(percent, @hands) }
 
 pub fn lift_keys() { @hands.cancel_keys() }
 
@@ -113,7 +106,7 @@ pub fn hold(chord: Chord) {
   take_over()
   keeper.stop()
   @hands.hold(chord)
-  @pan.show(chord)
+  @pan.show(chord, @hands)
 }
 
 pub fn silence() {
@@ -126,7 +119,8 @@ pub fn silence() {
 pub fn let_go() {
   take_over()
   keeper.stop()
-  @hands = Hands()
+  @hands.silence()
+  @hands.set_holding(false)
 }
 
 pub fn play_progression() {
@@ -143,7 +137,7 @@ pub fn nudge(move: Move) {
   take_over()
   went_by = @hands.nudge(move.by, @tuning)
     else return notice.show("That would take the chord off the keyboard.", 2s)
-  @pan.show(@hands.held)
+  @pan.show(@hands.held, @hands)
   if went_by != move.by { notice.show(twins.notice, 3s) }
 }
 

@@ -1,7 +1,7 @@
 // How far a phone has slid along the keyboard, of which it shows half.
 import ./chord { Chord }
 import ./geometry
-import ./hands { Finger }
+import ./hands { Hands }
 import ./tile { Tile }
 
 pub type Percent = Int where 0 <= it <= 100
@@ -26,57 +26,34 @@ spec fn shows(percent: Int, chord: Chord) -> Bool {
   every star in chord.tiles { least_for(star) <= percent <= most_for(star) }
 }
 
-// `fingers` are all that are on the keyboard, including any whose notes Hands has forgotten.
-pub type Pan { pub readonly percent: Percent = 62, fingers: List<Finger> = [] }
+pub type Pan { pub readonly percent: Percent = 62 }
 
 pub fn Pan.new() -> Pan { Pan {} }
 
-pub fn Pan.touch(edit self, finger: Finger) {
-  claim @percent == old @percent and @fingers == old @fingers + [finger]
+pub fn Pan.slide_to(edit self, percent: Percent, hands: Hands) {
+  claim if hands.landed.is_empty() { @percent == percent } else { identical(self, old self) }
 
-  @fingers.push(finger)
+  if hands.landed.is_empty() { @percent = percent }
 }
 
-pub fn Pan.lift(edit self, finger: Finger) {
-  claim @percent == old @percent
-  claim every other: Finger {
-    @fingers.has(other) == (other != finger and (old @fingers).has(other))
-  }
-
-  @fingers.retain(it => it != finger)
-}
-
-pub fn Pan.lift_all(edit self) {
-  claim @percent == old @percent and @fingers.is_empty()
-
-  @fingers.clear()
-}
-
-pub fn Pan.slide_to(edit self, percent: Percent) {
-  claim if @fingers.is_empty() { @percent == percent } else { identical(self, old self) }
-  claim @fingers == old @fingers
-
-  if @fingers.is_empty() { @percent = percent }
-}
-
-pub fn Pan.show(edit self, chord: Chord) {
+pub fn Pan.show(edit self, chord: Chord, hands: Hands) {
   // The tiles never slide under a finger.
-  claim @fingers == old @fingers and (@fingers.is_empty() or @percent == old @percent)
+  claim hands.landed.is_empty() or @percent == old @percent
 
   // If the whole chord can be shown then it is, and no shorter slide would do.
   claim every other: Percent {
-    if @fingers.is_empty() and shows(other, chord) {
+    if hands.landed.is_empty() and shows(other, chord) {
       shows(@percent, chord) and (@percent - old @percent).abs() <= (other - old @percent).abs()
     }
   }
 
   // If it's too wide, nothing is cut off its left end, which is at the edge of the screen.
-  claim if @fingers.is_empty() and not shows(@percent, chord) {
+  claim if hands.landed.is_empty() and not shows(@percent, chord) {
     (every star in chord.tiles { @percent <= most_for(star) })
       and any star in chord.tiles { @percent == most_for(star) }
   }
 
   least = chord.tiles.map(least_for).max() else return
   most = chord.tiles.map(most_for).min() else return
-  @slide_to(min(most, max(least, @percent)))
+  @slide_to(min(most, max(least, @percent)), hands)
 }
