@@ -61,7 +61,7 @@ view Entry(goal: Goal, within: Tuning) {
     not keeper.is_playing and instrument.tuning == within and instrument.sounding == @pair
 
   fn toggle() {
-    if @is_sounding { return instrument.let_go() }
+    if @is_sounding { return instrument.silence_and_end_hold() }
     instrument.tune(within.notes)
     instrument.hold(@pair)
   }

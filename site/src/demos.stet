@@ -19,7 +19,7 @@ action play(demo: Demo) {
     if instrument.scene is none { return }
   }
 
-  instrument.let_go()
+  instrument.silence_and_end_hold()
 }
 
 pub view Demos() {
@@ -29,7 +29,7 @@ pub view Demos() {
       <Button
         class="small"
         aria-pressed={is_playing}
-        on.press={if is_playing { instrument.let_go() } else { play(demo) }}
+        on.press={if is_playing { instrument.silence_and_end_hold() } else { play(demo) }}
       >
         <Icon name={if is_playing { icons.square } else { icons.play }}/>
         {demo.title}

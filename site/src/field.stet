@@ -29,9 +29,9 @@ fn tile_under(event: PointerEvent) -> Tile? {
 
 fn press(event: PointerEvent) {
   if event.button != 0 { return }
-  instrument.touch(:pointer(event.id))
+  instrument.land_on_keyboard(:pointer(event.id))
   if coast.is_braked_by(event) { return }
-  if tile_under(event) is some(pressed) { instrument.press(:pointer(event.id), pressed) }
+  if tile_under(event) is some(pressed) { instrument.press_tile(:pointer(event.id), pressed) }
 }
 
 // A pointer that hasn't moved is reported too, when the page scrolls under it.
@@ -42,7 +42,7 @@ fn slide(event: PointerEvent) {
 // The arrows move the cursor here, and not the held chord. Enter is let go like any other key.
 fn steer(event: KeyEvent) {
   pressed = shortcuts.keys_of(event) else return
-  if pressed == "enter" and not event.repeat { instrument.press(:key(event.code), @cursor) }
+  if pressed == "enter" and not event.repeat { instrument.press_tile(:key(event.code), @cursor) }
   move = Move.all.first_where(it => it.arrow_key == pressed) else return
   event.prevent_default()
   event.stop_propagation()

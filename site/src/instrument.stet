@@ -52,20 +52,25 @@ pub fn purity_of(note: Tile) -> Purity {
   purity.of_steps(@root.interval_to(note).steps(@tuning), @tuning)
 }
 
-pub fn show(next: Scene) {
+// Each choice of a chord or a tuning calls this, even if it's the one that's already playing. A
+// finger that slides or lifts needn't, since a scene begins with none down.
+fn end_demonstration() { @scene = none }
+
+// Ends whatever is playing by itself, which is a demonstration or the progression.
+fn take_over() {
+  end_demonstration()
   keeper.stop()
-  @dial.turn_to(next.notes)
-  @hands.hold(next.chord)
-  @pan.show(next.chord, @hands)
+}
+
+// A scene does just what a player would, which ends the scene before it.
+pub fn show(next: Scene) {
+  tune(next.notes)
+  hold(next.chord)
   @scene = next
 }
 
-// Each choice of a chord or a tuning calls this, even if it's the one that's already playing. A
-// finger that slides or lifts needn't, since a scene begins with none down.
-pub fn take_over() { @scene = none }
-
 pub fn tune(count: Notes) {
-  take_over()
+  end_demonstration()
   @dial.turn_to(count)
 }
 
@@ -77,11 +82,11 @@ pub fn tune_down() {
   if @tuning.previous() is some(coarser) { tune(coarser.notes) }
 }
 
-// A finger or the mouse has come down on the keyboard, though perhaps beside the stars.
-pub fn touch(finger: Finger) { @hands.land(finger) }
+// This is for a finger or the mouse, even one that's beside the stars or is braking the page.
+pub fn land_on_keyboard(finger: Finger) { @hands.land(finger) }
 
-pub fn press(finger: Finger, tile: Tile) {
-  take_over()
+pub fn press_tile(finger: Finger, tile: Tile) {
+  end_demonstration()
   @hands.press(finger, tile)
 }
 
@@ -89,42 +94,42 @@ pub fn slide(finger: Finger, to: Tile?) { @hands.slide(finger, to) }
 
 pub fn release(finger: Finger) { @hands.release(finger) }
 
+// Unlike `release`, this never drops a held note.
 pub fn cancel(finger: Finger) { @hands.cancel(finger) }
 
 pub fn pan_to(percent: Percent) { @pan.slide_to(percent, @hands) }
 
 pub fn lift_keys() { @hands.cancel_keys() }
 
+// This catches the progression's chord before stopping it.
 pub fn toggle_hold() {
+  if @hands.is_holding {
+    @hands.set_holding(false)
+  } else {
+    @hands.hold_along_with(keeper.sounding)
+  }
+
   take_over()
-  if @hands.is_holding { return @hands.set_holding(false) }
-  @hands.hold_along_with(keeper.sounding)
-  keeper.stop()
 }
 
 pub fn hold(chord: Chord) {
   take_over()
-  keeper.stop()
   @hands.hold(chord)
   @pan.show(chord, @hands)
 }
 
 pub fn silence() {
   take_over()
-  keeper.stop()
   @hands.silence()
 }
 
-// Silences the keyboard, and turns Hold off too.
-pub fn let_go() {
-  take_over()
-  keeper.stop()
-  @hands.silence()
+pub fn silence_and_end_hold() {
+  silence()
   @hands.set_holding(false)
 }
 
 pub fn play_progression() {
-  take_over()
+  end_demonstration()
   @hands.set_holding(false)
   keeper.play()
 }
@@ -134,7 +139,7 @@ pub fn can_move(move: Move) -> Bool {
 }
 
 pub fn nudge(move: Move) {
-  take_over()
+  end_demonstration()
   went_by = @hands.nudge(move.by, @tuning)
     else return notice.show("That would take the chord off the keyboard.", 2s)
   @pan.show(@hands.held, @hands)

@@ -44,7 +44,7 @@ pub fn key_down(event: KeyEvent) {
 
   if typing.tile_for(event.code) is some(tile) {
     event.prevent_default()
-    if not event.repeat { instrument.press(:key(event.code), tile) }
+    if not event.repeat { instrument.press_tile(:key(event.code), tile) }
   } else if @listener.press(event, commands_that_apply()) is some(order) {
     if not (event.repeat and order == :hold) { carry_out(order) }
   } else if order_at(event.code) is some(order) {
