@@ -141,9 +141,8 @@ pub fn can_move(move: Move) -> Bool {
 pub fn nudge(move: Move) {
   end_demonstration()
   went_by = @hands.nudge(move.by, @tuning)
-    else return notice.show("That would take the chord off the keyboard.", 2s)
-  @pan.show(@hands.held, @hands)
-  if went_by != move.by { notice.show(twins.notice, 3s) }
+  if went_by is not none { @pan.show(@hands.held, @hands) }
+  notice.report(:chord, move, went_by)
 }
 
 pub fn set_timbre(chosen: Timbre) { @timbre = chosen }

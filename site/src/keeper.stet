@@ -6,7 +6,6 @@ import ./notice
 import ./progression { Pace, Piece, Progression }
 import ./strip { Edit }
 import ./tuning { Tuning }
-import ./twins
 
 live saved =
   storage.slot("progression", Piece {}, shows_notice: false, on.outside_change: take_up_saved())
@@ -37,27 +36,19 @@ task keep_time {
 fn take_up_saved() { @desk.take_up(@saved.value) }
 
 // This first catches up with any other tab. It saves only if her own progression has changed.
-fn save_after(change: fn(edit Desk)) {
+fn save_after<T>(change: fn(edit Desk) -> T) -> T {
   @saved.read_again()
   before = @desk.mine()
-  change(edit @desk)
+  outcome = change(edit @desk)
   if @desk.mine() != before { @saved.set(@desk.mine()) }
+  outcome
 }
 
 pub fn apply(change: Edit) { save_after(desk => desk.apply(change)) }
 
 pub fn nudge(move: Move, tuning: Tuning) {
-  save_after(desk => {
-    went_by = desk.nudge(move.by, tuning)
-    if went_by is none {
-      notice.show(
-        "That would take a note of the progression off the keyboard, so nothing moved.",
-        5s,
-      )
-    } else if went_by != move.by {
-      notice.show(twins.notice, 3s)
-    }
-  })
+  went_by = save_after(desk => desk.nudge(move.by, tuning))
+  notice.report(:progression, move, went_by)
 }
 
 pub fn undo() { save_after(desk => desk.undo()) }

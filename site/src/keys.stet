@@ -22,8 +22,8 @@ const arrows: List<Command<Order>> =
 
 pub const commands: List<Command<Order>> = [pedal, escape] + brackets + arrows
 
-// The strip's notices take the focus from a button of theirs that goes away.
-const button_or_its_place = ":is(button, .notices)"
+// The strip's status line takes the focus from a button in it that goes away.
+const button_or_its_place = ":is(button, .status-line)"
 
 var listener = shortcuts.Listener()
 

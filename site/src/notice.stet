@@ -2,13 +2,27 @@
 // this keeps clear of the arrows and takes no press.
 import browser
 import page { Rect }
+import ./interval { Interval }
+import ./moves { Move }
 
 // In pixels, from the foot of the screen and from whatever it keeps clear of.
 const margin = 12.0
 
 var words: Text? = none
 
-pub action show(text: Text, duration: Duration) {
+pub type Subject = chord | progression
+
+// `went_by` is the interval that the subject really moved by, and is none if it was stuck.
+pub fn report(subject: Subject, move: Move, went_by: Interval?) {
+  match (went_by, subject) {
+    (none, :chord) => show("That would take the chord off the keyboard.", 2s)
+    (none, :progression) =>
+      show("That would take a note of the progression off the keyboard, so nothing moved.", 5s)
+    (some(by), _) => if by != move.by { show("Changed the spelling to stay on the keyboard.", 3s) }
+  }
+}
+
+action show(text: Text, duration: Duration) {
   restart if running
 
   @words = text

@@ -46,11 +46,11 @@ li { margin: 0; }
 .tool { display: flex; align-items: center; gap: 0.25rem; }
 .tool > span { margin-right: 0.25rem; color: var(--dim); font-size: 0.82rem; }
 
-.notices { display: flex; flex-wrap: wrap; align-items: center; gap: 0.25rem 0.75rem; }
-.notices:focus-visible { outline: 2px solid var(--gold); border-radius: 6px; }
-.notices p { margin: 0; color: var(--dim); font-size: 0.8rem; }
-.notices .trouble { color: var(--alarm); }
-.notices b { color: var(--gold); font-weight: 600; }
+.status-line { display: flex; flex-wrap: wrap; align-items: center; gap: 0.25rem 0.75rem; }
+.status-line:focus-visible { outline: 2px solid var(--gold); border-radius: 6px; }
+.status-line p { margin: 0; color: var(--dim); font-size: 0.8rem; }
+.status-line .trouble { color: var(--alarm); }
+.status-line b { color: var(--gold); font-weight: 600; }
 
 @media (max-width: 40rem) {
   .deck { flex-wrap: wrap; }

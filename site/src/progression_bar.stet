@@ -9,7 +9,7 @@ import ./keeper
 import ./moves { Move }
 import ./names
 import ./progression { Pace, most_chords }
-import ./sharing { CopyLink, Question, SharedNotice, UncopiedLink }
+import ./sharing { CopyLink, Question, SharedMark, UncopiedLink }
 import ./button { Button }
 import ./strip { Edit }
 
@@ -35,7 +35,7 @@ pub view ProgressionBar() {
       <Chords/>
     </div>
     <Tools/>
-    <Notices/>
+    <StatusLine/>
   </section>
 }
 
@@ -155,10 +155,10 @@ view EditButton(change: Edit, children: view(), ...button) {
   </Button>
 }
 
-view Notices() {
+view StatusLine() {
   // This takes the focus from a button in it that goes away, which keeps her place.
   <div
-    class="notices"
+    class="status-line"
     tabindex="-1"
     on.keydown.space={if event.target_is_self { event.prevent_default() }}
   >
@@ -169,7 +169,7 @@ view Notices() {
         "{keeper.progression.chords.size} of {most_chords} chords kept."
       }
     </p>
-    if keeper.desk.is_shared() { <SharedNotice/> }
+    if keeper.desk.is_shared() { <SharedMark/> }
     <Question/>
     <UncopiedLink/>
     if keeper.has_failed_to_save {

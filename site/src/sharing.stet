@@ -83,7 +83,7 @@ pub view UncopiedLink() {
   }
 }
 
-pub view SharedNotice() {
+pub view SharedMark() {
   <div class="shared">
     <p><b>"Shared with you."</b> " It isn’t saved, and your own is untouched."</p>
     <Button class="small" on.press={make_mine(Progression())}>"Make it mine"</Button>

@@ -5,8 +5,6 @@ import ./names
 import ./tile { Tile }
 import ./tuning { Tuning }
 
-pub const notice = "Changed the spelling to stay on the keyboard."
-
 // The interval that carries these notes by an arrow's step, or none if they're stuck. It's one
 // interval for them all, since a note that went to its twin alone would bend their shape, and the
 // next tuning would let her hear that.
