@@ -4,27 +4,20 @@ import ./fingers
 // A click that comes within this many milliseconds of a tap is that same tap.
 const same_tap = 350.0
 
-// Two taps that begin within this many milliseconds are a double one.
-const double_tap = 500.0
-
 // Most browsers send no click for a finger while others are down, so this listens for it to lift.
-// `is_answer` is for a button that appears with a question.
+// `needs_click` turns that off.
 pub view Button(
   on.press,
   children: view(),
   disabled: Bool = false,
-  is_answer: Bool = false,
+  needs_click: Bool = false,
   ...button,
 ) {
   var tapped_at: F64? = none
-  var asked_at = fingers.landed_at
 
   fn lift(event: PointerEvent) {
     is_inside = 0.0 <= event.x <= event.width and 0.0 <= event.y <= event.height
-    if disabled or not (is_inside and fingers.is_spare(event)) { return }
-
-    // An answer can appear under a double tap. Stet drops the second click, but this isn't one.
-    if is_answer and fingers.landed_at - @asked_at < double_tap { return }
+    if disabled or needs_click or not (is_inside and fingers.is_spare(event)) { return }
     @tapped_at = event.time_stamp
     on.press()
   }

@@ -1,12 +1,12 @@
 // A table of every playable tuning, to sort by purity and to listen to.
 import fields
 import extra/data_table
+import ./button { Button }
 import ./chord { Chord }
 import ./instrument
 import ./keeper
 import ./names
 import ./purity
-import ./button { Button }
 import ./survey { Goal }
 import ./tile
 import ./tuning { Tuning }

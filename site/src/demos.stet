@@ -1,8 +1,8 @@
 // Plays a demonstration on the real instrument, until it ends or the player takes over.
 import icons { Icon }
+import ./button { Button }
 import ./instrument
 import ./scenes { Demo }
-import ./button { Button }
 
 const scene_length = 5s
 

@@ -149,26 +149,30 @@ pub fn Desk.back_to_mine(edit self) {
   self = Desk(@mine())
 }
 
+// How Make it mine went. If it must ask, `own` has the chords that she would lose.
+pub type Adoption = done | must_ask(own: Progression)
+
 // This is one edit of her own progression, so Undo brings back the chords that she had. `given_up`
-// has the chords that she has agreed to lose, and is empty if she hasn't been asked.
-pub fn Desk.make_mine(edit self, given_up: Progression) {
+// has the chords that she has agreed to lose, if she has been asked.
+pub fn Desk.make_mine(edit self, given_up: Progression?) -> Adoption {
   // Any chords that she had are still hers, unless they're the very ones that she gave up.
   spec own = (old @mine()).progression
-  claim own.chords.is_empty() or own == given_up or own.has_same_chords(@mine().progression)
+  claim own.chords.is_empty() or given_up == own or own.has_same_chords(@mine().progression)
 
   // It's refused only if she has yet to be asked about those, and then nothing changes.
-  claim if own.chords.is_empty() or own == given_up or own.has_same_chords(old @strip.progression) {
-    @mine() == old @piece() and not @is_shared() and @current == old @current
+  claim if own.chords.is_empty() or given_up == own or own.has_same_chords(old @strip.progression) {
+    result == :done and @mine() == old @piece() and not @is_shared() and @current == old @current
   } else {
-    identical(self, old self)
+    result == :must_ask(own) and identical(self, old self)
   }
 
-  former = copy (@set_aside else return).progression
+  former = copy (@set_aside else return :done).progression
   is_at_stake = not former.chords.is_empty() and not former.has_same_chords(@strip.progression)
-  if is_at_stake and former != given_up { return }
+  if is_at_stake and given_up != former { return :must_ask(former) }
   @set_aside = none
   @history.clear()
   if former != @strip.progression { @history.record(Strip(former)) }
+  :done
 }
 
 // Another tab has saved this as her own. Its work can't be undone here, where that would erase it.

@@ -1,4 +1,4 @@
-import test_tabs { BoundingBox, BrowserTab, css, open_blank_tab, wait }
+import test_tabs { BoundingBox, BrowserTab, css, open_blank_tab, open_tab, wait }
 import ./geometry
 import ./speaker { Speaker }
 import ./voices { Timbre, Voice }
@@ -119,6 +119,19 @@ pub fn kept(tab: BrowserTab) -> List<Text> { tab.texts(css(".kept")) }
 
 // A target for one of the strip's chords, where the first is 1.
 pub fn kept_chord(number: Int) -> Text { css("#strip li:nth-child({number}) .kept") }
+
+pub fn open_with_a4_kept(at: Str) -> BrowserTab {
+  tab = open_tab("/")
+  keep(tab, ["A4"])
+  tab.visit(at)
+  tab
+}
+
+pub fn tuning_and_pace(tab: BrowserTab) -> Text {
+  ([tuning_shown(tab)] + tab.texts(css(".paces [aria-pressed=true]"))).join(", ")
+}
+
+pub fn is_shared(tab: BrowserTab) -> Bool { tab.is_visible("Shared with you.") }
 
 // How many steps above middle C a note such as "F♯4" is. This goes by the name alone, as a textbook
 // would, and uses none of the page's code.

@@ -1,6 +1,6 @@
 // The state of the progression, and the things that a player can do to it.
 import storage
-import ./desk { Desk }
+import ./desk { Adoption, Desk }
 import ./moves { Move }
 import ./notice
 import ./progression { Pace, Piece, Progression }
@@ -65,4 +65,6 @@ pub fn open_shared(piece: Piece) { @desk.open_shared(piece) }
 
 pub fn back_to_mine() { @desk.back_to_mine() }
 
-pub fn make_mine(given_up: Progression) { save_after(desk => desk.make_mine(given_up)) }
+pub fn make_mine(given_up: Progression?) -> Adoption {
+  save_after(desk => desk.make_mine(given_up))
+}

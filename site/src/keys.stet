@@ -3,7 +3,6 @@ import browser
 import widgets/shortcuts { Command }
 import ./instrument
 import ./moves { Move }
-import ./sharing
 import ./typing
 
 pub type Order = hold | silence | fewer | more | nudge(Move)
@@ -32,7 +31,6 @@ task silence_on_escape {
   window.on_keydown(event => {
     if event.key != "Escape" { return }
     event.prevent_default()
-    sharing.decline()
     carry_out(escape.id)
   }, capture: true)
 }

@@ -164,13 +164,3 @@ test "one Escape silences, wherever the pointer or the focus is and whatever els
     }
   }
 }
-
-test "the space bar is Hold after a click answers a question that a key asked" {
-  tab = open_tab("/")
-  for button in ["Minor", "Keep"] { tab.click(button) }
-  tab.visit("/?chords=D4&pace=2&notes=12")
-  tab.press_in("Make it mine", "enter")
-  tab.click(each("Cancel", "Replace mine"))
-  tab.press("space")
-  expect is_holding(tab)
-}

@@ -2,6 +2,7 @@
 import browser
 import icons { Icon }
 import page
+import ./button { Button }
 import ./chord { Chord }
 import ./chord_bar { Arrow }
 import ./instrument
@@ -9,8 +10,7 @@ import ./keeper
 import ./moves { Move }
 import ./names
 import ./progression { Pace, most_chords }
-import ./sharing { CopyLink, Question, SharedMark, UncopiedLink }
-import ./button { Button }
+import ./sharing { CopyLink, SharedMark, UncopiedLink }
 import ./strip { Edit }
 
 // In pixels.
@@ -169,8 +169,7 @@ view StatusLine() {
         "{keeper.progression.chords.size} of {most_chords} chords kept."
       }
     </p>
-    if keeper.desk.is_shared() { <SharedMark/> }
-    <Question/>
+    <SharedMark/>
     <UncopiedLink/>
     if keeper.has_failed_to_save {
       <p class="trouble" role="alert">

@@ -1,7 +1,7 @@
 // The choices of label, sound and volume.
+import ./button { Button }
 import ./instrument
 import ./slider { Slider }
-import ./button { Button }
 import ./voices { Timbre }
 
 // What's written under each tile's name.

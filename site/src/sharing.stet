@@ -1,23 +1,19 @@
 // Copying a link to the progression, and opening one.
 import browser
 import router
-import widgets/dialog
 import widgets/toasts
+import ./button { Button }
 import ./instrument
 import ./keeper
-import ./keys
 import ./link { Query, Shared }
 import ./progression { Progression }
-import ./button { Button }
+import ./question { Question }
 
 live address =
   link.query_for(Shared { piece: keeper.desk.piece(), tuning: instrument.tuning }).address()
 
 // The latest address that the browser wouldn't copy.
 var uncopied: Text? = none
-
-// Her own chords, while she's being asked whether to replace them.
-var at_stake: Progression? = none
 
 // Another link is another query, which loads the page afresh.
 task open_link {
@@ -40,20 +36,19 @@ task open_link {
 fn leave_link() { router.replace("/") }
 
 // If another tab has changed her chords since she was asked, this asks again.
-fn make_mine(given_up: Progression) {
-  keeper.make_mine(given_up)
-  @at_stake = if keeper.desk.is_shared() { keeper.desk.mine().progression } else { none }
-  if @at_stake is none { leave_link() }
+fn make_mine(given_up: Progression?) {
+  match keeper.make_mine(given_up) {
+    :must_ask(own) => question.ask_about(own)
+    :done => {
+      question.close()
+      leave_link()
+    }
+  }
 }
 
-pub fn decline() { @at_stake = none }
-
-// The question gives the focus back as it closes, but after a click the space bar is Hold.
-action reclaim_space_bar() {
-  restart if running
-
-  _ = await Window.next_frame()
-  if @at_stake is none { keys.reclaim_space_bar() }
+fn back_to_mine() {
+  keeper.back_to_mine()
+  leave_link()
 }
 
 action copy_link() {
@@ -84,31 +79,12 @@ pub view UncopiedLink() {
 }
 
 pub view SharedMark() {
-  <div class="shared">
-    <p><b>"Shared with you."</b> " It isn’t saved, and your own is untouched."</p>
-    <Button class="small" on.press={make_mine(Progression())}>"Make it mine"</Button>
-    <Button
-      class="small"
-      on.press={
-        keeper.back_to_mine()
-        leave_link()
-      }
-    >
-      "Back to mine"
-    </Button>
-  </div>
-}
-
-pub view Question() {
-  if @at_stake is some(own) {
-    title = "Replace your {own.chords.size.with_noun("chord", "chords")}?"
-    <dialog.AlertDialog key={own} class="confirm" aria-label={title} on.close={decline()}>
-      <h2>{title}</h2>
-      <p>"The shared progression will be saved in place of your own."</p>
-      <div class="confirm-buttons" on.mouseup={reclaim_space_bar()}>
-        <Button is_answer autofocus on.press={decline()}>"Cancel"</Button>
-        <Button is_answer class="danger" on.press={make_mine(own)}>"Replace mine"</Button>
-      </div>
-    </dialog.AlertDialog>
+  if keeper.desk.is_shared() {
+    <div class="shared">
+      <p><b>"Shared with you."</b> " It isn’t saved, and your own is untouched."</p>
+      <Button class="small" on.press={make_mine(none)}>"Make it mine"</Button>
+      <Button class="small" on.press={back_to_mine()}>"Back to mine"</Button>
+    </div>
   }
+  <Question on.agree={make_mine(value)}/>
 }

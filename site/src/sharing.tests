@@ -1,27 +1,13 @@
-import test_tabs { BrowserTab, css, open_tab, wait }
+import test_tabs { css, open_tab, wait }
 import ./helpers {
-  FakeSpeaker, cadence, heard, keep, kept, kept_chord, let_page_rest, pitches_by_name, short_link,
-  touch_tile, tuning_shown,
+  FakeSpeaker, cadence, heard, is_shared, keep, kept, kept_chord, open_with_a4_kept,
+  pitches_by_name, short_link, tuning_and_pace,
 }
 import ./speaker { Speaker }
 
 with test_tabs, Speaker = FakeSpeaker {}
 
 const cadence_link = "/?chords=C4.E4.G4-C4.F4.A4-B3.D4.G4&pace=1&notes=31"
-
-// Opens an address where the saved progression is A4 alone.
-fn opened(at: Str) -> BrowserTab {
-  tab = open_tab("/")
-  keep(tab, ["A4"])
-  tab.visit(at)
-  tab
-}
-
-fn tuning_and_pace(tab: BrowserTab) -> Text {
-  ([tuning_shown(tab)] + tab.texts(css(".paces [aria-pressed=true]"))).join(", ")
-}
-
-fn is_shared(tab: BrowserTab) -> Bool { tab.is_visible("Shared with you.") }
 
 test "Copy link gives the progression, its pace and the tuning that she hears" {
   tab = open_tab("/")
@@ -36,7 +22,7 @@ test "Copy link gives the progression, its pace and the tuning that she hears" {
 }
 
 test "a link opens in silence, and can be played and edited before going back to hers" {
-  tab = opened(cadence_link)
+  tab = open_with_a4_kept(cadence_link)
   expect kept(tab) == cadence
     and tuning_and_pace(tab) == "31, 1 s"
     and heard() == ""
@@ -55,7 +41,7 @@ test "a link opens in silence, and can be played and edited before going back to
 }
 
 test "Back to mine stops a shared progression that's playing" {
-  tab = opened(cadence_link)
+  tab = open_with_a4_kept(cadence_link)
   tab.click("Play")
   wait(2.5s)
   tab.click("Back to mine")
@@ -63,7 +49,7 @@ test "Back to mine stops a shared progression that's playing" {
 }
 
 test "nothing that's done to a shared progression touches what she has saved" {
-  tab = opened(cadence_link)
+  tab = open_with_a4_kept(cadence_link)
   saved = tab.stored(:local, "progression")
   for target in [
     kept_chord(2)[..], "Keep", "Minor", "Replace", "Earlier", "Later", "Remove", "4 seconds",
@@ -80,124 +66,22 @@ test "nothing that's done to a shared progression touches what she has saved" {
 }
 
 test "a shared progression goes to twins without touching what she has saved" {
-  tab = opened("/?chords=Fbb4.Cbb5&pace=2&notes=19")
+  tab = open_with_a4_kept("/?chords=Fbb4.Cbb5&pace=2&notes=19")
   saved = tab.stored(:local, "progression")
   tab.click("Progression up a half step")
   expect kept(tab) == ["F4 C5"] and is_shared(tab) and tab.stored(:local, "progression") == saved
 }
 
 test "Make it mine saves the progression and its pace" {
-  tab = opened(cadence_link)
+  tab = open_with_a4_kept(cadence_link)
   for button in ["Make it mine", "Replace mine"] { tab.click(button) }
   expect kept(tab) == cadence and not is_shared(tab)
   tab.reload()
   expect kept(tab) == cadence and tuning_and_pace(tab) == "12, 1 s" and not is_shared(tab)
 }
 
-fn question(tab: BrowserTab) -> List<Text> { tab.texts(css("dialog h2")) }
-
-test "Make it mine asks before it replaces her chords, and a double click isn't a yes" {
-  set_time_limit(120s)
-  tab = open_tab("/")
-  for button in ["Major", "Keep", "Minor", "Keep"] { tab.click(button) }
-  tab.visit(short_link)
-  saved = tab.stored(:local, "progression")
-  tab.double_click("Make it mine")
-  expect tab.stored(:local, "progression") == saved
-  expect question(tab) == ["Replace your 2 chords?"]
-  tab.click("Cancel")
-  expect question(tab) == [] and kept(tab) == ["D4", "E4"] and is_shared(tab)
-  expect tab.address() == short_link
-  tab.visit("/")
-  expect kept(tab) == ["C4 E4 G4", "C4 E♭4 G4"]
-  tab.visit(short_link)
-  for button in ["Make it mine", "Replace mine"] { tab.click(button) }
-  tab.reload()
-  expect kept(tab) == ["D4", "E4"] and tuning_and_pace(tab) == "12, 1 s" and not is_shared(tab)
-}
-
-test "nothing is asked if she has no chords, or the same ones at any pace and in any order of notes" {
-  tab = open_tab("/")
-  for link in [short_link[..], short_link, "/?chords=D4-E4&pace=4&notes=12"] {
-    tab.visit(link)
-    tab.click("Make it mine")
-    expect question(tab) == [] and not is_shared(tab)
-    tab.reload()
-    expect kept(tab) == ["D4", "E4"]
-  }
-
-  for button in ["Clear", "Major", "Keep"] { tab.click(button) }
-  tab.visit("/?chords=G4.C4.E4&pace=1&notes=12")
-  tab.click("Make it mine")
-  expect question(tab) == [] and not is_shared(tab)
-}
-
-test "she's asked about another spelling, a longer progression, and one that she has cleared" {
-  tab = opened("/")
-  for chords in ["Gss4", "A4.C5", "A4-A4", "A4"] {
-    tab.visit("/?chords={chords}&pace=2&notes=12")
-    if chords == "A4" { tab.click("Clear") }
-    tab.click("Make it mine")
-    expect question(tab) == ["Replace your 1 chord?"]
-  }
-}
-
-test "Cancel leaves it playing, and Escape declines and silences" {
-  tab = opened(short_link)
-  for button in ["Play", "Make it mine", "Cancel"] { tab.click(button) }
-  expect heard() == "291.9" and tab.is_visible("Stop")
-  tab.click("Make it mine")
-  tab.press("escape")
-  expect question(tab) == [] and heard() == "" and is_shared(tab)
-  tab.visit("/")
-  expect kept(tab) == ["A4"]
-}
-
-test "a second Enter isn't a yes, and she keeps her place" {
-  tab = opened(short_link)
-  tab.press_in("Make it mine", "enter")
-  expect tab.is_focused("Cancel")
-  tab.press("enter")
-  expect question(tab) == [] and is_shared(tab) and tab.is_focused("Make it mine")
-}
-
-test "a yes is for the chords that she was asked about, and not for what another tab has saved" {
-  tab = opened(short_link)
-  other = open_tab("/")
-  tab.click("Make it mine")
-  keep(other, ["B4"])
-  if each(false, true) {
-    newest = other.stored(:local, "progression")
-    other.click("Clear")
-    tab.store(:local, "progression", newest, is_heard: false)
-  }
-
-  tab.click("Replace mine")
-  expect question(tab) == ["Replace your 2 chords?"] and is_shared(tab)
-  tab.click("Replace mine")
-  expect kept(other) == ["D4", "E4"] and not is_shared(tab)
-}
-
-test "a note that's let go while she's being asked stops, and a spare finger can answer" {
-  tab = opened(short_link)
-  let_page_rest()  // It has scrolled to the link's mark.
-  tab.key_down("w")
-  touch_tile(tab, "A4", 1)
-  for button in ["Make it mine", "Cancel", "Make it mine"] {
-    tab.finger_down(button, 10.0, 10.0, finger: 2)
-    tab.finger_up(finger: 2)
-    expect question(tab).size == if button == "Cancel" { 0 } else { 1 }
-    wait(1s)
-  }
-
-  expect heard() == "261.6 436.0"
-  tab.key_up("w")
-  tab.finger_up(finger: 1)
-  expect heard() == ""
-}
-
 test "Undo takes back Make it mine, and brings back her newest chords from any tab" {
-  tab = opened(cadence_link)
+  tab = open_with_a4_kept(cadence_link)
   tab.click("Progression up a whole step")
   other = open_tab("/")
   keep(other, ["B4"])
@@ -232,7 +116,7 @@ test "a shared progression goes on looping as she makes it hers, and its address
 }
 
 test "a bad link is refused whole with its reason, and her own progression shows" {
-  tab = opened("/")
+  tab = open_with_a4_kept("/")
   unreadable = "It can’t be read, and may have been cut short or altered."
   for (bad, reason) in [
     (
@@ -253,7 +137,7 @@ test "a bad link is refused whole with its reason, and her own progression shows
 }
 
 test "what another site adds to an address is ignored" {
-  tab = opened("/?from=mail")
+  tab = open_with_a4_kept("/?from=mail")
   expect kept(tab) == ["A4"] and tab.count(css(".toast")) == 0
   tab.visit("{cadence_link}&from=mail")
   expect kept(tab) == cadence

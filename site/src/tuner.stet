@@ -1,9 +1,9 @@
 // The controls that divide the octave.
 import icons { Icon }
+import ./button { Button }
 import ./instrument
 import ./lore
 import ./slider { Slider }
-import ./button { Button }
 import ./tuning { Notes, Tuning, fewest_notes, most_notes }
 
 // The chart of fifths runs between these sizes, in cents.
