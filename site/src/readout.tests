@@ -1,5 +1,5 @@
 import test_tabs { BrowserTab, css, open_tab }
-import ./helpers { FakeSpeaker, click_tile, heard }
+import ./helpers { FakeSpeaker, click_tile, heard, is_holding, kept, kept_chord, tuning_shown }
 import ./speaker { Speaker }
 
 with test_tabs, Speaker = FakeSpeaker {}
@@ -8,6 +8,29 @@ fn rows(tab: BrowserTab) -> List<Text> {
   List.filled_by(tab.count(css(".readout li")), index => {
     tab.texts(css(".readout li:nth-child({index + 1}) > :not(.meter)")).join(", ")
   })
+}
+
+test "the README's first chord is held, retuned and kept, with the figures that it gives" {
+  with_12: List<Text> = [
+    "C4, lowest note, 261.6 Hz",
+    "E4, major third, 4 steps, 13.7¢ wide of 5:4",
+    "G4, perfect fifth, 7 steps, 2.0¢ narrow of 3:2",
+  ]
+  tab = open_tab("/")
+  tab.click("Major")
+  expect is_holding(tab) and rows(tab) == with_12
+  tab.click("31 notes")
+  expect rows(tab) == [
+    "C4, lowest note, 261.6 Hz",
+    "E4, major third, 10 steps, 0.8¢ wide of 5:4",
+    "G4, perfect fifth, 18 steps, 5.2¢ narrow of 3:2",
+  ]
+  tab.click("Keep")
+  expect kept(tab) == ["C4 E4 G4"] and tab.is_visible("1 of 16 chords kept.")
+  tab.reload()
+  expect heard() == "" and tuning_shown(tab) == "12" and kept(tab) == ["C4 E4 G4"]
+  tab.click(kept_chord(1))
+  expect rows(tab) == with_12
 }
 
 test "a chord's intervals are the same steps wherever it's moved" {
